@@ -1,0 +1,78 @@
+// The tasks and dependencies that a caller supplies, and the checks that they have to pass.
+
+import graph
+
+// A task takes `normal` units of time, and can be hurried down to `shortest`. Each unit that's
+// saved costs `price`.
+pub data Task { normal: Int, shortest: Int, price: Int }
+
+// The task at position `then` can't start until the one at position `first` has ended.
+pub data Dependency { first: Int, then: Int }
+
+// Why a project was refused. Tasks and dependencies are named by their positions in their lists.
+pub type InvalidProject =
+  | negative_duration(Int)
+  | shortest_above_normal(Int)
+  | negative_price(Int)
+  | unknown_task_in_dependency(Int)
+  | cycle(List<Int>)  // Each of these tasks waits for the next, and the last waits for the first.
+  | total_duration_too_large
+  | total_cost_too_large
+  | too_many_tasks_or_dependencies
+
+InvalidProject is Shown {
+  fn text(self) -> Text {
+    match self {
+      :negative_duration(task) => "task {task} has a negative duration"
+      :shortest_above_normal(task) => "task {task}'s shortest duration is above its normal one"
+      :negative_price(task) => "task {task} has a negative price"
+      :unknown_task_in_dependency(at) => "dependency {at} names a task that doesn't exist"
+      :cycle(tasks) => "tasks {tasks} wait for each other in a cycle"
+      :total_duration_too_large => "the normal durations add up to more than an Int holds"
+      :total_cost_too_large => "hurrying every task in full costs more than an Int holds"
+      :too_many_tasks_or_dependencies => "there are more than 2^30 tasks or dependencies"
+    }
+  }
+}
+
+// A project that has passed the checks, so it has no cycle, and no plan's times or cost overflow.
+pub type Project {
+  pub readonly tasks: List<Task>,
+  pub readonly dependencies: List<Dependency>,
+  pub readonly waits_for: graph.Graph,
+  pub readonly order: List<u32>,  // Each task comes after all those that it waits for.
+}
+
+pub fn Project.new(tasks: [Task], dependencies: [Dependency]) -> Project fails InvalidProject {
+  check_tasks(tasks)
+  check_dependencies(dependencies, tasks.size)
+
+  edges = dependencies.map(dependency => (dependency.then, dependency.first))
+  waits_for = graph.Graph.from_edges(tasks.size, edges) else fail :too_many_tasks_or_dependencies
+  order = waits_for.reverse_toposort() catch cycle {
+    fail :cycle(cycle.nodes.map(task => Int(task)))
+  }
+
+  Project { tasks, dependencies, waits_for, order }
+}
+
+fn check_tasks(tasks: [Task]) fails InvalidProject {
+  var total_duration = 0, total_cost = 0
+  for at, task in tasks {
+    if task.normal < 0 or task.shortest < 0 { fail :negative_duration(at) }
+    if task.shortest > task.normal { fail :shortest_above_normal(at) }
+    if task.price < 0 { fail :negative_price(at) }
+
+    total_duration = total_duration.checked_add(task.normal) else fail :total_duration_too_large
+    cost = task.price.checked_mul(task.normal - task.shortest) else fail :total_cost_too_large
+    total_cost = total_cost.checked_add(cost) else fail :total_cost_too_large
+  }
+}
+
+fn check_dependencies(dependencies: [Dependency], task_count: Size) fails InvalidProject {
+  for at, dependency in dependencies {
+    if not (0 <= dependency.first < task_count and 0 <= dependency.then < task_count) {
+      fail :unknown_task_in_dependency(at)
+    }
+  }
+}

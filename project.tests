@@ -1,0 +1,45 @@
+const ordinary = Task { normal: 5, shortest: 3, price: 10 }
+
+test "tasks can be listed in any order, and a dependency can be repeated" {
+  dependencies = [(2, 0), (1, 2), (2, 0)].map(((first, then)) => Dependency { first, then })
+  expect Project([ordinary; 3], dependencies).order == [1, 2, 0]
+}
+
+test "a project may be empty, and a task may be instant, fixed or free to hurry" {
+  expect Project([], []) succeeds
+  expect Project([Task { normal: 0, shortest: 0, price: 0 }], []) succeeds
+}
+
+test "a task with senseless numbers is named" {
+  expect Project([ordinary, Task { ..ordinary, shortest: -1 }], []) fails :negative_duration(1)
+  expect Project([ordinary, Task { ..ordinary, normal: -1 }], []) fails :negative_duration(1)
+  expect Project([ordinary, Task { ..ordinary, shortest: 6 }], []) fails :shortest_above_normal(1)
+  expect Project([ordinary, Task { ..ordinary, price: -1 }], []) fails :negative_price(1)
+}
+
+test "a dependency on a task that doesn't exist is named" {
+  (first, then) = each((-1, 0), (0, -1), (2, 0), (0, 2))
+  dependencies = [Dependency { first: 0, then: 1 }, Dependency { first, then }]
+  expect Project([ordinary; 2], dependencies) fails :unknown_task_in_dependency(1)
+}
+
+test "a cycle is reported without the tasks that only wait for it" {
+  dependencies = [(1, 0), (2, 1), (3, 2), (1, 3)].map(((first, then)) => Dependency { first, then })
+  expect Project([ordinary; 4], dependencies) fails :cycle([1, 2, 3])
+  expect Project([ordinary], [Dependency { first: 0, then: 0 }]) fails :cycle([0])
+}
+
+test "totals are accepted up to the largest Int, and no further" {
+  long = Task { normal: Int.max_value(), shortest: 0, price: 1 }
+  dear = Task { normal: 1, shortest: 0, price: Int.max_value() }
+  expect Project([long], []) succeeds
+  expect Project([dear], []) succeeds
+  expect Project([long, ordinary], []) fails :total_duration_too_large
+  expect Project([dear, ordinary], []) fails :total_cost_too_large
+  expect Project([Task { ..dear, normal: 2 }], []) fails :total_cost_too_large
+}
+
+test "a refusal says what's wrong, and where" {
+  expect "{InvalidProject.negative_price(4)}" == "task 4 has a negative price"
+  expect "{InvalidProject.cycle([1, 2])}" == "tasks [1, 2] wait for each other in a cycle"
+}
