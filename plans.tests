@@ -1,0 +1,34 @@
+import ./project { Dependency, Task }
+
+// Task 3 comes first, then 1 and 2 side by side, and then 0. Task 1 is the longer of the two at
+// normal speed, and the shorter at full speed.
+fn diamond() -> Project {
+  tasks = [
+    Task { normal: 2, shortest: 2, price: 0 },
+    Task { normal: 9, shortest: 1, price: 10 },
+    Task { normal: 5, shortest: 4, price: 7 },
+    Task { normal: 3, shortest: 0, price: 1 },
+  ]
+
+  pairs = [(3, 1), (3, 2), (1, 0), (2, 0)]
+  Project(tasks, pairs.map(((first, then)) => Dependency { first, then }))
+}
+
+test "a task starts when the last of those that it waits for has ended" {
+  expect at_normal_speed(diamond())
+    == Plan { durations: [2, 9, 5, 3], starts: [12, 3, 3, 0], finish: 14, cost: 0 }
+}
+
+test "each unit that's saved costs its task's price" {
+  expect with_durations(diamond(), [2, 3, 4, 1])
+    == Plan { durations: [2, 3, 4, 1], starts: [5, 1, 1, 0], finish: 7, cost: 60 + 7 + 2 }
+}
+
+test "the longest chain at full speed needn't be the longest at normal speed" {
+  expect longest_chain_at_full_speed(diamond()) == Chain { tasks: [3, 2, 0], length: 6 }
+}
+
+test "an empty project takes no time" {
+  expect at_normal_speed(Project([], [])) == Plan { durations: [], starts: [], finish: 0, cost: 0 }
+  expect longest_chain_at_full_speed(Project([], [])) == Chain { tasks: [], length: 0 }
+}
