@@ -1,0 +1,129 @@
+// A flow network whose nodes are moments in time, such as the start of a task.
+//
+// An arc asks that its ends be at least `length` apart, and its capacity is the price of each unit
+// by which they're closer than that. Flow only runs along arcs whose ends are no further apart than
+// they ask, which are those on the longest chains. So a maximum flow equals the price of the
+// cheapest cut across those chains.
+
+pub const source = 0
+pub const sink = 1
+
+// The capacity of an arc that can't be shortened at any price.
+pub const unlimited = i128.max_value()
+
+pub data Arc { from: Int, to: Int, length: Int, capacity: i128 }
+
+// Each arc is stored as an edge that has room for more flow, and a twin in the other direction
+// whose room is the flow so far. Using the twin takes that flow back.
+type Edge { to: u32, twin: u32, length: Int, room: i128 }
+
+pub type Network {
+  pub readonly times: List<Int>,
+  pub readonly total_flow: i128,
+  edges: List<Edge>,      // These are grouped by the node that they leave.
+  first_edge: List<Int>,  // Where each node's group begins, and then where the last one ends.
+  twin_of_arc: List<u32>,
+}
+
+const unreached = Int.max_value()
+
+// The times have to keep the ends of every arc at least its length apart.
+pub fn Network.new(take times: List<Int>, arcs: [Arc]) -> Network {
+  var first_edge = List.filled(times.size + 1, 0)
+  for arc in arcs {
+    first_edge[arc.from + 1] += 1
+    first_edge[arc.to + 1] += 1
+  }
+
+  for node in 0..times.size { first_edge[node + 1] += first_edge[node] }
+
+  var edges = List.filled(2 * arcs.size, Edge { to: 0, twin: 0, length: 0, room: 0 })
+  var next_edge = copy first_edge, twin_of_arc = List<u32>()
+  for arc in arcs {
+    (forward, backward) = (u32(next_edge[arc.from]), u32(next_edge[arc.to]))
+    next_edge[arc.from] += 1
+    next_edge[arc.to] += 1
+    edges[forward] = Edge {
+      to: u32(arc.to),
+      twin: backward,
+      length: arc.length,
+      room: arc.capacity,
+    }
+
+    edges[backward] = Edge { to: u32(arc.from), twin: forward, length: -arc.length, room: 0 }
+    twin_of_arc.push(backward)
+  }
+
+  Network { times, total_flow: 0, edges, first_edge, twin_of_arc }
+}
+
+// The flow along the arc at this position in the list that the network was made from.
+pub fn Network.flow(self, arc: Int) -> i128 { @edges[@twin_of_arc[arc]].room }
+
+// How much closer an edge's ends can get before flow may run along it.
+fn Network.slack(self, from: Int, edge: Edge) -> Int {
+  @times[edge.to] - @times[from] - edge.length
+}
+
+fn Network.is_open(self, from: Int, edge: Edge) -> Bool {
+  edge.room > 0 and @slack(from, edge) == 0
+}
+
+// Adds flow until the cheapest cut is full, by Dinic's algorithm. There has to be a cut that can be
+// bought, so no longest chain may be made only of unlimited arcs.
+pub fn Network.fill_cheapest_cut(edit self) {
+  while @levels() is some(levels) { @fill_shortest_paths(levels) }
+}
+
+// The number of open edges from the source to each node that's nearer than the sink. It's none if
+// the sink can't be reached.
+fn Network.levels(self) -> List<Int>? {
+  var levels = List.filled(@times.size, unreached), queue: List<Int> = [source], done = 0
+  levels[source] = 0
+  while done < queue.size {
+    node = queue[done]
+    done += 1
+    for edge in @edges[@first_edge[node]..@first_edge[node + 1]] {
+      if @is_open(node, edge) and levels[edge.to] == unreached {
+        levels[edge.to] = levels[node] + 1
+        if edge.to == sink { return levels }
+        queue.push(edge.to)
+      }
+    }
+  }
+
+  none
+}
+
+// Adds flow until every path to the sink that climbs one level at a time has a full edge.
+fn Network.fill_shortest_paths(edit self, levels: [Int]) {
+  var next_edge = copy @first_edge, path = List<Int>()
+  loop {
+    node = if path.last() is some(at) { Int(@edges[at].to) } else { source }
+    at = next_edge[node]
+    if node == sink {
+      path.truncate(@fill_path(path))
+    } else if at == @first_edge[node + 1] {
+      // This is a dead end, so the edge that led here is never tried again.
+      last = path.pop() else return
+      next_edge[@edges[@edges[last].twin].to] += 1
+    } else if @is_open(node, @edges[at]) and levels[@edges[at].to] == levels[node] + 1 {
+      path.push(at)
+    } else {
+      next_edge[node] += 1
+    }
+  }
+}
+
+// Sends all the flow that fits along a path of edges, and returns where its first full edge is.
+fn Network.fill_path(edit self, path: [Int]) -> Int {
+  narrowest = path.find_min_by(at => @edges[at].room) else panic("the source isn't the sink")
+  amount = @edges[path[narrowest]].room
+  for at in path {
+    @edges[at].room -= amount
+    @edges[@edges[at].twin].room += amount
+  }
+
+  @total_flow += amount
+  narrowest
+}
