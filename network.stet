@@ -127,3 +127,33 @@ fn Network.fill_path(edit self, path: [Int]) -> Int {
   @total_flow += amount
   narrowest
 }
+
+// Brings the sink earlier for as long as the price of a cut stays the same, and returns how far
+// each node moved. The cheapest cut has to be full.
+//
+// All the nodes beyond the cut move earlier together. A node stops when an edge from one that has
+// stopped runs out of slack, and everything stops with the sink. So how far a node moves is the
+// least total slack on a path from the source, which Dijkstra's algorithm finds.
+pub fn Network.shorten(edit self) -> List<Int> {
+  var moved = List.filled(@times.size, @times[sink]), stopping = Heap<(Int, Int)>()
+  moved[source] = 0
+  stopping.push((0, source), stops_sooner)
+  while stopping.pop(stops_sooner) is some((distance, node)) and distance < moved[sink] {
+    if distance > moved[node] { continue }
+    for edge in @edges[@first_edge[node]..@first_edge[node + 1]] {
+      if edge.room > 0 and @slack(node, edge) < moved[edge.to] - distance {
+        moved[edge.to] = distance + @slack(node, edge)
+        stopping.push((moved[edge.to], edge.to), stops_sooner)
+      }
+    }
+  }
+
+  for node in 0..@times.size {
+    moved[node] = min(moved[node], moved[sink])
+    @times[node] -= moved[node]
+  }
+
+  moved
+}
+
+fn stops_sooner(a: (Int, Int), b: (Int, Int)) -> Bool { a.0 < b.0 }

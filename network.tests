@@ -37,3 +37,20 @@ test "flow is taken back from a path that blocks two others" {
   network.fill_cheapest_cut()
   expect network.total_flow == 2 and network.flow(1) == 0
 }
+
+test "shortening stops when another chain becomes as long, and then the cut costs more" {
+  arcs = [arc(source, 2, 4, 7), arc(2, sink, 6, 5), arc(source, sink, 7, 100)]
+  var network = Network([0, 10, 4], arcs)
+  network.fill_cheapest_cut()
+  expect network.shorten() == [0, 3, 0] and network.times == [0, 7, 4]
+  network.fill_cheapest_cut()
+  expect network.total_flow == 105
+}
+
+test "shortening carries on through another cut at the same price" {
+  priced = [arc(source, 2, 4, 5), arc(2, sink, 6, 5)]
+  limits = [arc(source, 2, 1, unlimited), arc(2, sink, 2, unlimited)]
+  var network = Network([0, 10, 4], priced[..] + limits)
+  network.fill_cheapest_cut()
+  expect network.shorten() == [0, 7, 3] and network.times == [0, 3, 1]
+}

@@ -1,0 +1,60 @@
+import ./model { Sample, best_by, random_sample, sample }
+
+fn curve_of(given: Sample) -> Curve { cost_curve(given.tasks, given.dependencies) }
+
+// The chains are 0-3, 1-4 and 0-2-4. The last is the longest, and 2 is its cheapest task. Once all
+// three are equal, 0 and 4 are hurried together, which shortens that chain twice over.
+fn bridge() -> Sample {
+  tasks = [(4, 1, 3), (7, 6, 10), (4, 2, 1), (7, 6, 10), (4, 1, 3)]
+  sample(tasks, [(0, 3), (1, 4), (0, 2), (2, 4)])
+}
+
+test "a speedup that's no longer needed is refunded" {
+  expect curve_of(bridge()).steps == [
+    Step { from: 12, to: 11, cost: 0, price: 1 },
+    Step { from: 11, to: 10, cost: 1, price: 3 + 3 - 1 },
+    Step { from: 10, to: 8, cost: 6, price: 3 + 3 },
+    Step { from: 8, to: 7, cost: 18, price: 10 + 10 },
+  ]
+}
+
+test "a parallel chain is paid for once it's as long" {
+  curve = curve_of(sample([(10, 2, 3), (7, 4, 5)], []))
+  expect [11, 10, 8, 7, 6, 4].map(deadline => curve.cost_for_deadline(deadline))
+    == [0, 0, 6, 9, 17, 33]
+}
+
+test "an impossible deadline comes back with a chain" {
+  curve = curve_of(sample([(5, 3, 1), (9, 1, 1), (4, 4, 1)], [(2, 0), (2, 1)]))
+  refusal = ImpossibleDeadline { deadline: 6, chain: Chain { tasks: [2, 0], length: 7 } }
+  expect curve.cost_for_deadline(6) fails ImpossibleDeadline { deadline: 6, chain }
+    and chain == refusal.chain
+  expect "{refusal}" == "can't finish by 6: tasks [2, 0] take 7 even at full speed"
+}
+
+test "a project that can't be hurried has no steps" {
+  curve = curve_of(each(sample([], []), sample([(3, 3, 9)], [])))
+  expect curve.steps.is_empty() and curve.fastest_finish() == curve.normal_finish
+  expect curve.cost_for_deadline(curve.normal_finish) == 0
+  expect curve.cost_for_deadline(curve.normal_finish - 1) fails ImpossibleDeadline { .. }
+}
+
+test "an invalid project has no curve" {
+  expect curve_of(sample([(1, 1, 1)], [(0, 0)])) fails :cycle([0])
+}
+
+type FewTasks = Int where 0 <= it <= 7
+
+test "every deadline costs what trying all durations finds" (seed: Int, task_count: FewTasks) {
+  given = random_sample(seed, task_count, 3)
+  curve = curve_of(given)
+  outcomes = given.all_outcomes()
+  expect outcomes.map(outcome => outcome.finish).max() == curve.normal_finish
+  for deadline in -1..=curve.normal_finish + 1 {
+    if best_by(outcomes, deadline) is some(best) {
+      expect curve.cost_for_deadline(deadline) == best.cost
+    } else {
+      expect curve.cost_for_deadline(deadline) fails ImpossibleDeadline { .. }
+    }
+  }
+}

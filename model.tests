@@ -1,0 +1,81 @@
+// A slow, plain model of the spec, which tries every choice of durations, and projects that are
+// small enough for it. It calls none of the package's code.
+
+import random
+import ./project { Dependency, Task }
+
+pub data Sample { tasks: List<Task>, dependencies: List<Dependency> }
+
+// Makes a project from each task's (normal, shortest, price), and (first, then) pairs.
+pub fn sample(tasks: [(Int, Int, Int)], pairs: [(Int, Int)]) -> Sample {
+  Sample {
+    tasks: tasks.map(((normal, shortest, price)) => Task { normal, shortest, price }),
+    dependencies: pairs.map(((first, then)) => Dependency { first, then }),
+  }
+}
+
+// Its numbers are small, so that ties, free tasks and instant ones are common. The tasks are in no
+// particular order, and a dependency may be repeated.
+pub fn random_sample(seed: Int, task_count: Size, max_saving: Size) -> Sample {
+  var rng = random.new(u64.wrap(seed)), tasks = List<Task>(), dependencies = List<Dependency>()
+  for _ in 0..task_count {
+    shortest = rng.below(3)
+    tasks.push(Task { normal: shortest + rng.below(max_saving + 1), shortest, price: rng.below(6) })
+  }
+
+  var order = List.filled_by(task_count, task => task)
+  rng.shuffle(edit order)
+  for at in 1..task_count {
+    for _ in 0..rng.below(4) {
+      dependencies.push(Dependency { first: order[rng.below(at)], then: order[at] })
+    }
+  }
+
+  Sample { tasks, dependencies }
+}
+
+// What comes of one choice of durations.
+pub data Outcome { finish: Int, cost: Int, time_bought: Int }
+
+pub fn Sample.outcome(self, durations: [Int]) -> Outcome {
+  var ends = copy durations, is_settled = false
+  while not is_settled {
+    is_settled = true
+    for dependency in @dependencies {
+      end = ends[dependency.first] + durations[dependency.then]
+      if end > ends[dependency.then] {
+        ends[dependency.then] = end
+        is_settled = false
+      }
+    }
+  }
+
+  var cost = 0, time_bought = 0
+  for at, task in @tasks {
+    cost += task.price * (task.normal - durations[at])
+    time_bought += task.normal - durations[at]
+  }
+
+  Outcome { finish: ends.max() else 0, cost, time_bought }
+}
+
+pub fn Sample.all_outcomes(self) -> List<Outcome> {
+  var durations = @tasks.map(task => task.shortest), outcomes = List<Outcome>()
+  loop {
+    outcomes.push(@outcome(durations))
+
+    // The durations count upward like the digits of a number.
+    var at = 0
+    while at < @tasks.size and durations[at] == @tasks[at].normal {
+      durations[at] = @tasks[at].shortest
+      at += 1
+    }
+
+    if at == @tasks.size { return outcomes }
+    durations[at] += 1
+  }
+}
+
+pub fn best_by(outcomes: [Outcome], deadline: Int) -> Outcome? {
+  outcomes.filter(outcome => outcome.finish <= deadline).min_by(o => (o.cost, o.time_bought))
+}
