@@ -3,6 +3,7 @@
 
 pub module
 
+import ./history { History }
 import ./plans
 import ./project { Project }
 import ./solver { Solver }
@@ -10,6 +11,7 @@ import ./solver { Solver }
 pub type Task = project.Task
 pub type Dependency = project.Dependency
 pub type InvalidProject = project.InvalidProject
+pub type Plan = plans.Plan
 pub type Chain = plans.Chain
 
 // One straight piece of a cost curve. Finishing at `from` costs `cost`, and each unit sooner, down
@@ -17,6 +19,10 @@ pub type Chain = plans.Chain
 pub data Step { from: Int, to: Int, cost: Int, price: Int }
 
 fn Step.cost_at(self, finish: Int) -> Int { @cost + @price * (@from - finish) }
+
+// How much a task's duration changes. It's negative if the task is hurried, and positive if an
+// earlier speedup is undone.
+pub data Change { task: Int, by: Int }
 
 // The least cost of every finish that a project can achieve.
 pub type Curve {
@@ -27,6 +33,8 @@ pub type Curve {
 
   // The longest chain with every task at full speed, which is why nothing can finish sooner.
   bottleneck: Chain,
+  project: Project,
+  history: History,
 }
 
 // The chain takes longer than the deadline, even with each of its tasks at its shortest duration.
@@ -44,16 +52,17 @@ pub fn cost_curve(tasks: [Task], dependencies: [Dependency]) -> Curve fails Inva
   normal = plans.at_normal_speed(checked)
   bottleneck = plans.longest_chain_at_full_speed(checked)
 
-  var solver = Solver(checked, normal), steps = List<Step>(), cost = 0
+  var solver = Solver(checked, normal), history = History(tasks.size)
+  var steps = List<Step>(), cost = 0
   while solver.finish() > bottleneck.length {
     from = solver.finish()
-    price = solver.buy_cheapest_time()
+    price = solver.buy_cheapest_time(edit history)
     step = Step { from, to: solver.finish(), cost, price }
     cost = step.cost_at(step.to)
     steps.push(step)
   }
 
-  Curve { normal_finish: normal.finish, steps, bottleneck }
+  Curve { normal_finish: normal.finish, steps, bottleneck, project: checked, history }
 }
 
 pub fn Curve.fastest_finish(self) -> Int { @bottleneck.length }
@@ -63,4 +72,22 @@ pub fn Curve.cost_for_deadline(self, deadline: Int) -> Int fails ImpossibleDeadl
   if deadline < @fastest_finish() { fail ImpossibleDeadline { deadline, chain: @bottleneck } }
   if deadline >= @normal_finish { return 0 }
   @steps[@steps.partition_point(step => step.to > deadline)].cost_at(deadline)
+}
+
+// The cheapest plan that finishes by the deadline.
+pub fn Curve.plan_for_deadline(self, deadline: Int) -> Plan fails ImpossibleDeadline {
+  if deadline < @fastest_finish() { fail ImpossibleDeadline { deadline, chain: @bottleneck } }
+  var durations = @history.changes(@normal_finish, deadline)
+  for at, task in @project.tasks { durations[at] += task.normal }
+  plans.with_durations(@project, durations)
+}
+
+// The tasks that one of this curve's steps hurries or relaxes, in the order that they were given.
+pub fn Curve.changes(self, step: Step) -> List<Change> {
+  var changes = List<Change>()
+  for task, by in @history.changes(step.from, step.to) {
+    if by != 0 { changes.push(Change { task, by }) }
+  }
+
+  changes
 }

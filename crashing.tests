@@ -18,6 +18,21 @@ test "a speedup that's no longer needed is refunded" {
   ]
 }
 
+test "a step says which tasks it hurries and which it relaxes" {
+  curve = curve_of(bridge())
+  expect curve.changes(curve.steps[0]) == [Change { task: 2, by: -1 }]
+  expect curve.changes(curve.steps[1])
+    == [Change { task: 0, by: -1 }, Change { task: 2, by: 1 }, Change { task: 4, by: -1 }]
+  expect curve.plan_for_deadline(10)
+    == Plan { durations: [3, 7, 4, 7, 3], starts: [0, 0, 3, 3, 7], finish: 10, cost: 6 }
+}
+
+test "a generous deadline gets the normal plan, and the most negative one is refused" {
+  curve = curve_of(bridge())
+  expect curve.plan_for_deadline(Int.max_value()).durations == [4, 7, 4, 7, 4]
+  expect curve.plan_for_deadline(Int.min_value()) fails ImpossibleDeadline { .. }
+}
+
 test "a parallel chain is paid for once it's as long" {
   curve = curve_of(sample([(10, 2, 3), (7, 4, 5)], []))
   expect [11, 10, 8, 7, 6, 4].map(deadline => curve.cost_for_deadline(deadline))
@@ -52,9 +67,43 @@ test "every deadline costs what trying all durations finds" (seed: Int, task_cou
   expect outcomes.map(outcome => outcome.finish).max() == curve.normal_finish
   for deadline in -1..=curve.normal_finish + 1 {
     if best_by(outcomes, deadline) is some(best) {
+      plan = curve.plan_for_deadline(deadline)
+      expect_sound(given, plan)
+      expect plan.finish <= deadline and plan.cost == best.cost
       expect curve.cost_for_deadline(deadline) == best.cost
     } else {
       expect curve.cost_for_deadline(deadline) fails ImpossibleDeadline { .. }
+      expect curve.plan_for_deadline(deadline) fails ImpossibleDeadline { chain, .. }
+        and given.full_speed_length(chain.tasks) == chain.length
+        and chain.length > deadline
     }
   }
+}
+
+fn expect_sound(given: Sample, plan: Plan) {
+  outcome = given.outcome(plan.durations)
+  expect plan.finish == outcome.finish and plan.cost == outcome.cost
+  for at, task in given.tasks {
+    expect task.shortest <= plan.durations[at] <= task.normal
+    ends = given.dependencies
+      .filter(dependency => dependency.then == at)
+      .map(dependency => plan.starts[dependency.first] + plan.durations[dependency.first])
+    expect plan.starts[at] == (ends.max() else 0)
+  }
+}
+
+test "the steps of a larger project lead from plan to plan, at rising prices" (seed: Int) {
+  given = random_sample(seed, 40, 9)
+  curve = curve_of(given)
+  var durations = given.tasks.map(task => task.normal), finish = curve.normal_finish, price = -1
+  for step in curve.steps {
+    expect step.from == finish and step.to < finish and step.price > price
+    for change in curve.changes(step) { durations[change.task] += change.by }
+    plan = curve.plan_for_deadline(step.to)
+    expect_sound(given, plan)
+    expect plan.durations == durations and plan.cost == curve.cost_for_deadline(step.to)
+    (finish, price) = (step.to, step.price)
+  }
+
+  expect finish == given.outcome(given.tasks.map(task => task.shortest)).finish
 }

@@ -79,3 +79,12 @@ pub fn Sample.all_outcomes(self) -> List<Outcome> {
 pub fn best_by(outcomes: [Outcome], deadline: Int) -> Outcome? {
   outcomes.filter(outcome => outcome.finish <= deadline).min_by(o => (o.cost, o.time_bought))
 }
+
+// How long some tasks take at full speed, or none if one of them doesn't wait for the one before.
+pub fn Sample.full_speed_length(self, chain: [Int]) -> Int? {
+  for at in 1..chain.size {
+    if not @dependencies.has(Dependency { first: chain[at - 1], then: chain[at] }) { return none }
+  }
+
+  chain.sum(task => @tasks[task].shortest)
+}

@@ -1,11 +1,12 @@
 // Takes a project from its normal finish to its fastest, by buying the cheapest cut across its
 // longest chains again and again. This is the method of Fulkerson and Kelley.
 
+import ./history { History, Move }
 import ./network { Arc, Network, sink, source, unlimited }
 import ./plans { Plan }
 import ./project { Project }
 
-pub type Solver { network: Network }
+pub type Solver { project: read Project, network: Network }
 
 fn start_node(task: Int) -> Int { 2 + 2 * task }
 fn end_node(task: Int) -> Int { 3 + 2 * task }
@@ -13,7 +14,7 @@ fn end_node(task: Int) -> Int { 3 + 2 * task }
 pub fn Solver.new(project: Project, normal: Plan) -> Solver {
   var times: List<Int> = [0, normal.finish]
   for task, start in normal.starts { times.extend([start, start + normal.durations[task]]) }
-  Solver { network: Network(times, arcs_of(project)) }
+  Solver { project, network: Network(times, arcs_of(project)) }
 }
 
 // A task has two arcs side by side: its normal duration, which can be bought down, and its
@@ -47,8 +48,36 @@ pub fn Solver.finish(self) -> Int { @network.times[sink] }
 
 // Buys all the time that's on offer at the lowest price for a unit, and returns that price. The
 // project mustn't be at its fastest finish yet.
-pub fn Solver.buy_cheapest_time(edit self) -> Int {
+pub fn Solver.buy_cheapest_time(edit self, edit history: History) -> Int {
   @network.fill_cheapest_cut()
-  _ = @network.shorten()
+  from = @finish()
+  moved = @network.shorten()
+  @record_moves(from, moved, edit history)
   Int(@network.total_flow)
+}
+
+// The time between a task's two nodes, which is more than its normal duration if it has some to
+// spare.
+fn Solver.span(self, task: Int) -> Int {
+  @network.times[end_node(task)] - @network.times[start_node(task)]
+}
+
+// A task's nodes move together until one of them stops. If its start stops first, it's hurried
+// until its end stops too. If its end stops first, it's relaxed until it's back to normal or its
+// start stops.
+fn Solver.record_moves(self, old_finish: Int, moved: [Int], edit history: History) {
+  for task in 0..@project.tasks.size {
+    (start_moved, end_moved) = (moved[start_node(task)], moved[end_node(task)])
+    if start_moved == end_moved { continue }
+
+    normal = @project.tasks[task].normal
+    old_span = @span(task) + (end_moved - start_moved)
+    change = min(@span(task), normal) - min(old_span, normal)
+    end_stopped = old_finish - end_moved
+    if change < 0 {
+      history.add(Move { task, direction: :hurry, from: end_stopped - change, to: end_stopped })
+    } else if change > 0 {
+      history.add(Move { task, direction: :relax, from: end_stopped, to: end_stopped - change })
+    }
+  }
 }
