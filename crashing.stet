@@ -46,6 +46,13 @@ ImpossibleDeadline is Shown {
   }
 }
 
+// Even the normal plan, which costs nothing, is over this budget.
+pub data NegativeBudget { budget: Int }
+
+NegativeBudget is Shown {
+  fn text(self) -> Text { "a budget of {@budget} is below zero" }
+}
+
 // Works out a project's whole curve. The tasks may be in any order.
 pub fn cost_curve(tasks: [Task], dependencies: [Dependency]) -> Curve fails InvalidProject {
   checked = Project(tasks, dependencies)
@@ -69,17 +76,26 @@ pub fn Curve.fastest_finish(self) -> Int { @bottleneck.length }
 
 // The least that it costs to finish by the deadline.
 pub fn Curve.cost_for_deadline(self, deadline: Int) -> Int fails ImpossibleDeadline {
-  if deadline < @fastest_finish() { fail ImpossibleDeadline { deadline, chain: @bottleneck } }
-  if deadline >= @normal_finish { return 0 }
-  @steps[@steps.partition_point(step => step.to > deadline)].cost_at(deadline)
+  @check_deadline(deadline)
+  @cost_at(deadline)
 }
 
 // The cheapest plan that finishes by the deadline.
 pub fn Curve.plan_for_deadline(self, deadline: Int) -> Plan fails ImpossibleDeadline {
-  if deadline < @fastest_finish() { fail ImpossibleDeadline { deadline, chain: @bottleneck } }
-  var durations = @history.changes(@normal_finish, deadline)
-  for at, task in @project.tasks { durations[at] += task.normal }
-  plans.with_durations(@project, durations)
+  @check_deadline(deadline)
+  @plan_at(deadline)
+}
+
+// The plan that finishes soonest within the budget. It spends no more than that finish needs.
+pub fn Curve.plan_for_budget(self, budget: Int) -> Plan fails NegativeBudget {
+  if budget < 0 { fail NegativeBudget { budget } }
+  var too_soon = @fastest_finish() - 1, affordable = @normal_finish
+  while too_soon + 1 < affordable {
+    middle = too_soon + 1 + (affordable - 1 - too_soon) / 2
+    if @cost_at(middle) <= budget { affordable = middle } else { too_soon = middle }
+  }
+
+  @plan_at(affordable)
 }
 
 // The tasks that one of this curve's steps hurries or relaxes, in the order that they were given.
@@ -90,4 +106,19 @@ pub fn Curve.changes(self, step: Step) -> List<Change> {
   }
 
   changes
+}
+
+fn Curve.check_deadline(self, deadline: Int) {
+  if deadline < @fastest_finish() { fail ImpossibleDeadline { deadline, chain: @bottleneck } }
+}
+
+fn Curve.cost_at(self, deadline: Int) -> Int {
+  if deadline >= @normal_finish { return 0 }
+  @steps[@steps.partition_point(step => step.to > deadline)].cost_at(deadline)
+}
+
+fn Curve.plan_at(self, deadline: Int) -> Plan {
+  var durations = @history.changes(@normal_finish, deadline)
+  for at, task in @project.tasks { durations[at] += task.normal }
+  plans.with_durations(@project, durations)
 }

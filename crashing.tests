@@ -33,6 +33,26 @@ test "a generous deadline gets the normal plan, and the most negative one is ref
   expect curve.plan_for_deadline(Int.min_value()) fails ImpossibleDeadline { .. }
 }
 
+test "a budget buys whole units, and what's left over isn't spent" {
+  curve = curve_of(bridge())
+  bought = [0, 1, 5, 6, 37, 38, Int.max_value()].map(budget => curve.plan_for_budget(budget))
+  expect bought.map(plan => (plan.finish, plan.cost))
+    == [(12, 0), (11, 1), (11, 1), (10, 6), (8, 18), (7, 38), (7, 38)]
+  expect curve.plan_for_budget(-1) fails NegativeBudget { budget: -1 }
+  expect "{NegativeBudget { budget: -1 }}" == "a budget of -1 is below zero"
+}
+
+test "the longest and the dearest projects don't overflow" {
+  most = Int.max_value()
+  long = curve_of(sample([(most, 0, 1)], []))
+  expect long.steps == [Step { from: most, to: 0, cost: 0, price: 1 }]
+  expect long.plan_for_budget(most).finish == 0 and long.plan_for_budget(0).finish == most
+
+  dear = curve_of(sample([(1, 0, most - 1), (1, 0, 1), (0, 0, most)], [(0, 2), (1, 2)]))
+  expect dear.steps == [Step { from: 1, to: 0, cost: 0, price: most }]
+  expect dear.plan_for_budget(most).finish == 0 and dear.plan_for_budget(most - 1).finish == 1
+}
+
 test "a parallel chain is paid for once it's as long" {
   curve = curve_of(sample([(10, 2, 3), (7, 4, 5)], []))
   expect [11, 10, 8, 7, 6, 4].map(deadline => curve.cost_for_deadline(deadline))
@@ -77,6 +97,19 @@ test "every deadline costs what trying all durations finds" (seed: Int, task_cou
         and given.full_speed_length(chain.tasks) == chain.length
         and chain.length > deadline
     }
+  }
+}
+
+test "every budget buys what trying all durations finds" (seed: Int, task_count: FewTasks) {
+  given = random_sample(seed, task_count, 3)
+  curve = curve_of(given)
+  outcomes = given.all_outcomes()
+  for budget in 0..=curve.cost_for_deadline(curve.fastest_finish()) + 1 {
+    plan = curve.plan_for_budget(budget)
+    expect_sound(given, plan)
+    affordable = outcomes.filter(outcome => outcome.cost <= budget)
+    expect affordable.map(outcome => (outcome.finish, outcome.cost)).min()
+      == (plan.finish, plan.cost)
   }
 }
 
