@@ -66,10 +66,19 @@ pub fn cost_curve(tasks: [Task], dependencies: [Dependency]) -> Curve fails Inva
     price = solver.buy_cheapest_time(edit history)
     step = Step { from, to: solver.finish(), cost, price }
     cost = step.cost_at(step.to)
-    steps.push(step)
+    add_step(edit steps, step)
   }
 
   Curve { normal_finish: normal.finish, steps, bottleneck, project: checked, history }
+}
+
+// Cuts of different weights can have the same price, and then they make one straight piece.
+fn add_step(edit steps: List<Step>, step: Step) {
+  if steps.last() is some(last) and last.price == step.price {
+    steps[steps.size - 1].to = step.to
+  } else {
+    steps.push(step)
+  }
 }
 
 pub fn Curve.fastest_finish(self) -> Int { @bottleneck.length }
@@ -80,7 +89,7 @@ pub fn Curve.cost_for_deadline(self, deadline: Int) -> Int fails ImpossibleDeadl
   @cost_at(deadline)
 }
 
-// The cheapest plan that finishes by the deadline.
+// The cheapest plan that finishes by the deadline. Of those, it's one that buys the least time.
 pub fn Curve.plan_for_deadline(self, deadline: Int) -> Plan fails ImpossibleDeadline {
   @check_deadline(deadline)
   @plan_at(deadline)

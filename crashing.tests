@@ -53,6 +53,13 @@ test "the longest and the dearest projects don't overflow" {
   expect dear.plan_for_budget(most).finish == 0 and dear.plan_for_budget(most - 1).finish == 1
 }
 
+test "a free task is only hurried when that helps" {
+  curve = curve_of(sample([(10, 2, 3), (7, 1, 0)], []))
+  expect curve.steps == [Step { from: 10, to: 2, cost: 0, price: 3 }]
+  expect curve.plan_for_deadline(8).durations == [8, 7]
+  expect curve.plan_for_deadline(5).durations == [5, 5]
+}
+
 test "a parallel chain is paid for once it's as long" {
   curve = curve_of(sample([(10, 2, 3), (7, 4, 5)], []))
   expect [11, 10, 8, 7, 6, 4].map(deadline => curve.cost_for_deadline(deadline))
@@ -89,7 +96,8 @@ test "every deadline costs what trying all durations finds" (seed: Int, task_cou
     if best_by(outcomes, deadline) is some(best) {
       plan = curve.plan_for_deadline(deadline)
       expect_sound(given, plan)
-      expect plan.finish <= deadline and plan.cost == best.cost
+      expect plan.finish == min(deadline, curve.normal_finish) and plan.cost == best.cost
+      expect given.outcome(plan.durations).time_bought == best.time_bought
       expect curve.cost_for_deadline(deadline) == best.cost
     } else {
       expect curve.cost_for_deadline(deadline) fails ImpossibleDeadline { .. }

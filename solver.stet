@@ -5,6 +5,7 @@ import ./history { History, Move }
 import ./network { Arc, Network, sink, source, unlimited }
 import ./plans { Plan }
 import ./project { Project }
+import ./weights { price_in, weight_of }
 
 pub type Solver { project: read Project, network: Network }
 
@@ -23,7 +24,7 @@ fn arcs_of(project: Project) -> List<Arc> {
   var arcs = List<Arc>()
   for at, task in project.tasks {
     (from, to) = (start_node(at), end_node(at))
-    arcs.push(Arc { from, to, length: task.normal, capacity: task.price })
+    arcs.push(Arc { from, to, length: task.normal, capacity: weight_of(task.price) })
     arcs.push(Arc { from, to, length: task.shortest, capacity: unlimited })
   }
 
@@ -46,14 +47,14 @@ fn in_order(from: Int, to: Int) -> Arc { Arc { from, to, length: 0, capacity: un
 
 pub fn Solver.finish(self) -> Int { @network.times[sink] }
 
-// Buys all the time that's on offer at the lowest price for a unit, and returns that price. The
+// Buys all the time that's on offer at the lowest weight for a unit, and returns its price. The
 // project mustn't be at its fastest finish yet.
 pub fn Solver.buy_cheapest_time(edit self, edit history: History) -> Int {
   @network.fill_cheapest_cut()
   from = @finish()
   moved = @network.shorten()
   @record_moves(from, moved, edit history)
-  Int(@network.total_flow)
+  price_in(@network.total_flow)
 }
 
 // The time between a task's two nodes, which is more than its normal duration if it has some to
