@@ -75,18 +75,21 @@ pub fn Network.fill_cheapest_cut(edit self) {
   while @levels() is some(levels) { @fill_shortest_paths(levels) }
 }
 
-// The number of open edges from the source to each node that's nearer than the sink. It's none if
-// the sink can't be reached.
+// The number of open edges from each node to the sink, for those that are nearer than the source.
+// It's none if the source can't reach the sink.
+//
+// The search starts at the sink because tasks start as early as they can. So open edges lead from
+// the source to nearly every node, but only the longest chains lead on to the sink.
 fn Network.levels(self) -> List<Int>? {
-  var levels = List.filled(@times.size, unreached), queue: List<Int> = [source], done = 0
-  levels[source] = 0
+  var levels = List.filled(@times.size, unreached), queue: List<Int> = [sink], done = 0
+  levels[sink] = 0
   while done < queue.size {
     node = queue[done]
     done += 1
     for edge in @edges[@first_edge[node]..@first_edge[node + 1]] {
-      if @is_open(node, edge) and levels[edge.to] == unreached {
+      if @slack(node, edge) == 0 and levels[edge.to] == unreached and @edges[edge.twin].room > 0 {
         levels[edge.to] = levels[node] + 1
-        if edge.to == sink { return levels }
+        if edge.to == source { return levels }
         queue.push(edge.to)
       }
     }
@@ -95,7 +98,7 @@ fn Network.levels(self) -> List<Int>? {
   none
 }
 
-// Adds flow until every path to the sink that climbs one level at a time has a full edge.
+// Adds flow until every path to the sink that descends one level at a time has a full edge.
 fn Network.fill_shortest_paths(edit self, levels: [Int]) {
   var next_edge = copy @first_edge, path = List<Int>()
   loop {
@@ -107,7 +110,7 @@ fn Network.fill_shortest_paths(edit self, levels: [Int]) {
       // This is a dead end, so the edge that led here is never tried again.
       last = path.pop() else return
       next_edge[@edges[@edges[last].twin].to] += 1
-    } else if @is_open(node, @edges[at]) and levels[@edges[at].to] == levels[node] + 1 {
+    } else if levels[@edges[at].to] == levels[node] - 1 and @is_open(node, @edges[at]) {
       path.push(at)
     } else {
       next_edge[node] += 1
@@ -136,14 +139,22 @@ fn Network.fill_path(edit self, path: [Int]) -> Int {
 // least total slack on a path from the source, which Dijkstra's algorithm finds.
 pub fn Network.shorten(edit self) -> List<Int> {
   var moved = List.filled(@times.size, @times[sink]), stopping = Heap<(Int, Int)>()
+  var stopped = List<Int>()  // Nodes that stop at the current distance skip the heap.
   moved[source] = 0
   stopping.push((0, source), stops_sooner)
-  while stopping.pop(stops_sooner) is some((distance, node)) and distance < moved[sink] {
-    if distance > moved[node] { continue }
-    for edge in @edges[@first_edge[node]..@first_edge[node + 1]] {
-      if edge.room > 0 and @slack(node, edge) < moved[edge.to] - distance {
-        moved[edge.to] = distance + @slack(node, edge)
-        stopping.push((moved[edge.to], edge.to), stops_sooner)
+  while stopping.pop(stops_sooner) is some((distance, first)) and distance < moved[sink] {
+    if distance == moved[first] { stopped.push(first) }
+    while stopped.pop() is some(node) {
+      for edge in @edges[@first_edge[node]..@first_edge[node + 1]] {
+        slack = @slack(node, edge)
+        if (edge.room > 0) & (slack < min(moved[edge.to], moved[sink]) - distance) {
+          moved[edge.to] = distance + slack
+          if slack == 0 {
+            stopped.push(edge.to)
+          } else {
+            stopping.push((distance + slack, edge.to), stops_sooner)
+          }
+        }
       }
     }
   }

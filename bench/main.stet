@@ -1,0 +1,34 @@
+// Times the whole curve on large projects of several shapes.
+
+import crashing { Dependency, Task }
+import random
+
+// Each task waits for `links` others, picked from the `reach` tasks before it.
+fn measure(name: Str, task_count: Size, links: Size, reach: Size, longest: Size) {
+  var rng = random.new(1), tasks = List<Task>(), dependencies = List<Dependency>()
+  for then in 0..task_count {
+    normal = 1 + rng.below(longest)
+    tasks.push(Task { normal, shortest: rng.below(normal + 1), price: 1 + rng.below(1000) })
+    for _ in 0..min(links, then) {
+      dependencies.push(Dependency { first: then - 1 - rng.below(min(reach, then)), then })
+    }
+  }
+
+  start = Clock.monotonic()
+  curve = crashing.cost_curve(tasks, dependencies)
+  solved = Clock.monotonic()
+  plan = curve.plan_for_deadline(curve.fastest_finish())
+  planned = Clock.monotonic()
+  size = "{task_count} tasks, {curve.steps.size} steps, up to a cost of {plan.cost}"
+  Console.print("{name}: {size}. Curve in {solved - start}, plan in {planned - solved}")
+  _ = Stdout.flush()
+}
+
+fn main() {
+  measure("in days", 1000, links: 3, reach: 100, longest: 30)
+  measure("in days", 10_000, links: 3, reach: 1000, longest: 30)
+  measure("in seconds", 10_000, links: 3, reach: 1000, longest: 1_000_000)
+  measure("long and narrow", 10_000, links: 3, reach: 20, longest: 30)
+  measure("one chain", 10_000, links: 1, reach: 1, longest: 30)
+  measure("side by side", 10_000, links: 0, reach: 0, longest: 1_000_000)
+}
