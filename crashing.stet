@@ -3,9 +3,11 @@
 
 pub module
 
+import ./checks
 import ./history { History }
 import ./plans
 import ./project { Project }
+import ./rules { is_feasible, true_cost }
 import ./solver { Solver }
 
 pub type Task = project.Task
@@ -55,6 +57,10 @@ NegativeBudget is Shown {
 
 // Works out a project's whole curve. The tasks may be in any order.
 pub fn cost_curve(tasks: [Task], dependencies: [Dependency]) -> Curve fails InvalidProject {
+  claim if succeeds {
+    result.project.tasks == tasks and result.project.dependencies == dependencies
+  }
+
   checked = Project(tasks, dependencies)
   normal = plans.at_normal_speed(checked)
   bottleneck = plans.longest_chain_at_full_speed(checked)
@@ -91,6 +97,11 @@ pub fn Curve.cost_for_deadline(self, deadline: Int) -> Int fails ImpossibleDeadl
 
 // The cheapest plan that finishes by the deadline. Of those, it's one that buys the least time.
 pub fn Curve.plan_for_deadline(self, deadline: Int) -> Plan fails ImpossibleDeadline {
+  claim fails == (deadline < @fastest_finish())
+  claim if succeeds { is_feasible(@project, result) and result.finish <= deadline }
+  claim if succeeds { result.cost == true_cost(@project, result.durations) }
+  claim if succeeds { result.cost == @cost_for_deadline(deadline) }
+
   @check_deadline(deadline)
   @plan_at(deadline)
 }
@@ -129,5 +140,9 @@ fn Curve.cost_at(self, deadline: Int) -> Int {
 fn Curve.plan_at(self, deadline: Int) -> Plan {
   var durations = @history.changes(@normal_finish, deadline)
   for at, task in @project.tasks { durations[at] += task.normal }
-  plans.with_durations(@project, durations)
+  plan = plans.with_durations(@project, durations)
+  if not checks.is_feasible(@project, plan) { panic("a plan can't be carried out") }
+  if plan.finish != min(deadline, @normal_finish) { panic("a plan has the wrong finish") }
+  if plan.cost != @cost_at(deadline) { panic("a plan doesn't cost what the curve says") }
+  plan
 }

@@ -1,6 +1,7 @@
 // Works out when a project's tasks run and what they cost, once their durations have been chosen.
 
 import ./project { Project }
+import ./rules { true_cost }
 
 // How long each task takes and when it starts, by its position in the project. Time starts at 0,
 // and `finish` is when the last task ends.
@@ -15,6 +16,9 @@ pub fn at_normal_speed(project: Project) -> Plan {
 
 // Starts each task as early as its dependencies allow.
 pub fn with_durations(project: Project, take durations: List<Int>) -> Plan {
+  require durations.size == project.tasks.size
+  claim result.durations == old durations and result.cost == true_cost(project, result.durations)
+
   var starts = List.filled(durations.size, 0), finish = 0
   for task in project.order {
     for earlier in project.waits_for.successors(task) {
@@ -29,6 +33,9 @@ pub fn with_durations(project: Project, take durations: List<Int>) -> Plan {
 }
 
 fn cost_of(project: Project, durations: [Int]) -> Int {
+  require durations.size == project.tasks.size
+  claim result == true_cost(project, durations)
+
   var cost = 0
   for at, task in project.tasks { cost += task.price * (task.normal - durations[at]) }
   cost

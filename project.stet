@@ -42,8 +42,16 @@ pub type Project {
   pub readonly waits_for: graph.Graph,
   pub readonly order: List<u32>,  // Each task comes after all those that it waits for.
 }
+  claim every task in @tasks { 0 <= task.shortest <= task.normal and task.price >= 0 }
+  claim every link in @dependencies {
+    0 <= link.first < @tasks.size and 0 <= link.then < @tasks.size
+  }
 
 pub fn Project.new(tasks: [Task], dependencies: [Dependency]) -> Project fails InvalidProject {
+  claim if succeeds {
+    result.tasks == tasks and result.dependencies == dependencies
+  }
+
   check_tasks(tasks)
   check_dependencies(dependencies, tasks.size)
 
