@@ -21,3 +21,15 @@ test "a plan is refused for any one fault" {
 
   expect not is_feasible(three_tasks(), faulty)
 }
+
+test "a chain has to follow the dependencies, and state its own length" {
+  expect is_full_speed_chain(three_tasks(), Chain { tasks: [0, 1], length: 3 })
+  faulty = each(
+    Chain { tasks: [0, 1], length: 4 },
+    Chain { tasks: [1, 0], length: 3 },
+    Chain { tasks: [0, 2], length: 4 },
+    Chain { tasks: [3], length: 0 },
+  )
+
+  expect not is_full_speed_chain(three_tasks(), faulty)
+}

@@ -7,7 +7,7 @@ import ./checks
 import ./history { History }
 import ./plans
 import ./project { Project }
-import ./rules { is_feasible, true_cost }
+import ./rules { is_feasible, is_full_speed_chain, nothing_finishes_before, true_cost }
 import ./solver { Solver }
 
 pub type Task = project.Task
@@ -38,6 +38,8 @@ pub type Curve {
   project: Project,
   history: History,
 }
+  claim is_full_speed_chain(@project, @bottleneck)
+  claim nothing_finishes_before(@project, @bottleneck.length)
 
 // The chain takes longer than the deadline, even with each of its tasks at its shortest duration.
 pub data ImpossibleDeadline { deadline: Int, chain: Chain }
@@ -64,6 +66,7 @@ pub fn cost_curve(tasks: [Task], dependencies: [Dependency]) -> Curve fails Inva
   checked = Project(tasks, dependencies)
   normal = plans.at_normal_speed(checked)
   bottleneck = plans.longest_chain_at_full_speed(checked)
+  if not checks.is_full_speed_chain(checked, bottleneck) { panic("the longest chain isn't one") }
 
   var solver = Solver(checked, normal), history = History(tasks.size)
   var steps = List<Step>(), cost = 0
@@ -91,6 +94,9 @@ pub fn Curve.fastest_finish(self) -> Int { @bottleneck.length }
 
 // The least that it costs to finish by the deadline.
 pub fn Curve.cost_for_deadline(self, deadline: Int) -> Int fails ImpossibleDeadline {
+  claim fails == (deadline < @fastest_finish())
+  claim if fails ImpossibleDeadline(refusal) { @justifies(refusal, deadline) }
+
   @check_deadline(deadline)
   @cost_at(deadline)
 }
@@ -98,6 +104,7 @@ pub fn Curve.cost_for_deadline(self, deadline: Int) -> Int fails ImpossibleDeadl
 // The cheapest plan that finishes by the deadline. Of those, it's one that buys the least time.
 pub fn Curve.plan_for_deadline(self, deadline: Int) -> Plan fails ImpossibleDeadline {
   claim fails == (deadline < @fastest_finish())
+  claim if fails ImpossibleDeadline(refusal) { @justifies(refusal, deadline) }
   claim if succeeds { is_feasible(@project, result) and result.finish <= deadline }
   claim if succeeds { result.cost == true_cost(@project, result.durations) }
   claim if succeeds { result.cost == @cost_for_deadline(deadline) }
@@ -145,4 +152,11 @@ fn Curve.plan_at(self, deadline: Int) -> Plan {
   if plan.finish != min(deadline, @normal_finish) { panic("a plan has the wrong finish") }
   if plan.cost != @cost_at(deadline) { panic("a plan doesn't cost what the curve says") }
   plan
+}
+
+// Whether a refusal shows a real chain that's too long, and no plan at all meets the deadline.
+spec fn Curve.justifies(self, refusal: ImpossibleDeadline, deadline: Int) -> Bool {
+  is_full_speed_chain(@project, refusal.chain)
+    and refusal.chain.length > deadline
+    and nothing_finishes_before(@project, deadline + 1)
 }

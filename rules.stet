@@ -1,6 +1,6 @@
 // The spec's terms, as the package's claims use them. Nothing here is compiled.
 
-import ./plans { Plan }
+import ./plans { Chain, Plan }
 import ./project { Project }
 
 // Whether a plan can be carried out: each duration is within its task's limits, each task runs
@@ -25,4 +25,26 @@ pub spec fn true_cost(project: Project, durations: [Int]) -> Int {
 
   tasks = project.tasks
   range_list(0, tasks.size).sum(at => tasks[at].price * (tasks[at].normal - durations[at]))
+}
+
+// Whether each of a chain's tasks waits for the one before it, and the chain's length is the sum of
+// their shortest durations.
+pub spec fn is_full_speed_chain(project: Project, chain: Chain) -> Bool {
+  are_linked(project, chain.tasks) and chain.length == full_speed_length(project, chain.tasks)
+}
+
+pub spec fn are_linked(project: Project, tasks: [Int]) -> Bool {
+  (every task in tasks { 0 <= task < project.tasks.size }) and every at in 1..tasks.size {
+    any link in project.dependencies { link.first == tasks[at - 1] and link.then == tasks[at] }
+  }
+}
+
+pub spec fn full_speed_length(project: Project, tasks: [Int]) -> Int {
+  tasks.sum(task => project.tasks.get(task)?.shortest else 0)
+}
+
+pub spec fn nothing_finishes_before(project: Project, finish: Int) -> Bool {
+  every plan: Plan {
+    if is_feasible(project, plan) { plan.finish >= finish }
+  }
 }
