@@ -9,18 +9,14 @@ import ./plans
 import ./project { Project }
 import ./rules { is_feasible, is_full_speed_chain, nothing_finishes_before, true_cost }
 import ./solver { Solver }
+import ./step as curve_step
 
 pub type Task = project.Task
 pub type Dependency = project.Dependency
 pub type InvalidProject = project.InvalidProject
+pub type Step = curve_step.Step
 pub type Plan = plans.Plan
 pub type Chain = plans.Chain
-
-// One straight piece of a cost curve. Finishing at `from` costs `cost`, and each unit sooner, down
-// to `to`, costs `price` more.
-pub data Step { from: Int, to: Int, cost: Int, price: Int }
-
-fn Step.cost_at(self, finish: Int) -> Int { @cost + @price * (@from - finish) }
 
 // How much a task's duration changes. It's negative if the task is hurried, and positive if an
 // earlier speedup is undone.
@@ -69,12 +65,10 @@ pub fn cost_curve(tasks: [Task], dependencies: [Dependency]) -> Curve fails Inva
   if not checks.is_full_speed_chain(checked, bottleneck) { panic("the longest chain isn't one") }
 
   var solver = Solver(checked, normal), history = History(tasks.size)
-  var steps = List<Step>(), cost = 0
+  var steps = List<Step>()
   while solver.finish() > bottleneck.length {
-    from = solver.finish()
-    price = solver.buy_cheapest_time(edit history)
-    step = Step { from, to: solver.finish(), cost, price }
-    cost = step.cost_at(step.to)
+    certificate = solver.buy_cheapest_time(edit history)
+    step = certificate.step_to(checked, solver.finish()) else panic("a step isn't the cheapest")
     add_step(edit steps, step)
   }
 

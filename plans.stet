@@ -32,7 +32,7 @@ pub fn with_durations(project: Project, take durations: List<Int>) -> Plan {
   Plan { durations, starts, finish, cost }
 }
 
-fn cost_of(project: Project, durations: [Int]) -> Int {
+pub fn cost_of(project: Project, durations: [Int]) -> Int {
   require durations.size == project.tasks.size
   claim result == true_cost(project, durations)
 

@@ -1,11 +1,12 @@
 // Takes a project from its normal finish to its fastest, by buying the cheapest cut across its
 // longest chains again and again. This is the method of Fulkerson and Kelley.
 
+import ./certificate { Certificate }
 import ./history { History, Move }
 import ./network { Arc, Network, sink, source, unlimited }
 import ./plans { Plan }
 import ./project { Project }
-import ./weights { price_in, weight_of }
+import ./weights { weight_of }
 
 pub type Solver { project: read Project, network: Network }
 
@@ -19,7 +20,8 @@ pub fn Solver.new(project: Project, normal: Plan) -> Solver {
 }
 
 // A task has two arcs side by side: its normal duration, which can be bought down, and its
-// shortest, which can't.
+// shortest, which can't. The tasks' arcs come first and then the dependencies', which is how
+// `certificate` finds them.
 fn arcs_of(project: Project) -> List<Arc> {
   var arcs = List<Arc>()
   for at, task in project.tasks {
@@ -47,14 +49,31 @@ fn in_order(from: Int, to: Int) -> Arc { Arc { from, to, length: 0, capacity: un
 
 pub fn Solver.finish(self) -> Int { @network.times[sink] }
 
-// Buys all the time that's on offer at the lowest weight for a unit, and returns its price. The
-// project mustn't be at its fastest finish yet.
-pub fn Solver.buy_cheapest_time(edit self, edit history: History) -> Int {
+// Buys all the time that's on offer at the lowest weight for a unit, and returns the evidence that
+// it was the lowest. The project mustn't be at its fastest finish yet.
+pub fn Solver.buy_cheapest_time(edit self, edit history: History) -> Certificate {
   @network.fill_cheapest_cut()
-  from = @finish()
+  certificate = @certificate()
   moved = @network.shorten()
-  @record_moves(from, moved, edit history)
-  price_in(@network.total_flow)
+  @record_moves(certificate.finish, moved, edit history)
+  certificate
+}
+
+fn Solver.certificate(self) -> Certificate {
+  count = @project.tasks.size
+  Certificate {
+    durations: List.filled_by(count, task => min(@span(task), @project.tasks[task].normal)),
+    starts: List.filled_by(count, task => @network.times[start_node(task)]),
+    finish: @finish(),
+    task_flows: List.filled_by(
+      count,
+      task => @network.flow(2 * task) + @network.flow(2 * task + 1),
+    ),
+    dependency_flows: List.filled_by(
+      @project.dependencies.size,
+      at => @network.flow(2 * count + at),
+    ),
+  }
 }
 
 // The time between a task's two nodes, which is more than its normal duration if it has some to

@@ -1,0 +1,75 @@
+// Checks that no plan is cheaper than a step of the curve says, by linear programming duality.
+//
+// Think of flow as a fee for each unit of time, charged along a chain from the project's start to
+// its finish. Suppose that only the longest chains are charged, and that each task's duration is
+// the best one for its fee: normal if the fee is below the task's weight, and shortest if it's
+// above. Then no task gains by changing its duration. A plan that finishes a unit sooner saves the
+// whole fee, so it has to spend at least that much on hurrying.
+
+import ./plans
+import ./project { Project }
+import ./step { Step }
+import ./weights { money_weight, price_in, weight_of }
+
+// A schedule, and the flow through each task and along each dependency. If a task has more flow
+// than its dependencies bring or take away, the rest comes from the start or goes to the finish.
+pub data Certificate {
+  durations: List<Int>,
+  starts: List<Int>,
+  finish: Int,
+  task_flows: List<i128>,
+  dependency_flows: List<i128>,
+}
+
+// The step from the certificate's finish down to `to`, or none if the certificate doesn't show that
+// the step is the cheapest way there.
+pub fn Certificate.step_to(self, project: Project, to: Int) -> Step? {
+  weight = try @total_flow(project)
+  price = price_in(weight)
+
+  // The rest of the weight is the time that each unit of the step buys. If the total went below
+  // zero, it would be borrowing from the money.
+  bought = time_bought(project, @durations)
+  if bought < 0 or bought + (weight - money_weight * price) * (@finish - to) < 0 { return none }
+  Step { from: @finish, to, cost: plans.cost_of(project, @durations), price }
+}
+
+// The flow that reaches the finish, or none if the flow and the schedule don't suit each other.
+fn Certificate.total_flow(self, project: Project) -> i128? {
+  count = project.tasks.size
+  if @durations.size != count or @starts.size != count or @task_flows.size != count { return none }
+  if @dependency_flows.size != project.dependencies.size { return none }
+
+  var inflows = List.filled(count, i128(0)), outflows = List.filled(count, i128(0))
+  for at, link in project.dependencies {
+    flow = @dependency_flows[at]
+    if flow == 0 { continue }
+    if flow < 0 or @starts[link.first] + @durations[link.first] != @starts[link.then] {
+      return none
+    }
+
+    outflows[link.first] += flow
+    inflows[link.then] += flow
+  }
+
+  var total: i128 = 0
+  for at, task in project.tasks {
+    (flow, start, duration) = (@task_flows[at], @starts[at], @durations[at])
+    if flow < inflows[at] or flow < outflows[at] { return none }
+    if flow > inflows[at] and start != 0 { return none }
+    if flow > outflows[at] and start + duration != @finish { return none }
+    if flow < weight_of(task.price) and duration != task.normal { return none }
+    if flow > weight_of(task.price) and duration != task.shortest { return none }
+    total += flow - outflows[at]
+  }
+
+  total
+}
+
+fn time_bought(project: Project, durations: [Int]) -> Int {
+  require durations.size == project.tasks.size
+
+  var total = 0
+  for at, task in project.tasks { total += task.normal - durations[at] }
+  total
+}

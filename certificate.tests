@@ -1,0 +1,57 @@
+import ./model { sample }
+
+// Task 1 waits for task 0, which is the cheaper to hurry. Task 2 runs beside them, with time to
+// spare.
+fn three_tasks() -> Project {
+  given = sample([(4, 1, 2), (3, 1, 5), (5, 2, 1)], [(0, 1)])
+  Project(given.tasks, given.dependencies)
+}
+
+fn honest() -> Certificate {
+  Certificate {
+    durations: [3, 3, 5],
+    starts: [0, 3, 0],
+    finish: 6,
+    task_flows: [weight_of(2), weight_of(2), 0],
+    dependency_flows: [weight_of(2)],
+  }
+}
+
+test "an honest certificate gives the step's cost and price" {
+  expect honest().step_to(three_tasks(), 5) == Step { from: 6, to: 5, cost: 2, price: 2 }
+}
+
+test "a certificate is refused for any one fault" {
+  (low, high) = (weight_of(2), weight_of(5))
+  faulty = each(
+    // The dearer task was hurried, which no flow can excuse.
+    Certificate { ..honest(), durations: [4, 2, 5], starts: [0, 4, 0] },
+    // The price is too high for the task that's half hurried.
+    Certificate { ..honest(), task_flows: [high, high, 0], dependency_flows: [high] },
+    // A chain that isn't the longest is charged.
+    Certificate { ..honest(), task_flows: [low, low, 1] },
+    Certificate { ..honest(), starts: [0, 4, 0], finish: 7 },
+    // Flow appears from nowhere, vanishes or runs backward.
+    Certificate { ..honest(), task_flows: [low, high, 0] },
+    Certificate { ..honest(), task_flows: [low, 0, 0] },
+    Certificate { ..honest(), dependency_flows: [-1] },
+    // A list is the wrong size.
+    Certificate { ..honest(), starts: [] },
+    Certificate { ..honest(), dependency_flows: [] },
+  )
+
+  expect faulty.step_to(three_tasks(), 5) is none
+}
+
+test "a flow that falls short of a price can't be rounded up to it" {
+  flow = money_weight * 2 - 1
+  certificate = Certificate {
+    durations: [4, 3, 5],
+    starts: [0, 4, 0],
+    finish: 7,
+    task_flows: [flow, flow, 0],
+    dependency_flows: [flow],
+  }
+
+  expect certificate.step_to(three_tasks(), 6) is none
+}
