@@ -6,8 +6,11 @@
 // above. Then no task gains by changing its duration. A plan that finishes a unit sooner saves the
 // whole fee, so it has to spend at least that much on hurrying.
 
-import ./plans
+part proofs/certificate
+
+import ./plans { Plan }
 import ./project { Project }
+import ./rules { is_feasible, nothing_is_below, nothing_is_cheaper, true_cost }
 import ./step { Step }
 import ./weights { money_weight, price_in, weight_of }
 
@@ -24,6 +27,8 @@ pub data Certificate {
 // The step from the certificate's finish down to `to`, or none if the certificate doesn't show that
 // the step is the cheapest way there.
 pub fn Certificate.step_to(self, project: Project, to: Int) -> Step? {
+  claim if result is some(step) { nothing_is_below(project, step) }
+
   weight = try @total_flow(project)
   price = price_in(weight)
 
@@ -31,17 +36,28 @@ pub fn Certificate.step_to(self, project: Project, to: Int) -> Step? {
   // zero, it would be borrowing from the money.
   bought = time_bought(project, @durations)
   if bought < 0 or bought + (weight - money_weight * price) * (@finish - to) < 0 { return none }
-  Step { from: @finish, to, cost: plans.cost_of(project, @durations), price }
+
+  step = Step { from: @finish, to, cost: plans.cost_of(project, @durations), price }
+  proof bounds_step(project, self, weight, step)
+  step
 }
 
 // The flow that reaches the finish, or none if the flow and the schedule don't suit each other.
 fn Certificate.total_flow(self, project: Project) -> i128? {
+  claim if result is some(total) { @is_sound(project, total) and total >= 0 }
+
   count = project.tasks.size
   if @durations.size != count or @starts.size != count or @task_flows.size != count { return none }
   if @dependency_flows.size != project.dependencies.size { return none }
 
   var inflows = List.filled(count, i128(0)), outflows = List.filled(count, i128(0))
   for at, link in project.dependencies {
+    invariant every done in 0..at { @suits_dependency(project, done) }
+    invariant every task in 0..count {
+      inflows[task] == flow_at(thens(project), @dependency_flows, at, task)
+        and outflows[task] == flow_at(firsts(project), @dependency_flows, at, task)
+    }
+
     flow = @dependency_flows[at]
     if flow == 0 { continue }
     if flow < 0 or @starts[link.first] + @durations[link.first] != @starts[link.then] {
@@ -54,6 +70,9 @@ fn Certificate.total_flow(self, project: Project) -> i128? {
 
   var total: i128 = 0
   for at, task in project.tasks {
+    invariant every done in 0..at { @suits_task(project, done) }
+    invariant total == range_list(0, at).sum(done => @task_flows[done] - @outflow(project, done))
+
     (flow, start, duration) = (@task_flows[at], @starts[at], @durations[at])
     if flow < inflows[at] or flow < outflows[at] { return none }
     if flow > inflows[at] and start != 0 { return none }
@@ -68,6 +87,7 @@ fn Certificate.total_flow(self, project: Project) -> i128? {
 
 fn time_bought(project: Project, durations: [Int]) -> Int {
   require durations.size == project.tasks.size
+  claim result == true_time_bought(project, durations)
 
   var total = 0
   for at, task in project.tasks { total += task.normal - durations[at] }

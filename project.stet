@@ -43,6 +43,7 @@ pub type Project {
   pub readonly order: List<u32>,  // Each task comes after all those that it waits for.
 }
   claim every task in @tasks { 0 <= task.shortest <= task.normal and task.price >= 0 }
+  claim @tasks.sum(task => task.normal) <= Int.max_value()
   claim every link in @dependencies {
     0 <= link.first < @tasks.size and 0 <= link.then < @tasks.size
   }

@@ -2,6 +2,7 @@
 
 import ./plans { Chain, Plan }
 import ./project { Project }
+import ./step { Step }
 
 // Whether a plan can be carried out: each duration is within its task's limits, each task runs
 // between time 0 and the plan's finish, and none starts before those that it waits for have ended.
@@ -46,5 +47,20 @@ pub spec fn full_speed_length(project: Project, tasks: [Int]) -> Int {
 pub spec fn nothing_finishes_before(project: Project, finish: Int) -> Bool {
   every plan: Plan {
     if is_feasible(project, plan) { plan.finish >= finish }
+  }
+}
+
+// Whether every plan that meets the deadline costs at least this much.
+pub spec fn nothing_is_cheaper(project: Project, deadline: Int, cost: Int) -> Bool {
+  every plan: Plan {
+    if is_feasible(project, plan) and plan.finish <= deadline {
+      true_cost(project, plan.durations) >= cost
+    }
+  }
+}
+
+pub spec fn nothing_is_below(project: Project, step: Step) -> Bool {
+  every deadline in step.to..=step.from {
+    nothing_is_cheaper(project, deadline, step.cost + step.price * (step.from - deadline))
   }
 }

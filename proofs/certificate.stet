@@ -1,0 +1,250 @@
+// Why a certificate that passes the check rules out every cheaper plan.
+
+part of certificate
+
+spec fn true_time_bought(project: Project, durations: [Int]) -> Int {
+  require durations.size == project.tasks.size
+
+  range_list(0, project.tasks.size).sum(at => project.tasks[at].normal - durations[at])
+}
+
+spec fn true_weight(project: Project, durations: [Int]) -> Int {
+  require durations.size == project.tasks.size
+
+  money_weight * true_cost(project, durations) + true_time_bought(project, durations)
+}
+
+// The flow on those of the first `count` dependencies that have `task` at one end, where `ends` has
+// the task at that end of each.
+spec fn flow_at(ends: [Int], flows: [i128], count: Int, task: Int) -> Int {
+  if not (0 < count <= min(ends.size, flows.size)) { return 0 }
+  flow_at(ends, flows, count - 1, task) + if ends[count - 1] == task { flows[count - 1] } else { 0 }
+}
+
+spec fn firsts(project: Project) -> [Int] { project.dependencies.map(link => link.first) }
+spec fn thens(project: Project) -> [Int] { project.dependencies.map(link => link.then) }
+
+spec fn Certificate.inflow(self, project: Project, task: Int) -> Int {
+  flow_at(thens(project), @dependency_flows, project.dependencies.size, task)
+}
+
+spec fn Certificate.outflow(self, project: Project, task: Int) -> Int {
+  flow_at(firsts(project), @dependency_flows, project.dependencies.size, task)
+}
+
+spec fn Certificate.has_sizes_of(self, project: Project) -> Bool {
+  @durations.size == project.tasks.size
+    and @starts.size == project.tasks.size
+    and @task_flows.size == project.tasks.size
+    and @dependency_flows.size == project.dependencies.size
+}
+
+spec fn Certificate.suits_dependency(self, project: Project, at: Int) -> Bool {
+  require @has_sizes_of(project), 0 <= at < project.dependencies.size
+
+  (link, flow) = (project.dependencies[at], @dependency_flows[at])
+  flow == 0 or (flow > 0 and @starts[link.first] + @durations[link.first] == @starts[link.then])
+}
+
+spec fn Certificate.suits_task(self, project: Project, at: Int) -> Bool {
+  require @has_sizes_of(project), 0 <= at < project.tasks.size
+
+  (task, flow) = (project.tasks[at], @task_flows[at])
+  (inflow, outflow) = (@inflow(project, at), @outflow(project, at))
+  (flow == inflow or (flow > inflow and @starts[at] == 0))
+    and (flow == outflow or (flow > outflow and @starts[at] + @durations[at] == @finish))
+    and (flow >= money_weight * task.price + 1 or @durations[at] == task.normal)
+    and (flow <= money_weight * task.price + 1 or @durations[at] == task.shortest)
+}
+
+spec fn Certificate.is_sound(self, project: Project, total: Int) -> Bool {
+  @has_sizes_of(project)
+    and (every at in 0..project.dependencies.size { @suits_dependency(project, at) })
+    and (every at in 0..project.tasks.size { @suits_task(project, at) })
+    and total
+      == range_list(0, project.tasks.size).sum(at => @task_flows[at] - @outflow(project, at))
+}
+
+// Flows times their tasks' values add up to the same, whether by task or by dependency.
+proof fn regroup(ends: [Int], flows: [i128], count: Int, values: [Int]) {
+  require 0 <= count <= ends.size, ends.size == flows.size
+  require every end in ends { 0 <= end < values.size }
+  claim by_task(ends, flows, count, values.size, values)
+    == range_list(0, count).sum(at => flows[at] * values[ends[at]])
+
+  if count > 0 {
+    regroup(ends, flows, count - 1, values)
+    sum_differs_at(
+      range_list(0, values.size),
+      ends[count - 1],
+      task => flow_at(ends, flows, count, task) * values[task],
+      task => flow_at(ends, flows, count - 1, task) * values[task],
+    )
+  }
+}
+
+spec fn by_task(ends: [Int], flows: [i128], count: Int, task_count: Int, values: [Int]) -> Int {
+  require 0 <= task_count <= values.size
+
+  range_list(0, task_count).sum(task => flow_at(ends, flows, count, task) * values[task])
+}
+
+// Whether these lists say how much sooner each task starts and ends in the other plan.
+spec fn are_gains(
+  project: Project,
+  ours: Certificate,
+  other: Plan,
+  starts: [Int],
+  ends: [Int],
+) -> Bool {
+  ours.has_sizes_of(project)
+    and is_feasible(project, other)
+    and starts.size == project.tasks.size
+    and ends.size == project.tasks.size
+    and every at in 0..project.tasks.size {
+      starts[at] == ours.starts[at] - other.starts[at]
+        and ends[at] == starts[at] + ours.durations[at] - other.durations[at]
+    }
+}
+
+proof fn bounds_step(project: Project, ours: Certificate, total: i128, step: Step) {
+  require ours.is_sound(project, total), total >= 0
+  require step.from == ours.finish, step.cost == true_cost(project, ours.durations)
+
+  spec bought = true_time_bought(project, ours.durations)
+  spec time_per_unit = total - money_weight * step.price
+
+  require bought >= 0, bought + time_per_unit * (step.from - step.to) >= 0
+
+  claim nothing_is_below(project, step)
+
+  prove every deadline in step.to..=step.from {
+    nothing_is_cheaper(project, deadline, step.cost + step.price * (step.from - deadline))
+  } by {
+    stays_nonnegative(bought, time_per_unit, step.from - deadline, step.from - step.to)
+    bounds_cost(project, ours, total, deadline, step.cost + step.price * (step.from - deadline))
+  }
+}
+
+proof fn stays_nonnegative(start: Int, slope: Int, at: Int, end: Int) {
+  require start >= 0, start + slope * end >= 0, 0 <= at <= end
+  claim start + slope * at >= 0
+
+  prove if slope < 0 { slope * at >= slope * end } else { slope * at >= 0 }
+}
+
+// A bound on weight is one on cost too, since the time in a weight is less than a unit of money.
+proof fn bounds_cost(project: Project, ours: Certificate, total: i128, deadline: Int, cost: Int) {
+  require ours.is_sound(project, total), total >= 0
+  require money_weight * cost
+    <= true_weight(project, ours.durations) + total * (ours.finish - deadline)
+  claim nothing_is_cheaper(project, deadline, cost)
+
+  prove every other: Plan {
+    if is_feasible(project, other) and other.finish <= deadline {
+      true_cost(project, other.durations) >= cost
+    }
+  } by {
+    weak_duality(project, ours, total, other)
+    time_weighs_less_than_money(project, other)
+    prove total * (ours.finish - other.finish) >= total * (ours.finish - deadline)
+  }
+}
+
+proof fn time_weighs_less_than_money(project: Project, plan: Plan) {
+  require is_feasible(project, plan)
+  claim true_time_bought(project, plan.durations) < money_weight
+
+  prove every count in 0..=project.tasks.size {
+    range_list(0, count).sum(at => project.tasks[at].normal - plan.durations[at])
+      <= project.tasks[..count].sum(task => task.normal)
+  }
+}
+
+// Any other plan weighs more by at least the total flow, for each unit that it finishes sooner.
+proof fn weak_duality(project: Project, ours: Certificate, total: Int, other: Plan) {
+  require ours.is_sound(project, total), is_feasible(project, other)
+  claim true_weight(project, other.durations) - true_weight(project, ours.durations)
+    >= total * (ours.finish - other.finish)
+
+  tasks = range_list(0, project.tasks.size)
+  start_gains = tasks.map(at => ours.starts[at] - other.starts[at])
+  end_gains = tasks.map(at => start_gains[at] + ours.durations[at] - other.durations[at])
+  dependencies_gain_nothing(project, ours, other, start_gains, end_gains)
+  tasks_pay(project, ours, other, start_gains, end_gains, tasks.size)
+}
+
+// A dependency with flow has no slack, so its second task can't gain more than its first.
+proof fn dependencies_gain_nothing(
+  project: Project,
+  ours: Certificate,
+  other: Plan,
+  start_gains: [Int],
+  end_gains: [Int],
+) {
+  require are_gains(project, ours, other, start_gains, end_gains)
+  require every at in 0..project.dependencies.size { ours.suits_dependency(project, at) }
+
+  spec flows = ours.dependency_flows
+  claim by_task(thens(project), flows, flows.size, project.tasks.size, start_gains)
+    <= by_task(firsts(project), flows, flows.size, project.tasks.size, end_gains)
+
+  regroup(firsts(project), flows, flows.size, end_gains)
+  regroup(thens(project), flows, flows.size, start_gains)
+  sum_le(
+    range_list(0, flows.size),
+    at => flows[at] * start_gains[thens(project)[at]],
+    at => flows[at] * end_gains[firsts(project)[at]],
+  )
+}
+
+// Each of the first `count` tasks pays for the gain that leaves it, less the gain that enters it.
+proof fn tasks_pay(
+  project: Project,
+  ours: Certificate,
+  other: Plan,
+  start_gains: [Int],
+  end_gains: [Int],
+  count: Int,
+) {
+  require are_gains(project, ours, other, start_gains, end_gains), 0 <= count <= project.tasks.size
+  require every at in 0..project.tasks.size { ours.suits_task(project, at) }
+
+  spec flows = ours.dependency_flows
+  claim weight_up_to(project, other.durations, count) - weight_up_to(project, ours.durations, count)
+    >= range_list(0, count).sum(at => ours.task_flows[at] - ours.outflow(project, at))
+        * (ours.finish - other.finish)
+      + by_task(firsts(project), flows, flows.size, count, end_gains)
+      - by_task(thens(project), flows, flows.size, count, start_gains)
+
+  if count == 0 { return }
+  at = count - 1
+  tasks_pay(project, ours, other, start_gains, end_gains, at)
+  (task, flow) = (project.tasks[at], ours.task_flows[at])
+  (inflow, outflow) = (ours.inflow(project, at), ours.outflow(project, at))
+  prove ours.suits_task(project, at)
+  prove (money_weight * task.price + 1 - flow) * (end_gains[at] - start_gains[at]) >= 0
+  prove (flow - inflow) * start_gains[at] <= 0
+  prove (flow - outflow) * (end_gains[at] - (ours.finish - other.finish)) >= 0
+  prove weight_up_to(project, other.durations, count)
+    == weight_up_to(project, other.durations, at)
+      + (money_weight * task.price + 1) * (task.normal - other.durations[at])
+  prove weight_up_to(project, ours.durations, count)
+    == weight_up_to(project, ours.durations, at)
+      + (money_weight * task.price + 1) * (task.normal - ours.durations[at])
+  prove by_task(firsts(project), flows, flows.size, count, end_gains)
+    == by_task(firsts(project), flows, flows.size, at, end_gains) + outflow * end_gains[at]
+  prove by_task(thens(project), flows, flows.size, count, start_gains)
+    == by_task(thens(project), flows, flows.size, at, start_gains) + inflow * start_gains[at]
+  prove range_list(0, count).sum(t => ours.task_flows[t] - ours.outflow(project, t))
+    == range_list(0, at).sum(t => ours.task_flows[t] - ours.outflow(project, t)) + flow - outflow
+}
+
+spec fn weight_up_to(project: Project, durations: [Int], count: Int) -> Int {
+  require durations.size == project.tasks.size, 0 <= count <= durations.size
+
+  tasks = project.tasks
+  money_weight * range_list(0, count)
+      .sum(at => tasks[at].price * (tasks[at].normal - durations[at]))
+    + range_list(0, count).sum(at => tasks[at].normal - durations[at])
+}
