@@ -7,7 +7,10 @@ import ./checks
 import ./history { History }
 import ./plans
 import ./project { Project }
-import ./rules { is_feasible, is_full_speed_chain, nothing_finishes_before, true_cost }
+import ./rules {
+  is_feasible, is_full_speed_chain, nothing_finishes_before, nothing_is_below, nothing_is_cheaper,
+  true_cost,
+}
 import ./solver { Solver }
 import ./step as curve_step
 
@@ -36,6 +39,9 @@ pub type Curve {
 }
   claim is_full_speed_chain(@project, @bottleneck)
   claim nothing_finishes_before(@project, @bottleneck.length)
+  claim every step in @steps { nothing_is_below(@project, step) }
+  claim have_no_gaps(@steps, @normal_finish)
+  claim (@steps.last()?.to else @normal_finish) <= @bottleneck.length <= @normal_finish
 
 // The chain takes longer than the deadline, even with each of its tasks at its shortest duration.
 pub data ImpossibleDeadline { deadline: Int, chain: Chain }
@@ -62,26 +68,37 @@ pub fn cost_curve(tasks: [Task], dependencies: [Dependency]) -> Curve fails Inva
   checked = Project(tasks, dependencies)
   normal = plans.at_normal_speed(checked)
   bottleneck = plans.longest_chain_at_full_speed(checked)
-  if not checks.is_full_speed_chain(checked, bottleneck) { panic("the longest chain isn't one") }
+  if not checks.is_full_speed_chain(checked, bottleneck) or bottleneck.length > normal.finish {
+    panic("the longest chain isn't one")
+  }
 
   var solver = Solver(checked, normal), history = History(tasks.size)
-  var steps = List<Step>()
-  while solver.finish() > bottleneck.length {
+  var steps = List<Step>(), finish = normal.finish, cost = 0
+  while finish > bottleneck.length {
+    invariant every done in steps { nothing_is_below(checked, done) }
+    invariant have_no_gaps(steps, normal.finish) and finish == (steps.last()?.to else normal.finish)
+    invariant if steps.last() is some(last) {
+      cost == last.cost + last.price * (last.from - last.to)
+    }
+
     certificate = solver.buy_cheapest_time(edit history)
     step = certificate.step_to(checked, solver.finish()) else panic("a step isn't the cheapest")
-    add_step(edit steps, step)
+    if step.from != finish or step.cost != cost or step.to >= finish {
+      panic("the curve is broken")
+    }
+
+    (finish, cost) = (step.to, step.cost_at(step.to))
+
+    // Cuts of different weights can have the same price, and then they make one straight piece.
+    if steps.last() is some(last) and last.price == step.price {
+      proof join_steps(checked, last, step)
+      steps[steps.size - 1].to = step.to
+    } else {
+      steps.push(step)
+    }
   }
 
   Curve { normal_finish: normal.finish, steps, bottleneck, project: checked, history }
-}
-
-// Cuts of different weights can have the same price, and then they make one straight piece.
-fn add_step(edit steps: List<Step>, step: Step) {
-  if steps.last() is some(last) and last.price == step.price {
-    steps[steps.size - 1].to = step.to
-  } else {
-    steps.push(step)
-  }
 }
 
 pub fn Curve.fastest_finish(self) -> Int { @bottleneck.length }
@@ -90,6 +107,7 @@ pub fn Curve.fastest_finish(self) -> Int { @bottleneck.length }
 pub fn Curve.cost_for_deadline(self, deadline: Int) -> Int fails ImpossibleDeadline {
   claim fails == (deadline < @fastest_finish())
   claim if fails ImpossibleDeadline(refusal) { @justifies(refusal, deadline) }
+  claim if succeeds { nothing_is_cheaper(@project, deadline, result) }
 
   @check_deadline(deadline)
   @cost_at(deadline)
@@ -102,6 +120,7 @@ pub fn Curve.plan_for_deadline(self, deadline: Int) -> Plan fails ImpossibleDead
   claim if succeeds { is_feasible(@project, result) and result.finish <= deadline }
   claim if succeeds { result.cost == true_cost(@project, result.durations) }
   claim if succeeds { result.cost == @cost_for_deadline(deadline) }
+  claim if succeeds { nothing_is_cheaper(@project, deadline, result.cost) }
 
   @check_deadline(deadline)
   @plan_at(deadline)
@@ -109,9 +128,19 @@ pub fn Curve.plan_for_deadline(self, deadline: Int) -> Plan fails ImpossibleDead
 
 // The plan that finishes soonest within the budget. It spends no more than that finish needs.
 pub fn Curve.plan_for_budget(self, budget: Int) -> Plan fails NegativeBudget {
+  claim fails == (budget < 0)
+  claim if succeeds { is_feasible(@project, result) and result.cost <= budget }
+  claim if succeeds { result.cost == true_cost(@project, result.durations) }
+  claim if succeeds { nothing_is_cheaper(@project, result.finish, result.cost) }
+  claim if succeeds { nothing_is_cheaper(@project, result.finish - 1, budget + 1) }
+
   if budget < 0 { fail NegativeBudget { budget } }
   var too_soon = @fastest_finish() - 1, affordable = @normal_finish
   while too_soon + 1 < affordable {
+    invariant too_soon >= @fastest_finish() - 1
+      and nothing_is_cheaper(@project, too_soon, budget + 1)
+    invariant too_soon < affordable <= @normal_finish and @cost_at(affordable) <= budget
+
     middle = too_soon + 1 + (affordable - 1 - too_soon) / 2
     if @cost_at(middle) <= budget { affordable = middle } else { too_soon = middle }
   }
@@ -134,6 +163,9 @@ fn Curve.check_deadline(self, deadline: Int) {
 }
 
 fn Curve.cost_at(self, deadline: Int) -> Int {
+  require deadline >= @fastest_finish()
+  claim nothing_is_cheaper(@project, deadline, result)
+
   if deadline >= @normal_finish { return 0 }
   @steps[@steps.partition_point(step => step.to > deadline)].cost_at(deadline)
 }
@@ -153,4 +185,17 @@ spec fn Curve.justifies(self, refusal: ImpossibleDeadline, deadline: Int) -> Boo
   is_full_speed_chain(@project, refusal.chain)
     and refusal.chain.length > deadline
     and nothing_finishes_before(@project, deadline + 1)
+}
+
+spec fn have_no_gaps(steps: [Step], start: Int) -> Bool {
+  every at, step in steps {
+    step.from == if at == 0 { start } else { steps[at - 1].to }
+  }
+}
+
+proof fn join_steps(checked: Project, first: Step, second: Step) {
+  require nothing_is_below(checked, first), nothing_is_below(checked, second)
+  require first.price == second.price, first.to == second.from
+  require second.cost == first.cost + first.price * (first.from - first.to)
+  claim nothing_is_below(checked, Step { ..first, to: second.to })
 }
