@@ -148,3 +148,53 @@ test "the steps of a larger project lead from plan to plan, at rising prices" (s
 
   expect finish == given.outcome(given.tasks.map(task => task.shortest)).finish
 }
+
+test "changing the units only scales the curve, even to near the limits" (seed: Int) {
+  (time_scale, price_scale) = each((1 << 50, 1), (1, 1 << 50), (1 << 25, 1 << 25))
+  given = random_sample(seed, 30, 9)
+  scaled = given.tasks.map(task => Task {
+    normal: task.normal * time_scale,
+    shortest: task.shortest * time_scale,
+    price: task.price * price_scale,
+  })
+
+  expect cost_curve(scaled, given.dependencies).steps == curve_of(given).steps.map(step => Step {
+    from: step.from * time_scale,
+    to: step.to * time_scale,
+    cost: step.cost * time_scale * price_scale,
+    price: step.price * price_scale,
+  })
+}
+
+type Position = Int where 0 <= it < 4
+
+test "any numbers at all are either refused or planned" (
+  numbers: [(Int, Int, Int); 4],
+  links: List<(Position, Position)>,
+  budget: Size,
+) {
+  // Few tasks are valid as they come, so they're also tried with their signs dropped and in order.
+  tidied = numbers.map(((a, b, price)) => {
+    (first, second) = (a & Int.max_value(), b & Int.max_value())
+    (max(first, second), min(first, second), price & Int.max_value())
+  })
+
+  pairs = links.map(((first, then)) => (Int(first), Int(then)))
+  given = each(sample(numbers, pairs), sample(tidied, pairs.filter(pair => pair.0 < pair.1)))
+  curve = curve_of(given) catch _ { return }
+  expect_sound(given, curve.plan_for_deadline(curve.fastest_finish()))
+  expect_sound(given, curve.plan_for_budget(budget))
+}
+
+test "a very long chain and a very wide project are solved" {
+  count = 20_000
+  tasks = List.filled_by(count, task => (3, 1, 1 + task % 2))
+  chain = curve_of(sample(tasks, List.filled_by(count - 1, task => (task, task + 1))))
+  expect chain.steps == [
+    Step { from: 60_000, to: 40_000, cost: 0, price: 1 },
+    Step { from: 40_000, to: 20_000, cost: 20_000, price: 2 },
+  ]
+
+  expect chain.plan_for_budget(20_003).finish == 39_999
+  expect curve_of(sample(tasks, [])).steps == [Step { from: 3, to: 1, cost: 0, price: 30_000 }]
+}
