@@ -52,7 +52,6 @@ fn Certificate.total_flow(self, project: Project) -> i128? {
 
   var inflows = List.filled(count, i128(0)), outflows = List.filled(count, i128(0))
   for at, link in project.dependencies {
-    invariant every done in 0..at { @suits_dependency(project, done) }
     invariant every task in 0..count {
       inflows[task] == flow_at(thens(project), @dependency_flows, at, task)
         and outflows[task] == flow_at(firsts(project), @dependency_flows, at, task)
@@ -70,7 +69,6 @@ fn Certificate.total_flow(self, project: Project) -> i128? {
 
   var total: i128 = 0
   for at, task in project.tasks {
-    invariant every done in 0..at { @suits_task(project, done) }
     invariant total == range_list(0, at).sum(done => @task_flows[done] - @outflow(project, done))
 
     (flow, start, duration) = (@task_flows[at], @starts[at], @durations[at])

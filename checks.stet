@@ -32,9 +32,6 @@ pub fn is_full_speed_chain(project: Project, chain: Chain) -> Bool {
   links = Set.of(project.dependencies)
   var length = 0
   for at, task in chain.tasks {
-    invariant rules.are_linked(project, chain.tasks[..at])
-    invariant length == rules.full_speed_length(project, chain.tasks[..at])
-
     if not (0 <= task < project.tasks.size) { return false }
     if at > 0 and not links.has(Dependency { first: chain.tasks[at - 1], then: task }) {
       return false

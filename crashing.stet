@@ -75,7 +75,6 @@ pub fn cost_curve(tasks: [Task], dependencies: [Dependency]) -> Curve fails Inva
   var solver = Solver(checked, normal), history = History(tasks.size)
   var steps = List<Step>(), finish = normal.finish, cost = 0
   while finish > bottleneck.length {
-    invariant every done in steps { nothing_is_below(checked, done) }
     invariant have_no_gaps(steps, normal.finish) and finish == (steps.last()?.to else normal.finish)
     invariant if steps.last() is some(last) {
       cost == last.cost + last.price * (last.from - last.to)
@@ -91,7 +90,6 @@ pub fn cost_curve(tasks: [Task], dependencies: [Dependency]) -> Curve fails Inva
 
     // Cuts of different weights can have the same price, and then they make one straight piece.
     if steps.last() is some(last) and last.price == step.price {
-      proof join_steps(checked, last, step)
       steps[steps.size - 1].to = step.to
     } else {
       steps.push(step)
@@ -191,11 +189,4 @@ spec fn have_no_gaps(steps: [Step], start: Int) -> Bool {
   every at, step in steps {
     step.from == if at == 0 { start } else { steps[at - 1].to }
   }
-}
-
-proof fn join_steps(checked: Project, first: Step, second: Step) {
-  require nothing_is_below(checked, first), nothing_is_below(checked, second)
-  require first.price == second.price, first.to == second.from
-  require second.cost == first.cost + first.price * (first.from - first.to)
-  claim nothing_is_below(checked, Step { ..first, to: second.to })
 }

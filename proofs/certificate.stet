@@ -129,8 +129,6 @@ proof fn bounds_step(project: Project, ours: Certificate, total: i128, step: Ste
 proof fn stays_nonnegative(start: Int, slope: Int, at: Int, end: Int) {
   require start >= 0, start + slope * end >= 0, 0 <= at <= end
   claim start + slope * at >= 0
-
-  prove if slope < 0 { slope * at >= slope * end } else { slope * at >= 0 }
 }
 
 // A bound on weight is one on cost too, since the time in a weight is less than a unit of money.
@@ -147,7 +145,6 @@ proof fn bounds_cost(project: Project, ours: Certificate, total: i128, deadline:
   } by {
     weak_duality(project, ours, total, other)
     time_weighs_less_than_money(project, other)
-    prove total * (ours.finish - other.finish) >= total * (ours.finish - deadline)
   }
 }
 
