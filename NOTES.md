@@ -12,3 +12,11 @@
 4. No cheaper plan meets my deadline.
 5. I'm only told that a deadline is impossible if it is, and then I'm shown a chain of tasks that's too long even at full speed.
 6. My budget is never exceeded, and no plan within it finishes sooner.
+
+## Other rules that a user would notice
+- The project starts at time 0, and a task can start at the moment when the last one that it waits for ends.
+- A deadline at or after the normal finish gets the normal plan, at no cost. Any other achievable one is met exactly.
+- A task may take no time, have a price of 0, or have equal durations so that it can't be hurried. A dependency may be repeated.
+- A project with no tasks finishes at 0. A negative deadline for it is refused with an empty chain.
+- If several chains are too long for a deadline, the one that's shown is a longest one at full speed.
+- A project can have at most 2^30 tasks and as many dependencies, which is the limit of the graph library.

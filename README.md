@@ -1,3 +1,65 @@
 # crashing
 
-A Stet package that finds the cheapest way to finish a network of dependent tasks sooner.
+A Stet package that finds the cheapest way to finish a network of dependent tasks sooner, which planners call crashing a project. Give it each task's normal duration, shortest duration and price for a unit of time saved. It works out the least cost of every finish, and the durations to use for a deadline or a budget.
+
+Add it to your project with `stet add PATH/TO/THIS/FOLDER planning/crashing`, and then:
+
+```stet
+import planning/crashing { Dependency, Task }
+
+fn main() {
+  tasks = [
+    Task { normal: 6, shortest: 3, price: 100 },  // 0: build
+    Task { normal: 4, shortest: 3, price: 250 },  // 1: paint, once it's built
+    Task { normal: 8, shortest: 5, price: 40 },  // 2: landscape, at the same time
+  ]
+
+  curve = crashing.cost_curve(tasks, [Dependency { first: 0, then: 1 }])
+  for step in curve.steps { Console.print("{step.from} to {step.to} days: {step.price} a day") }
+
+  plan = curve.plan_for_deadline(7)
+  Console.print("durations {plan.durations} cost {plan.cost}")
+  Console.print("a budget of 250 finishes in {curve.plan_for_budget(250).finish} days")
+  _ = curve.plan_for_deadline(5) catch refusal { Console.print("{refusal}") }
+}
+```
+```text
+10 to 8 days: 100 a day
+8 to 7 days: 140 a day
+7 to 6 days: 290 a day
+durations [3, 4, 7] cost 340
+a budget of 250 finishes in 8 days
+can't finish by 5: tasks [0, 1] take 6 even at full speed
+```
+
+demo/main.stet is a longer program, with named tasks and a speedup that's undone.
+
+## Calls
+Tasks are named by their positions, and may be listed in any order. Times and prices are whole numbers, in units of your choice. Only `cost_curve` solves anything, so keep the curve and ask it as often as you like.
+
+| Call | What it gives |
+|-|-|
+| `cost_curve(tasks, dependencies)` | The project's `Curve`. It fails with `InvalidProject` for a negative number, a shortest duration above the normal one, an unknown task or a cycle. It also fails if the sum of all normal durations, or the cost of hurrying everything, doesn't fit in an Int. |
+| `curve.normal_finish`, `curve.fastest_finish()` | The two ends of the curve. |
+| `curve.steps` | Its straight pieces. Finishing at a step's `from` costs its `cost`, and each unit sooner, down to `to`, costs `price` more. |
+| `curve.changes(step)` | The tasks that a step hurries (`by` is negative) or relaxes again (`by` is positive). |
+| `curve.cost_for_deadline(deadline)` | The least cost of finishing by then. It fails with `ImpossibleDeadline`, whose `chain` is too long even at full speed. |
+| `curve.plan_for_deadline(deadline)` | The cheapest `Plan`, with its `durations`, `starts`, `finish` and `cost`. It fails in the same way. |
+| `curve.plan_for_budget(budget)` | The plan that finishes soonest for that money. It fails with `NegativeBudget` below 0. |
+
+## How it works
+It finds the cheapest cut across all the longest chains as a maximum flow, buys that cut until its price changes, and repeats. Each round takes a few passes over the project, however much time it buys. On bench/main.stet's random projects, the whole curve takes about 40 ms for 1,000 tasks, and up to 10 s for 10,000. One with 100,000 tasks took over a minute. A plan then takes a few milliseconds at most.
+
+## What's proved, checked and tested
+The search itself isn't proved. Its answers are **checked on every call**, and a bug in it would panic. It's **proved** that an answer which passes those checks keeps these rules, which rules.stet spells out:
+- Every duration is within its task's limits, no task starts before those that it waits for have ended, and all end by the deadline.
+- A plan's cost is exactly the sum of the time bought times its price. For a deadline, it's what `cost_for_deadline` quotes.
+- No plan that meets the deadline is cheaper than the one returned, or than the curve says.
+- A deadline is refused only if no plan meets it. The chain that comes back follows the dependencies, and its shortest durations add up to more than the deadline.
+- A budget's plan is within the budget. No plan within it finishes sooner, and none that finishes as soon is cheaper.
+
+These are **only tested**, mostly against a model that tries every choice of durations on small projects:
+- Every valid project gets its answers, with no panic or endless loop, and an invalid one gets the right reason.
+- Of the cheapest plans, the one returned buys the least time.
+- Each task starts as early as it can, a plan's `finish` is when its last task ends, and `normal_finish` is the finish with nothing hurried.
+- Prices rise from step to step, and `changes` leads from one step's plan to the next.
