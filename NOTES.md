@@ -19,4 +19,5 @@
 - A task may take no time, have a price of 0, or have equal durations so that it can't be hurried. A dependency may be repeated.
 - A project with no tasks finishes at 0. A negative deadline for it is refused with an empty chain.
 - If several chains are too long for a deadline, the one that's shown is a longest one at full speed.
+- `changes` reads only a step's `from` and `to`, so it takes any step. It leaves out the part that's beyond the curve's ends, and a step that doesn't lead to a sooner finish changes nothing.
 - A project can have at most 2^30 tasks and as many dependencies, which is the limit of the graph library.

@@ -27,6 +27,14 @@ test "a step says which tasks it hurries and which it relaxes" {
     == Plan { durations: [3, 7, 4, 7, 3], starts: [0, 0, 3, 3, 7], finish: 10, cost: 6 }
 }
 
+test "a step that isn't the curve's own covers only the part of the curve that it leads down" {
+  curve = curve_of(sample([(6, 3, 1)], []))
+  (least, most) = (Int.min_value(), Int.max_value())
+  spans = [(least, 0), (0, most), (least, most), (4, 5), (5, 4), (4, least), (most, least)]
+  changes = spans.map(((from, to)) => curve.changes(Step { from, to, cost: 0, price: 0 }))
+  expect changes.map(list => list.map(change => change.by)) == [[], [], [], [], [-1], [-1], [-3]]
+}
+
 test "a generous deadline gets the normal plan, and the most negative one is refused" {
   curve = curve_of(bridge())
   expect curve.plan_for_deadline(Int.max_value()).durations == [4, 7, 4, 7, 4]

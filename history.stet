@@ -34,8 +34,8 @@ pub fn History.add(edit self, move: Move) {
 pub fn History.changes(self, from: Int, to: Int) -> List<Int> {
   var changes = List.filled(@last_move_of_task.size, 0)
   for move in @moves {
-    overlap = min(from, move.from) - max(to, move.to)
-    if overlap > 0 { changes[move.task] += move.direction.change * overlap }
+    (high, low) = (min(from, move.from), max(to, move.to))
+    if high > low { changes[move.task] += move.direction.change * (high - low) }
   }
 
   changes
