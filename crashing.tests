@@ -174,22 +174,36 @@ test "changing the units only scales the curve, even to near the limits" (seed: 
   })
 }
 
-type Position = Int where 0 <= it < 4
+type Position = Int where -1 <= it <= 4
+type Shift = Int where 0 <= it < 63
 
-test "any numbers at all are either refused or planned" (
+test "any numbers at all are planned, unless they're refused for a true reason" (
   numbers: [(Int, Int, Int); 4],
   links: List<(Position, Position)>,
   budget: Size,
+  shift: Shift,
 ) {
-  // Few tasks are valid as they come, so they're also tried with their signs dropped and in order.
+  // Few tasks are valid as they come, so they're also tried with their signs dropped and in order,
+  // and then cut down to where the totals only just fit, or only just don't.
   tidied = numbers.map(((a, b, price)) => {
     (first, second) = (a & Int.max_value(), b & Int.max_value())
     (max(first, second), min(first, second), price & Int.max_value())
   })
 
+  smaller = tidied.map(((a, b, price)) => (a >> shift, b >> shift, price >> (63 - shift)))
   pairs = links.map(((first, then)) => (Int(first), Int(then)))
-  given = each(sample(numbers, pairs), sample(tidied, pairs.filter(pair => pair.0 < pair.1)))
-  curve = curve_of(given) catch _ { return }
+  known = pairs.filter(pair => 0 <= pair.0 < 4 and 0 <= pair.1 < 4)
+  given = sample(
+    each(copy numbers[..], tidied, smaller),
+    each(pairs, known, known.filter(pair => pair.0 < pair.1)),
+  )
+
+  curve = curve_of(given) catch reason {
+    expect given.faults().has(reason)
+    return
+  }
+
+  expect given.faults().is_empty()
   expect_sound(given, curve.plan_for_deadline(curve.fastest_finish()))
   expect_sound(given, curve.plan_for_budget(budget))
 }

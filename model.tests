@@ -2,7 +2,7 @@
 // small enough for it. It calls none of the package's code.
 
 import random
-import ./project { Dependency, Task }
+import ./project { Dependency, InvalidProject, Task }
 
 pub data Sample { tasks: List<Task>, dependencies: List<Dependency> }
 
@@ -87,4 +87,43 @@ pub fn Sample.full_speed_length(self, chain: [Int]) -> Int? {
   }
 
   chain.sum(task => @tasks[task].shortest)
+}
+
+// Every reason that a project could truly be refused for.
+pub fn Sample.faults(self) -> List<InvalidProject> {
+  var faults = List<InvalidProject>(), duration = i128(0), cost = i128(0)
+  for at, task in @tasks {
+    if min(task.normal, task.shortest) < 0 { faults.push(:negative_duration(at)) }
+    if task.shortest > task.normal { faults.push(:shortest_above_normal(at)) }
+    if task.price < 0 { faults.push(:negative_price(at)) }
+
+    // A total only means something as long as the tasks make sense.
+    if faults.is_empty() {
+      duration += task.normal
+      cost += i128(task.price) * (task.normal - task.shortest)
+      if duration > Int.max_value() { faults.push(:total_duration_too_large) }
+      if cost > Int.max_value() { faults.push(:total_cost_too_large) }
+    }
+  }
+
+  for at, link in @dependencies {
+    if min(link.first, link.then) < 0 or max(link.first, link.then) >= @tasks.size {
+      faults.push(:unknown_task_in_dependency(at))
+    }
+  }
+
+  for task in 0..@tasks.size { @find_cycles([task], edit faults) }
+  faults
+}
+
+// Follows each way on from a list of tasks that each wait for the next.
+fn Sample.find_cycles(self, waiting: [Int], edit faults: List<InvalidProject>) {
+  for earlier in 0..@tasks.size {
+    if not @dependencies.has(Dependency { first: earlier, then: waiting[waiting.size - 1] }) {
+      continue
+    }
+
+    if earlier == waiting[0] { faults.push(:cycle(waiting)) }
+    if not waiting.has(earlier) { @find_cycles(waiting + [earlier], edit faults) }
+  }
 }
