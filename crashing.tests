@@ -1,4 +1,5 @@
-import ./model { Sample, best_by, random_sample, sample }
+import ./flow_model { FlowModel }
+import ./model { Sample, best_by, random_bridges, random_sample, sample }
 
 fn curve_of(given: Sample) -> Curve { cost_curve(given.tasks, given.dependencies) }
 
@@ -129,6 +130,35 @@ test "every budget buys what trying all durations finds" (seed: Int, task_count:
   }
 }
 
+test "the two models agree" (seed: Int, task_count: FewTasks) {
+  given = each(random_sample(seed, task_count, 3), random_bridges(seed, 1))
+  (outcomes, flows) = (given.all_outcomes(), FlowModel(given))
+  for finish in Set.of(outcomes.map(outcome => outcome.finish)) {
+    expect best_by(outcomes, finish) == flows.best_at(finish)
+  }
+}
+
+test "a larger project's plans are the cheapest, and of those they buy the least time" (seed: Int) {
+  given = each(random_sample(seed, 40, 9), random_bridges(seed, 2), random_bridges(seed, 10))
+  (curve, flows) = (curve_of(given), FlowModel(given))
+  for deadline in curve.fastest_finish()..=curve.normal_finish {
+    plan = curve.plan_for_deadline(deadline)
+    expect given.outcome(plan.durations) == flows.best_at(deadline)
+    afforded = curve.plan_for_budget(plan.cost)
+    expect given.outcome(afforded.durations) == flows.best_at(afforded.finish)
+  }
+}
+
+test "most projects of bridges undo a speedup" {
+  var undone = 0
+  for seed in 0..50 {
+    curve = curve_of(random_bridges(seed, 10))
+    if curve.steps.any(step => curve.changes(step).any(change => change.by > 0)) { undone += 1 }
+  }
+
+  expect undone > 25
+}
+
 fn expect_sound(given: Sample, plan: Plan) {
   outcome = given.outcome(plan.durations)
   expect plan.finish == outcome.finish and plan.cost == outcome.cost
@@ -142,7 +172,7 @@ fn expect_sound(given: Sample, plan: Plan) {
 }
 
 test "the steps of a larger project lead from plan to plan, at rising prices" (seed: Int) {
-  given = random_sample(seed, 40, 9)
+  given = each(random_sample(seed, 40, 9), random_bridges(seed, 10))
   curve = curve_of(given)
   var durations = given.tasks.map(task => task.normal), finish = curve.normal_finish, price = -1
   for step in curve.steps {

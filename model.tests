@@ -34,6 +34,33 @@ pub fn random_sample(seed: Int, task_count: Size, max_saving: Size) -> Sample {
   Sample { tasks, dependencies }
 }
 
+// Bridges of five tasks each, most of which wait for another. A bridge's middle task is cheap and
+// on its longest chain, so it tends to be hurried first and relaxed later. Prices are small, so
+// that many plans tie.
+pub fn random_bridges(seed: Int, bridge_count: Size) -> Sample {
+  var rng = random.new(u64.wrap(seed)), tasks = List<Task>(), pairs = List<(Int, Int)>()
+  for bridge in 0..bridge_count {
+    for (normal, price) in [(4, 1), (6, 2), (4, 0), (6, 2), (4, 1)] {
+      longer = normal + rng.below(2)
+      tasks.push(Task {
+        normal: longer,
+        shortest: longer - 1 - rng.below(3),
+        price: price + rng.below(2),
+      })
+    }
+
+    at = 5 * bridge
+    pairs.extend([(at, at + 3), (at + 1, at + 4), (at, at + 2), (at + 2, at + 4)])
+    if bridge == 0 { continue }
+    before = 5 * rng.below(bridge)
+    for pair in [(before + 3, at), (before + 3, at + 1), (before + 4, at), (before + 4, at + 1)] {
+      if rng.below(4) > 0 { pairs.push(pair) }
+    }
+  }
+
+  Sample { tasks, dependencies: sample([], pairs).dependencies }
+}
+
 // What comes of one choice of durations.
 pub data Outcome { finish: Int, cost: Int, time_bought: Int }
 
