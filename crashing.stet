@@ -8,8 +8,8 @@ import ./history { History }
 import ./plans
 import ./project { Project }
 import ./rules {
-  is_feasible, is_full_speed_chain, nothing_finishes_before, nothing_is_below, nothing_is_cheaper,
-  true_cost,
+  is_fault, is_feasible, is_full_speed_chain, nothing_finishes_before, nothing_is_below,
+  nothing_is_cheaper, true_cost,
 }
 import ./solver { Solver }
 import ./step as curve_step
@@ -64,6 +64,8 @@ pub fn cost_curve(tasks: [Task], dependencies: [Dependency]) -> Curve fails Inva
   claim if succeeds {
     result.project.tasks == tasks and result.project.dependencies == dependencies
   }
+
+  claim if fails InvalidProject(reason) { is_fault(tasks, dependencies, reason) }
 
   checked = Project(tasks, dependencies)
   normal = plans.at_normal_speed(checked)

@@ -1,6 +1,7 @@
 // The tasks and dependencies that a caller supplies, and the checks that they have to pass.
 
 import graph
+import ./rules { is_cycle, is_fault }
 
 // A task takes `normal` units of time, and can be hurried down to `shortest`. Each unit that's
 // saved costs `price`.
@@ -44,6 +45,7 @@ pub type Project {
 }
   claim every task in @tasks { 0 <= task.shortest <= task.normal and task.price >= 0 }
   claim @tasks.sum(task => task.normal) <= Int.max_value()
+  claim @tasks.sum(task => task.price * (task.normal - task.shortest)) <= Int.max_value()
   claim every link in @dependencies {
     0 <= link.first < @tasks.size and 0 <= link.then < @tasks.size
   }
@@ -53,13 +55,17 @@ pub fn Project.new(tasks: [Task], dependencies: [Dependency]) -> Project fails I
     result.tasks == tasks and result.dependencies == dependencies
   }
 
+  claim if fails InvalidProject(reason) { is_fault(tasks, dependencies, reason) }
+
   check_tasks(tasks)
   check_dependencies(dependencies, tasks.size)
 
   edges = dependencies.map(dependency => (dependency.then, dependency.first))
   waits_for = graph.Graph.from_edges(tasks.size, edges) else fail :too_many_tasks_or_dependencies
-  order = waits_for.reverse_toposort() catch cycle {
-    fail :cycle(cycle.nodes.map(task => Int(task)))
+  order = waits_for.reverse_toposort() catch found {
+    cycle = found.nodes.map(task => Int(task))
+    if not wait_in_a_cycle(cycle, dependencies) { panic("the cycle isn't one") }
+    fail :cycle(cycle)
   }
 
   Project { tasks, dependencies, waits_for, order }
@@ -84,4 +90,16 @@ fn check_dependencies(dependencies: [Dependency], task_count: Size) fails Invali
       fail :unknown_task_in_dependency(at)
     }
   }
+}
+
+fn wait_in_a_cycle(tasks: [Int], dependencies: [Dependency]) -> Bool {
+  claim result == is_cycle(dependencies, tasks)
+
+  links = Set.of(dependencies)
+  for at, then in tasks {
+    first = if at + 1 < tasks.size { tasks[at + 1] } else { tasks[0] }
+    if not links.has(Dependency { first, then }) { return false }
+  }
+
+  not tasks.is_empty()
 }

@@ -43,3 +43,10 @@ test "a refusal says what's wrong, and where" {
   expect "{InvalidProject.negative_price(4)}" == "task 4 has a negative price"
   expect "{InvalidProject.cycle([1, 2])}" == "tasks [1, 2] wait for each other in a cycle"
 }
+
+test "a cycle has to follow the dependencies all the way round" {
+  dependencies = [(1, 0), (2, 1), (0, 2)].map(((first, then)) => Dependency { first, then })
+  expect wait_in_a_cycle([1, 2, 0], dependencies)
+  faulty: List<List<Int>> = [[], [0], [0, 1], [0, 2, 1]]
+  expect not faulty.any(tasks => wait_in_a_cycle(tasks, dependencies))
+}

@@ -1,8 +1,37 @@
 // The spec's terms, as the package's claims use them. Nothing here is compiled.
 
 import ./plans { Chain, Plan }
-import ./project { Project }
+import ./project { Dependency, InvalidProject, Project, Task }
 import ./step { Step }
+
+// Whether a reason for refusing a project is true of it.
+pub spec fn is_fault(tasks: [Task], dependencies: [Dependency], reason: InvalidProject) -> Bool {
+  match reason {
+    :negative_duration(at) => tasks.get(at) is some(task) and min(task.normal, task.shortest) < 0
+    :shortest_above_normal(at) => tasks.get(at) is some(task) and task.shortest > task.normal
+    :negative_price(at) => tasks.get(at) is some(task) and task.price < 0
+    :unknown_task_in_dependency(at) => dependencies.get(at) is some(link)
+      and (min(link.first, link.then) < 0 or max(link.first, link.then) >= tasks.size)
+    :cycle(waiting) => is_cycle(dependencies, waiting)
+    :total_duration_too_large => any count in 0..=tasks.size {
+      tasks[..count].sum(task => task.normal) > Int.max_value()
+    }
+    :total_cost_too_large => any count in 0..=tasks.size {
+      tasks[..count].sum(task => task.price * (task.normal - task.shortest)) > Int.max_value()
+    }
+    :too_many_tasks_or_dependencies => tasks.size > 1 << 30 or dependencies.size > 1 << 30
+  }
+}
+
+// Whether each of the tasks waits for the next, and the last waits for the first.
+pub spec fn is_cycle(dependencies: [Dependency], tasks: [Int]) -> Bool {
+  tasks.size > 0 and every at, task in tasks {
+    dependencies.has(Dependency {
+      first: tasks[if at + 1 < tasks.size { at + 1 } else { 0 }],
+      then: task,
+    })
+  }
+}
 
 // Whether a plan can be carried out: each duration is within its task's limits, each task runs
 // between time 0 and the plan's finish, and none starts before those that it waits for have ended.
