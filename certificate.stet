@@ -10,7 +10,7 @@ part proofs/certificate
 
 import ./plans { Plan }
 import ./project { Project }
-import ./rules { is_feasible, nothing_is_below, nothing_is_cheaper, true_cost }
+import ./rules { are_within_limits, is_feasible, nothing_is_below, nothing_is_cheaper, true_cost }
 import ./step { Step }
 import ./weights { money_weight, price_in, weight_of }
 
@@ -45,6 +45,7 @@ pub fn Certificate.step_to(self, project: Project, to: Int) -> Step? {
 // The flow that reaches the finish, or none if the flow and the schedule don't suit each other.
 fn Certificate.total_flow(self, project: Project) -> i128? {
   claim if result is some(total) { @is_sound(project, total) and total >= 0 }
+  claim if result is not none { are_within_limits(project, @durations) }
 
   count = project.tasks.size
   if @durations.size != count or @starts.size != count or @task_flows.size != count { return none }
@@ -72,6 +73,7 @@ fn Certificate.total_flow(self, project: Project) -> i128? {
     invariant total == range_list(0, at).sum(done => @task_flows[done] - @outflow(project, done))
 
     (flow, start, duration) = (@task_flows[at], @starts[at], @durations[at])
+    if not (task.shortest <= duration <= task.normal) { return none }
     if flow < inflows[at] or flow < outflows[at] { return none }
     if flow > inflows[at] and start != 0 { return none }
     if flow > outflows[at] and start + duration != @finish { return none }

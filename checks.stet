@@ -5,24 +5,15 @@ import ./plans { Chain, Plan }
 import ./project { Dependency, Project }
 import ./rules
 
-pub fn is_feasible(project: Project, plan: Plan) -> Bool {
-  claim result == rules.is_feasible(project, plan)
+pub fn are_within_limits(project: Project, durations: [Int]) -> Bool {
+  claim result == rules.are_within_limits(project, durations)
 
-  if plan.durations.size != project.tasks.size or plan.starts.size != project.tasks.size {
-    return false
-  }
-
-  if plan.finish < 0 { return false }
+  if durations.size != project.tasks.size { return false }
   for at, task in project.tasks {
-    (start, duration) = (plan.starts[at], plan.durations[at])
-    if not (task.shortest <= duration <= task.normal and 0 <= start <= plan.finish - duration) {
-      return false
-    }
+    if not (task.shortest <= durations[at] <= task.normal) { return false }
   }
 
-  project.dependencies.all(link => {
-    plan.durations[link.first] <= plan.starts[link.then] - plan.starts[link.first]
-  })
+  true
 }
 
 pub fn is_full_speed_chain(project: Project, chain: Chain) -> Bool {

@@ -6,20 +6,10 @@ fn three_tasks() -> Project {
   Project(given.tasks, given.dependencies)
 }
 
-test "a plan is refused for any one fault" {
-  plan = Plan { durations: [2, 3, 5], starts: [0, 2, 0], finish: 6, cost: 2 }
-  expect is_feasible(three_tasks(), plan)
-  faulty = each(
-    Plan { ..plan, durations: [1, 3, 5] },
-    Plan { ..plan, durations: [2, 4, 5] },
-    Plan { ..plan, durations: [2, 3] },
-    Plan { ..plan, starts: [0, 1, 0] },
-    Plan { ..plan, starts: [0, 2, -1] },
-    Plan { ..plan, starts: [0, 2, 2] },
-    Plan { ..plan, finish: -1 },
-  )
-
-  expect not is_feasible(three_tasks(), faulty)
+test "each task needs a duration that's within its limits" {
+  expect are_within_limits(three_tasks(), [2, 3, 5])
+  faulty: List<List<Int>> = [[1, 3, 5], [2, 4, 5], [2, 3]]
+  expect not faulty.any(durations => are_within_limits(three_tasks(), durations))
 }
 
 test "a chain has to follow the dependencies, and state its own length" {

@@ -8,8 +8,8 @@ import ./history { History }
 import ./plans
 import ./project { Project }
 import ./rules {
-  is_fault, is_feasible, is_full_speed_chain, nothing_finishes_before, nothing_is_below,
-  nothing_is_cheaper, true_cost,
+  is_earliest, is_fault, is_feasible, is_full_speed_chain, is_normal_finish,
+  nothing_finishes_before, nothing_is_below, nothing_is_cheaper, true_cost,
 }
 import ./solver { Solver }
 import ./step as curve_step
@@ -37,6 +37,7 @@ pub type Curve {
   project: Project,
   history: History,
 }
+  claim is_normal_finish(@project, @normal_finish)
   claim is_full_speed_chain(@project, @bottleneck)
   claim nothing_finishes_before(@project, @bottleneck.length)
   claim every step in @steps { nothing_is_below(@project, step) }
@@ -118,6 +119,10 @@ pub fn Curve.plan_for_deadline(self, deadline: Int) -> Plan fails ImpossibleDead
   claim fails == (deadline < @fastest_finish())
   claim if fails ImpossibleDeadline(refusal) { @justifies(refusal, deadline) }
   claim if succeeds { is_feasible(@project, result) and result.finish <= deadline }
+  claim if succeeds {
+    is_earliest(@project, result) and result.finish == min(deadline, @normal_finish)
+  }
+
   claim if succeeds { result.cost == true_cost(@project, result.durations) }
   claim if succeeds { result.cost == @cost_for_deadline(deadline) }
   claim if succeeds { nothing_is_cheaper(@project, deadline, result.cost) }
@@ -130,6 +135,7 @@ pub fn Curve.plan_for_deadline(self, deadline: Int) -> Plan fails ImpossibleDead
 pub fn Curve.plan_for_budget(self, budget: Int) -> Plan fails NegativeBudget {
   claim fails == (budget < 0)
   claim if succeeds { is_feasible(@project, result) and result.cost <= budget }
+  claim if succeeds { is_earliest(@project, result) }
   claim if succeeds { result.cost == true_cost(@project, result.durations) }
   claim if succeeds { nothing_is_cheaper(@project, result.finish, result.cost) }
   claim if succeeds { nothing_is_cheaper(@project, result.finish - 1, budget + 1) }
@@ -173,16 +179,18 @@ fn Curve.cost_at(self, deadline: Int) -> Int {
 fn Curve.plan_at(self, deadline: Int) -> Plan {
   var durations = @history.changes(@normal_finish, deadline)
   for at, task in @project.tasks { durations[at] += task.normal }
+  if not checks.are_within_limits(@project, durations) { panic("a duration is out of its limits") }
   plan = plans.with_durations(@project, durations)
-  if not checks.is_feasible(@project, plan) { panic("a plan can't be carried out") }
   if plan.finish != min(deadline, @normal_finish) { panic("a plan has the wrong finish") }
   if plan.cost != @cost_at(deadline) { panic("a plan doesn't cost what the curve says") }
   plan
 }
 
-// Whether a refusal shows a real chain that's too long, and no plan at all meets the deadline.
+// Whether a refusal names the deadline and shows a real chain that's too long for it, and no plan
+// at all meets that deadline.
 spec fn Curve.justifies(self, refusal: ImpossibleDeadline, deadline: Int) -> Bool {
-  is_full_speed_chain(@project, refusal.chain)
+  refusal.deadline == deadline
+    and is_full_speed_chain(@project, refusal.chain)
     and refusal.chain.length > deadline
     and nothing_finishes_before(@project, deadline + 1)
 }

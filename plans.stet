@@ -1,7 +1,9 @@
 // Works out when a project's tasks run and what they cost, once their durations have been chosen.
 
+part proofs/plans
+
 import ./project { Project }
-import ./rules { true_cost }
+import ./rules { are_within_limits, is_earliest, is_feasible, true_cost }
 
 // How long each task takes and when it starts, by its position in the project. Time starts at 0,
 // and `finish` is when the last task ends.
@@ -16,28 +18,89 @@ pub fn at_normal_speed(project: Project) -> Plan {
 
 // Starts each task as early as its dependencies allow.
 pub fn with_durations(project: Project, take durations: List<Int>) -> Plan {
-  require durations.size == project.tasks.size
+  proved require are_within_limits(project, durations)
   claim result.durations == old durations and result.cost == true_cost(project, result.durations)
+  claim is_feasible(project, result) and is_earliest(project, result)
+  claim every task in 0..project.tasks.size {
+    is_held_up(project, result.starts, result.durations, task)
+  }
 
   var starts = List.filled(durations.size, 0), finish = 0
-  for task in project.order {
-    for earlier in project.waits_for.successors(task) {
-      starts[task] = max(starts[task], starts[earlier] + durations[earlier])
+  for rank, task in project.order {
+    invariant starts.size == durations.size and 0 <= finish <= normal_time_before(project, rank)
+    invariant every done in 0..starts.size {
+      if project.ranks[done] < rank {
+        0 <= starts[done] <= finish - durations[done]
+          and is_held_up(project, starts, durations, done)
+      }
     }
 
-    finish = max(finish, starts[task] + durations[task])
+    invariant every link in project.dependencies {
+      if project.ranks[link.then] < rank {
+        starts[link.first] + durations[link.first] <= starts[link.then]
+      }
+    }
+
+    invariant finish == 0 or any done in 0..starts.size {
+      project.ranks[done] < rank and starts[done] + durations[done] == finish
+    }
+
+    proof one_more_task(project, rank)
+    start = earliest_start(project, starts, durations, task)
+    starts[task] = start
+    finish = max(finish, start + durations[task])
   }
 
   cost = cost_of(project, durations)
-  Plan { durations, starts, finish, cost }
+  plan = Plan { durations, starts, finish, cost }
+  proof nothing_starts_sooner(project, plan)
+  plan
+}
+
+fn earliest_start(project: Project, starts: [Int], durations: [Int], task: Int) -> Int {
+  proved require 0 <= task < project.tasks.size and starts.size == project.tasks.size
+  proved require are_within_limits(project, durations)
+  proved require every link in project.dependencies {
+    if link.then == task {
+      0 <= starts[link.first] + durations[link.first] <= Int.max_value()
+    }
+  }
+
+  claim every link in project.dependencies {
+    if link.then == task { starts[link.first] + durations[link.first] <= result }
+  }
+
+  claim result == 0 or any link in project.dependencies {
+    link.then == task and starts[link.first] + durations[link.first] == result
+  }
+
+  var start = 0
+  earlier_tasks = project.waits_for.successors(task)
+  for at, earlier in earlier_tasks {
+    invariant every done in earlier_tasks[..at] { starts[done] + durations[done] <= start }
+
+    start = max(start, starts[earlier] + durations[earlier])
+  }
+
+  start
 }
 
 pub fn cost_of(project: Project, durations: [Int]) -> Int {
-  require durations.size == project.tasks.size
-  claim result == true_cost(project, durations)
+  proved require are_within_limits(project, durations)
+  claim result == true_cost(project, durations) and result >= 0
 
   var cost = 0
-  for at, task in project.tasks { cost += task.price * (task.normal - durations[at]) }
+  for at, task in project.tasks {
+    invariant cost == range_list(0, at)
+      .sum(done => project.tasks[done].price * (project.tasks[done].normal - durations[done]))
+    invariant 0
+      <= cost
+      <= project.tasks[..at].sum(done => done.price * (done.normal - done.shortest))
+
+    proof cost_fits(project, at, durations[at])
+    cost += task.price * (task.normal - durations[at])
+  }
+
   cost
 }
 

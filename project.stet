@@ -1,5 +1,7 @@
 // The tasks and dependencies that a caller supplies, and the checks that they have to pass.
 
+part proofs/project
+
 import graph
 import ./rules { is_cycle, is_fault }
 
@@ -41,7 +43,8 @@ pub type Project {
   pub readonly tasks: List<Task>,
   pub readonly dependencies: List<Dependency>,
   pub readonly waits_for: graph.Graph,
-  pub readonly order: List<u32>,  // Each task comes after all those that it waits for.
+  pub readonly order: List<u32>,             // Each task comes after all those that it waits for.
+  pub readonly ranks: ProofOnly<List<Int>>,  // Where each task is in that order.
 }
   claim every task in @tasks { 0 <= task.shortest <= task.normal and task.price >= 0 }
   claim @tasks.sum(task => task.normal) <= Int.max_value()
@@ -49,6 +52,20 @@ pub type Project {
   claim every link in @dependencies {
     0 <= link.first < @tasks.size and 0 <= link.then < @tasks.size
   }
+  claim @waits_for.node_count == @tasks.size
+    and @order.size == @tasks.size
+    and @ranks.size == @tasks.size
+  claim every link in @dependencies {
+    any earlier in @waits_for.successors(link.then) { earlier == link.first }
+  }
+  claim every task in 0..@tasks.size {
+    every earlier in @waits_for.successors(task) {
+      @dependencies.has(Dependency { first: earlier, then: task })
+    }
+  }
+  claim every task, rank in @ranks { 0 <= rank < @order.size and @order[rank] == task }
+  claim every rank, task in @order { task < @ranks.size and @ranks[task] == rank }
+  claim every link in @dependencies { @ranks[link.first] < @ranks[link.then] }
 
 pub fn Project.new(tasks: [Task], dependencies: [Dependency]) -> Project fails InvalidProject {
   claim if succeeds {
@@ -68,7 +85,8 @@ pub fn Project.new(tasks: [Task], dependencies: [Dependency]) -> Project fails I
     fail :cycle(cycle)
   }
 
-  Project { tasks, dependencies, waits_for, order }
+  proof ranks_invert(order)
+  Project { tasks, dependencies, waits_for, order, ranks: proof_only(ranks_in(order)) }
 }
 
 fn check_tasks(tasks: [Task]) fails InvalidProject {

@@ -33,6 +33,11 @@ pub spec fn is_cycle(dependencies: [Dependency], tasks: [Int]) -> Bool {
   }
 }
 
+pub spec fn are_within_limits(project: Project, durations: [Int]) -> Bool {
+  durations.size == project.tasks.size
+    and every at, task in project.tasks { task.shortest <= durations[at] <= task.normal }
+}
+
 // Whether a plan can be carried out: each duration is within its task's limits, each task runs
 // between time 0 and the plan's finish, and none starts before those that it waits for have ended.
 pub spec fn is_feasible(project: Project, plan: Plan) -> Bool {
@@ -47,6 +52,28 @@ pub spec fn is_feasible(project: Project, plan: Plan) -> Bool {
     and every link in project.dependencies {
       plan.starts[link.first] + plan.durations[link.first] <= plan.starts[link.then]
     }
+}
+
+// Whether a plan's finish is when its last task ends, and no plan with the same durations starts
+// any task sooner.
+pub spec fn is_earliest(project: Project, plan: Plan) -> Bool {
+  is_feasible(project, plan)
+    and (plan.finish == 0
+      or any at, start in plan.starts { start + plan.durations[at] == plan.finish })
+    and every other: Plan {
+      if is_feasible(project, other) and other.durations == plan.durations {
+        every at, start in plan.starts { start <= other.starts[at] }
+      }
+    }
+}
+
+// Whether this is the soonest that the project can finish with nothing hurried.
+pub spec fn is_normal_finish(project: Project, finish: Int) -> Bool {
+  any plan: Plan {
+    plan.durations == project.tasks.map(task => task.normal)
+      and is_earliest(project, plan)
+      and plan.finish == finish
+  }
 }
 
 // The sum, over all tasks, of the time that's bought times its price.
