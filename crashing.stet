@@ -3,12 +3,11 @@
 
 pub module
 
-import ./checks
 import ./history { History }
 import ./plans
 import ./project { Project }
 import ./rules {
-  is_earliest, is_fault, is_feasible, is_full_speed_chain, is_normal_finish,
+  can_finish_by, is_earliest, is_fault, is_feasible, is_full_speed_chain, is_normal_finish,
   nothing_finishes_before, nothing_is_below, nothing_is_cheaper, true_cost,
 }
 import ./solver { Solver }
@@ -40,6 +39,7 @@ pub type Curve {
   claim is_normal_finish(@project, @normal_finish)
   claim is_full_speed_chain(@project, @bottleneck)
   claim nothing_finishes_before(@project, @bottleneck.length)
+    and can_finish_by(@project, @bottleneck.length)
   claim every step in @steps { nothing_is_below(@project, step) }
   claim have_no_gaps(@steps, @normal_finish)
   claim (@steps.last()?.to else @normal_finish) <= @bottleneck.length <= @normal_finish
@@ -71,9 +71,6 @@ pub fn cost_curve(tasks: [Task], dependencies: [Dependency]) -> Curve fails Inva
   checked = Project(tasks, dependencies)
   normal = plans.at_normal_speed(checked)
   bottleneck = plans.longest_chain_at_full_speed(checked)
-  if not checks.is_full_speed_chain(checked, bottleneck) or bottleneck.length > normal.finish {
-    panic("the longest chain isn't one")
-  }
 
   var solver = Solver(checked, normal), history = History(tasks.size)
   var steps = List<Step>(), finish = normal.finish, cost = 0
@@ -179,7 +176,7 @@ fn Curve.cost_at(self, deadline: Int) -> Int {
 fn Curve.plan_at(self, deadline: Int) -> Plan {
   var durations = @history.changes(@normal_finish, deadline)
   for at, task in @project.tasks { durations[at] += task.normal }
-  if not checks.are_within_limits(@project, durations) { panic("a duration is out of its limits") }
+  if not @project.allows(durations) { panic("a duration is out of its limits") }
   plan = plans.with_durations(@project, durations)
   if plan.finish != min(deadline, @normal_finish) { panic("a plan has the wrong finish") }
   if plan.cost != @cost_at(deadline) { panic("a plan doesn't cost what the curve says") }

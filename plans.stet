@@ -2,8 +2,13 @@
 
 part proofs/plans
 
+must only panic explicitly
+
 import ./project { Project }
-import ./rules { are_within_limits, is_earliest, is_feasible, true_cost }
+import ./rules {
+  are_linked, are_within_limits, can_finish_by, full_speed_length, is_earliest, is_feasible,
+  is_full_speed_chain, nothing_finishes_before, true_cost,
+}
 
 // How long each task takes and when it starts, by its position in the project. Time starts at 0,
 // and `finish` is when the last task ends.
@@ -106,17 +111,27 @@ pub fn cost_of(project: Project, durations: [Int]) -> Int {
 
 // The chain that takes longest when every task is at its shortest duration.
 pub fn longest_chain_at_full_speed(project: Project) -> Chain {
+  claim is_full_speed_chain(project, result) and nothing_finishes_before(project, result.length)
+  claim can_finish_by(project, result.length)
+
   plan = with_durations(project, project.tasks.map(task => task.shortest))
   ends = List.filled_by(project.tasks.size, task => plan.starts[task] + plan.durations[task])
 
   // It's traced backward, from a task that ends last, through whichever task held each one up.
   var tasks = List<Int>(), next = ends.find(plan.finish)
   while next is some(task) {
+    invariant are_linked_backward(project, tasks + if next is some(first) { [first] } else { [] })
+    invariant full_speed_length(project, tasks)
+        + (if next is some(first) { ends[first] } else { 0 })
+      == plan.finish
+    decreases if next is some(first) { project.ranks[first] + 1 } else { 0 }
+
     tasks.push(task)
     earlier_tasks = project.waits_for.successors(task)
     next = earlier_tasks.first_where(earlier => ends[earlier] == plan.starts[task]).map(t => Int(t))
   }
 
   tasks.reverse()
+  proof chain_holds_up_every_plan(project, tasks)
   Chain { tasks, length: plan.finish }
 }

@@ -3,7 +3,7 @@
 part proofs/project
 
 import graph
-import ./rules { is_cycle, is_fault }
+import ./rules { are_within_limits, is_cycle, is_fault }
 
 // A task takes `normal` units of time, and can be hurried down to `shortest`. Each unit that's
 // saved costs `price`.
@@ -87,6 +87,18 @@ pub fn Project.new(tasks: [Task], dependencies: [Dependency]) -> Project fails I
 
   proof ranks_invert(order)
   Project { tasks, dependencies, waits_for, order, ranks: proof_only(ranks_in(order)) }
+}
+
+// Whether there's a duration for each task, and it's within that task's limits.
+pub fn Project.allows(self, durations: [Int]) -> Bool {
+  claim result == are_within_limits(self, durations)
+
+  if durations.size != @tasks.size { return false }
+  for at, task in @tasks {
+    if not (task.shortest <= durations[at] <= task.normal) { return false }
+  }
+
+  true
 }
 
 fn check_tasks(tasks: [Task]) fails InvalidProject {

@@ -50,3 +50,10 @@ test "a cycle has to follow the dependencies all the way round" {
   faulty: List<List<Int>> = [[], [0], [0, 1], [0, 2, 1]]
   expect not faulty.any(tasks => wait_in_a_cycle(tasks, dependencies))
 }
+
+test "each task needs a duration that's within its limits" {
+  project = Project([ordinary; 2], [])
+  expect project.allows([3, 5])
+  faulty: List<List<Int>> = [[2, 5], [3, 6], [3], [3, 5, 4]]
+  expect not faulty.any(durations => project.allows(durations))
+}

@@ -100,6 +100,10 @@ pub spec fn full_speed_length(project: Project, tasks: [Int]) -> Int {
   tasks.sum(task => project.tasks.get(task)?.shortest else 0)
 }
 
+pub spec fn can_finish_by(project: Project, finish: Int) -> Bool {
+  any plan: Plan { is_feasible(project, plan) and plan.finish <= finish }
+}
+
 pub spec fn nothing_finishes_before(project: Project, finish: Int) -> Bool {
   every plan: Plan {
     if is_feasible(project, plan) { plan.finish >= finish }

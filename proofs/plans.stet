@@ -1,4 +1,5 @@
-// Why a schedule's times and cost fit in an Int, and why none of its tasks could start sooner.
+// Why a schedule's times and cost fit in an Int, why none of its tasks could start sooner, and why
+// no plan beats a chain at full speed.
 
 part of plans
 
@@ -78,4 +79,31 @@ proof fn starts_no_sooner(project: Project, plan: Plan, other: Plan, rank: Size)
   }
 
   if rank > 0 { starts_no_sooner(project, plan, other, rank - 1) }
+}
+
+spec fn are_linked_backward(project: Project, tasks: [Int]) -> Bool {
+  (every task in tasks { 0 <= task < project.tasks.size }) and every at in 1..tasks.size {
+    any link in project.dependencies { link.first == tasks[at] and link.then == tasks[at - 1] }
+  }
+}
+
+proof fn chain_holds_up_every_plan(project: Project, tasks: [Int]) {
+  require are_linked(project, tasks)
+  claim nothing_finishes_before(project, full_speed_length(project, tasks))
+
+  prove every plan: Plan {
+    if is_feasible(project, plan) { plan.finish >= full_speed_length(project, tasks) }
+  } by {
+    chain_holds_up(project, plan, tasks)
+  }
+}
+
+// In any plan, a chain's last task ends no sooner than the chain takes at full speed.
+proof fn chain_holds_up(project: Project, plan: Plan, tasks: [Int]) {
+  require is_feasible(project, plan), are_linked(project, tasks)
+  claim if tasks.last() is some(last) {
+    plan.starts[last] + plan.durations[last] >= full_speed_length(project, tasks)
+  }
+
+  if tasks.size > 1 { chain_holds_up(project, plan, tasks[..tasks.size - 1]) }
 }
