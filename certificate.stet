@@ -10,7 +10,10 @@ part proofs/certificate
 
 import ./plans { Plan }
 import ./project { Project }
-import ./rules { are_within_limits, is_feasible, nothing_is_below, nothing_is_cheaper, true_cost }
+import ./rules {
+  are_within_limits, cost_on, is_feasible, is_in_range, nothing_is_below, nothing_is_cheaper,
+  true_cost,
+}
 import ./step { Step }
 import ./weights { money_weight, price_in, weight_of }
 
@@ -27,8 +30,11 @@ pub data Certificate {
 // The step from the certificate's finish down to `to`, or none if the certificate doesn't show that
 // the step is the cheapest way there.
 pub fn Certificate.step_to(self, project: Project, to: Int) -> Step? {
-  claim if result is some(step) { nothing_is_below(project, step) }
+  claim if result is some(step) {
+    nothing_is_below(project, step) and is_in_range(step) and step.to == to
+  }
 
+  if not (0 <= to < @finish) { return none }
   weight = try @total_flow(project)
   price = price_in(weight)
 
@@ -38,6 +44,7 @@ pub fn Certificate.step_to(self, project: Project, to: Int) -> Step? {
   if bought < 0 or bought + (weight - money_weight * price) * (@finish - to) < 0 { return none }
 
   step = Step { from: @finish, to, cost: plans.cost_of(project, @durations), price }
+  if step.cost + i128(price) * (@finish - to) > Int.max_value() { return none }
   proof bounds_step(project, self, weight, step)
   step
 }

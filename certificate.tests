@@ -43,6 +43,10 @@ test "a certificate is refused for any one fault" {
   expect faulty.step_to(three_tasks(), 5) is none
 }
 
+test "a step has to lead to a sooner finish, and not to one before the start" {
+  expect honest().step_to(three_tasks(), each(7, 6, -1, Int.min_value())) is none
+}
+
 test "a flow that falls short of a price can't be rounded up to it" {
   flow = money_weight * 2 - 1
   certificate = Certificate {

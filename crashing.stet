@@ -3,12 +3,14 @@
 
 pub module
 
+part proofs/crashing
+
 import ./history { History }
 import ./plans
 import ./project { Project }
 import ./rules {
-  can_finish_by, is_earliest, is_fault, is_feasible, is_full_speed_chain, is_normal_finish,
-  nothing_finishes_before, nothing_is_below, nothing_is_cheaper, true_cost,
+  can_finish_by, cost_on, lead_down, is_earliest, is_fault, is_feasible, is_full_speed_chain,
+  is_normal_finish, nothing_finishes_before, nothing_is_below, nothing_is_cheaper, true_cost,
 }
 import ./solver { Solver }
 import ./step as curve_step
@@ -37,12 +39,11 @@ pub type Curve {
   history: History,
 }
   claim is_normal_finish(@project, @normal_finish)
-  claim is_full_speed_chain(@project, @bottleneck)
+  claim is_full_speed_chain(@project, @bottleneck) and 0 <= @bottleneck.length <= @normal_finish
   claim nothing_finishes_before(@project, @bottleneck.length)
     and can_finish_by(@project, @bottleneck.length)
   claim every step in @steps { nothing_is_below(@project, step) }
-  claim have_no_gaps(@steps, @normal_finish)
-  claim (@steps.last()?.to else @normal_finish) <= @bottleneck.length <= @normal_finish
+  claim lead_down(@steps, @normal_finish, @bottleneck.length)
 
 // The chain takes longer than the deadline, even with each of its tasks at its shortest duration.
 pub data ImpossibleDeadline { deadline: Int, chain: Chain }
@@ -75,14 +76,17 @@ pub fn cost_curve(tasks: [Task], dependencies: [Dependency]) -> Curve fails Inva
   var solver = Solver(checked, normal), history = History(tasks.size)
   var steps = List<Step>(), finish = normal.finish, cost = 0
   while finish > bottleneck.length {
-    invariant have_no_gaps(steps, normal.finish) and finish == (steps.last()?.to else normal.finish)
-    invariant if steps.last() is some(last) {
-      cost == last.cost + last.price * (last.from - last.to)
-    }
+    invariant lead_down(steps, normal.finish, finish)
+      and bottleneck.length <= finish <= normal.finish
+    invariant cost == if steps.last() is some(last) { cost_on(last, finish) } else { 0 }
 
     certificate = solver.buy_cheapest_time(edit history)
     step = certificate.step_to(checked, solver.finish()) else panic("a step isn't the cheapest")
-    if step.from != finish or step.cost != cost or step.to >= finish {
+    last_price = steps.last()?.price else 0
+    if step.from != finish
+        or step.cost != cost
+        or step.price < last_price
+        or step.to < bottleneck.length {
       panic("the curve is broken")
     }
 
@@ -106,6 +110,13 @@ pub fn Curve.cost_for_deadline(self, deadline: Int) -> Int fails ImpossibleDeadl
   claim fails == (deadline < @fastest_finish())
   claim if fails ImpossibleDeadline(refusal) { @justifies(refusal, deadline) }
   claim if succeeds { nothing_is_cheaper(@project, deadline, result) }
+  claim if deadline >= @normal_finish { succeeds and result == 0 }
+  claim every step in @steps {
+    if step.to <= deadline <= step.from { succeeds and result == cost_on(step, deadline) }
+  }
+
+  claim never panics
+  claim terminates
 
   @check_deadline(deadline)
   @cost_at(deadline)
@@ -166,14 +177,20 @@ fn Curve.check_deadline(self, deadline: Int) {
 }
 
 fn Curve.cost_at(self, deadline: Int) -> Int {
-  require deadline >= @fastest_finish()
+  proved require deadline >= @fastest_finish()
   claim nothing_is_cheaper(@project, deadline, result)
+  claim every step in @steps {
+    if step.to <= deadline <= step.from { result == cost_on(step, deadline) }
+  }
 
+  proof steps_are_in_order(@steps, @normal_finish, @fastest_finish())
   if deadline >= @normal_finish { return 0 }
   @steps[@steps.partition_point(step => step.to > deadline)].cost_at(deadline)
 }
 
 fn Curve.plan_at(self, deadline: Int) -> Plan {
+  proved require deadline >= @fastest_finish()
+
   var durations = @history.changes(@normal_finish, deadline)
   for at, task in @project.tasks { durations[at] += task.normal }
   if not @project.allows(durations) { panic("a duration is out of its limits") }
@@ -190,10 +207,4 @@ spec fn Curve.justifies(self, refusal: ImpossibleDeadline, deadline: Int) -> Boo
     and is_full_speed_chain(@project, refusal.chain)
     and refusal.chain.length > deadline
     and nothing_finishes_before(@project, deadline + 1)
-}
-
-spec fn have_no_gaps(steps: [Step], start: Int) -> Bool {
-  every at, step in steps {
-    step.from == if at == 0 { start } else { steps[at - 1].to }
-  }
 }

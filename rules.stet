@@ -119,8 +119,38 @@ pub spec fn nothing_is_cheaper(project: Project, deadline: Int, cost: Int) -> Bo
   }
 }
 
+// What a step says that a finish costs.
+pub spec fn cost_on(step: Step, finish: Int) -> Int {
+  step.cost + step.price * (step.from - finish)
+}
+
 pub spec fn nothing_is_below(project: Project, step: Step) -> Bool {
   every deadline in step.to..=step.from {
-    nothing_is_cheaper(project, deadline, step.cost + step.price * (step.from - deadline))
+    nothing_is_cheaper(project, deadline, cost_on(step, deadline))
   }
+}
+
+// Whether a step leads to a sooner finish, and none of its costs is negative or too large for an
+// Int.
+pub spec fn is_in_range(step: Step) -> Bool {
+  0 <= step.to < step.from
+    and step.cost >= 0
+    and step.price >= 0
+    and cost_on(step, step.to) <= Int.max_value()
+}
+
+// Whether the steps lead from one finish, at no cost, to exactly the other. Each starts at the
+// finish and the cost where the one before it ended, and at a higher price.
+pub spec fn lead_down(steps: [Step], from: Int, to: Int) -> Bool {
+  (every step in steps { is_in_range(step) })
+    and (if steps.is_empty() {
+      from == to
+    } else {
+      steps[0].from == from and steps[0].cost == 0 and steps[steps.size - 1].to == to
+    })
+    and every at in 1..steps.size {
+      steps[at].from == steps[at - 1].to
+        and steps[at].cost == cost_on(steps[at - 1], steps[at].from)
+        and steps[at].price > steps[at - 1].price
+    }
 }
