@@ -55,7 +55,10 @@ fn Certificate.total_flow(self, project: Project) -> i128? {
   claim if result is not none { are_within_limits(project, @durations) }
 
   count = project.tasks.size
-  if @durations.size != count or @starts.size != count or @task_flows.size != count { return none }
+  if not project.allows(@durations) or @starts.size != count or @task_flows.size != count {
+    return none
+  }
+
   if @dependency_flows.size != project.dependencies.size { return none }
 
   var inflows = List.filled(count, i128(0)), outflows = List.filled(count, i128(0))
@@ -80,7 +83,6 @@ fn Certificate.total_flow(self, project: Project) -> i128? {
     invariant total == range_list(0, at).sum(done => @task_flows[done] - @outflow(project, done))
 
     (flow, start, duration) = (@task_flows[at], @starts[at], @durations[at])
-    if not (task.shortest <= duration <= task.normal) { return none }
     if flow < inflows[at] or flow < outflows[at] { return none }
     if flow > inflows[at] and start != 0 { return none }
     if flow > outflows[at] and start + duration != @finish { return none }

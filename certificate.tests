@@ -35,12 +35,14 @@ test "a certificate is refused for any one fault" {
     Certificate { ..honest(), task_flows: [low, high, 0] },
     Certificate { ..honest(), task_flows: [low, 0, 0] },
     Certificate { ..honest(), dependency_flows: [-1] },
+    // A duration is beyond its task's limits.
+    Certificate { ..honest(), durations: [0, 3, 5], starts: [0, 0, 0], finish: 3 },
     // A list is the wrong size.
     Certificate { ..honest(), starts: [] },
     Certificate { ..honest(), dependency_flows: [] },
   )
 
-  expect faulty.step_to(three_tasks(), 5) is none
+  expect faulty.step_to(three_tasks(), faulty.finish - 1) is none
 }
 
 test "a step has to lead to a sooner finish, and not to one before the start" {

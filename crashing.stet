@@ -44,6 +44,7 @@ pub type Curve {
     and can_finish_by(@project, @bottleneck.length)
   claim every step in @steps { nothing_is_below(@project, step) }
   claim lead_down(@steps, @normal_finish, @bottleneck.length)
+  claim @history.task_count() == @project.tasks.size
 
 // The chain takes longer than the deadline, even with each of its tasks at its shortest duration.
 pub data ImpossibleDeadline { deadline: Int, chain: Chain }
@@ -133,6 +134,10 @@ pub fn Curve.plan_for_deadline(self, deadline: Int) -> Plan fails ImpossibleDead
 
   claim if succeeds { result.cost == true_cost(@project, result.durations) }
   claim if succeeds { result.cost == @cost_for_deadline(deadline) }
+  claim if succeeds {
+    every task, duration in result.durations { duration == @duration_for(deadline, task) }
+  }
+
   claim if succeeds { nothing_is_cheaper(@project, deadline, result.cost) }
 
   @check_deadline(deadline)
@@ -164,8 +169,27 @@ pub fn Curve.plan_for_budget(self, budget: Int) -> Plan fails NegativeBudget {
 
 // The tasks that one of this curve's steps hurries or relaxes, in the order that they were given.
 pub fn Curve.changes(self, step: Step) -> List<Change> {
+  claim every at in 1..result.size { result[at - 1].task < result[at].task }
+  claim every change in result {
+    0 <= change.task < @project.tasks.size
+      and change.by == @change_over(step, change.task)
+      and change.by != 0
+  }
+
+  claim every task in 0..@project.tasks.size {
+    @change_over(step, task) == 0 or any change in result { change.task == task }
+  }
+
   var changes = List<Change>()
   for task, by in @history.changes(step.from, step.to) {
+    invariant every change in changes {
+      0 <= change.task < task and change.by == @change_over(step, change.task) and change.by != 0
+    }
+
+    invariant every done in 0..task {
+      @change_over(step, done) == 0 or any change in changes { change.task == done }
+    }
+
     if by != 0 { changes.push(Change { task, by }) }
   }
 
@@ -191,13 +215,39 @@ fn Curve.cost_at(self, deadline: Int) -> Int {
 fn Curve.plan_at(self, deadline: Int) -> Plan {
   proved require deadline >= @fastest_finish()
 
-  var durations = @history.changes(@normal_finish, deadline)
-  for at, task in @project.tasks { durations[at] += task.normal }
-  if not @project.allows(durations) { panic("a duration is out of its limits") }
+  var durations = @history.changes(Int.max_value(), deadline)
+  for at, task in @project.tasks {
+    invariant durations.size == @project.tasks.size
+    invariant every done in 0..at {
+      durations[done] == @duration_for(deadline, done)
+        and @project.tasks[done].shortest <= durations[done] <= @project.tasks[done].normal
+    }
+
+    invariant every left in at..durations.size {
+      durations[left] == @history.change_at(deadline, left)
+    }
+
+    if not (task.shortest - task.normal <= durations[at] <= 0) {
+      panic("a duration is out of its limits")
+    }
+
+    durations[at] += task.normal
+  }
+
   plan = plans.with_durations(@project, durations)
   if plan.finish != min(deadline, @normal_finish) { panic("a plan has the wrong finish") }
   if plan.cost != @cost_at(deadline) { panic("a plan doesn't cost what the curve says") }
   plan
+}
+
+// How long a task takes in the plan for a deadline.
+spec fn Curve.duration_for(self, deadline: Int, task: Int) -> Int {
+  (@project.tasks.get(task)?.normal else 0) + @history.change_at(deadline, task)
+}
+
+spec fn Curve.change_over(self, step: Step, task: Int) -> Int {
+  if step.to >= step.from { return 0 }
+  @duration_for(step.to, task) - @duration_for(step.from, task)
 }
 
 // Whether a refusal names the deadline and shows a real chain that's too long for it, and no plan
