@@ -11,8 +11,8 @@ part proofs/certificate
 import ./plans { Plan }
 import ./project { Project }
 import ./rules {
-  are_within_limits, cost_on, is_feasible, is_in_range, nothing_is_below, nothing_is_cheaper,
-  true_cost,
+  are_within_limits, cost_on, is_feasible, is_in_range, nothing_buys_less, true_time_bought,
+  nothing_is_below, nothing_is_cheaper, true_cost,
 }
 import ./step { Step }
 import ./weights { money_weight, price_in, weight_of }
@@ -27,26 +27,55 @@ pub data Certificate {
   dependency_flows: List<i128>,
 }
 
-// The step from the certificate's finish down to `to`, or none if the certificate doesn't show that
-// the step is the cheapest way there.
-pub fn Certificate.step_to(self, project: Project, to: Int) -> Step? {
-  claim if result is some(step) {
-    nothing_is_below(project, step) and is_in_range(step) and step.to == to
+// A step that one cut was bought for. At its start, the cheapest plans buy at least `time_bought`,
+// and that changes by `time_per_unit` for each unit sooner.
+pub data Cut { step: Step, time_bought: Int, time_per_unit: Int }
+
+spec fn Cut.time_at(self, finish: Int) -> Int {
+  @time_bought + @time_per_unit * (@step.from - finish)
+}
+
+pub spec fn Cut.bounds_time(self, project: Project) -> Bool {
+  is_in_range(@step) and every deadline in @step.to..=@step.from {
+    nothing_buys_less(project, deadline, cost_on(@step, deadline), @time_at(deadline))
+  }
+}
+
+// Whether the cut shows that it takes this much time to meet the deadline at this cost.
+pub fn Cut.needs(self, deadline: Int, cost: Int, time: Int) -> Bool {
+  proved require is_in_range(@step)
+  claim result
+    == (@step.to <= deadline <= @step.from
+      and cost == cost_on(@step, deadline)
+      and time == @time_at(deadline))
+
+  @step.to <= deadline <= @step.from
+    and cost == @step.cost_at(deadline)
+    and time == @time_bought + i128(@time_per_unit) * (@step.from - deadline)
+}
+
+// The cut from the certificate's finish down to `to`, or none if the certificate doesn't show that
+// it's the cheapest way there.
+pub fn Certificate.cut_to(self, project: Project, to: Int) -> Cut? {
+  claim if result is some(cut) {
+    nothing_is_below(project, cut.step) and cut.bounds_time(project) and cut.step.to == to
   }
 
   if not (0 <= to < @finish) { return none }
   weight = try @total_flow(project)
   price = price_in(weight)
+  step = Step { from: @finish, to, cost: plans.cost_of(project, @durations), price }
+  if step.cost + i128(price) * (@finish - to) > Int.max_value() { return none }
 
   // The rest of the weight is the time that each unit of the step buys. If the total went below
   // zero, it would be borrowing from the money.
-  bought = time_bought(project, @durations)
-  if bought < 0 or bought + (weight - money_weight * price) * (@finish - to) < 0 { return none }
+  time_bought = plans.time_bought(project, @durations)
+  time_per_unit = Int(weight - money_weight * price)
+  if time_bought + i128(time_per_unit) * (@finish - to) < 0 { return none }
 
-  step = Step { from: @finish, to, cost: plans.cost_of(project, @durations), price }
-  if step.cost + i128(price) * (@finish - to) > Int.max_value() { return none }
-  proof bounds_step(project, self, weight, step)
-  step
+  cut = Cut { step, time_bought, time_per_unit }
+  proof bounds_cut(project, self, weight, cut)
+  cut
 }
 
 // The flow that reaches the finish, or none if the flow and the schedule don't suit each other.
@@ -91,14 +120,5 @@ fn Certificate.total_flow(self, project: Project) -> i128? {
     total += flow - outflows[at]
   }
 
-  total
-}
-
-fn time_bought(project: Project, durations: [Int]) -> Int {
-  require durations.size == project.tasks.size
-  claim result == true_time_bought(project, durations)
-
-  var total = 0
-  for at, task in project.tasks { total += task.normal - durations[at] }
   total
 }

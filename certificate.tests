@@ -17,8 +17,9 @@ fn honest() -> Certificate {
   }
 }
 
-test "an honest certificate gives the step's cost and price" {
-  expect honest().step_to(three_tasks(), 5) == Step { from: 6, to: 5, cost: 2, price: 2 }
+test "an honest certificate gives the step's cost and price, and the time that it buys" {
+  step = Step { from: 6, to: 5, cost: 2, price: 2 }
+  expect honest().cut_to(three_tasks(), 5) == Cut { step, time_bought: 1, time_per_unit: 1 }
 }
 
 test "a certificate is refused for any one fault" {
@@ -42,11 +43,11 @@ test "a certificate is refused for any one fault" {
     Certificate { ..honest(), dependency_flows: [] },
   )
 
-  expect faulty.step_to(three_tasks(), faulty.finish - 1) is none
+  expect faulty.cut_to(three_tasks(), faulty.finish - 1) is none
 }
 
 test "a step has to lead to a sooner finish, and not to one before the start" {
-  expect honest().step_to(three_tasks(), each(7, 6, -1, Int.min_value())) is none
+  expect honest().cut_to(three_tasks(), each(7, 6, -1, Int.min_value())) is none
 }
 
 test "a flow that falls short of a price can't be rounded up to it" {
@@ -59,5 +60,5 @@ test "a flow that falls short of a price can't be rounded up to it" {
     dependency_flows: [flow],
   }
 
-  expect certificate.step_to(three_tasks(), 6) is none
+  expect certificate.cut_to(three_tasks(), 6) is none
 }

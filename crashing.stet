@@ -5,12 +5,14 @@ pub module
 
 part proofs/crashing
 
+import ./certificate { Cut }
 import ./history { History }
 import ./plans
 import ./project { Project }
 import ./rules {
-  can_finish_by, cost_on, lead_down, is_earliest, is_fault, is_feasible, is_full_speed_chain,
-  is_normal_finish, nothing_finishes_before, nothing_is_below, nothing_is_cheaper, true_cost,
+  can_finish_by, cost_on, lead_down, nothing_buys_less, true_time_bought, wins_ties, is_earliest,
+  is_fault, is_feasible, is_full_speed_chain, is_normal_finish, nothing_finishes_before,
+  nothing_is_below, nothing_is_cheaper, true_cost,
 }
 import ./solver { Solver }
 import ./step as curve_step
@@ -37,6 +39,7 @@ pub type Curve {
   bottleneck: Chain,
   project: Project,
   history: History,
+  cuts: List<Cut>,  // A step is made of one or more of these.
 }
   claim is_normal_finish(@project, @normal_finish)
   claim is_full_speed_chain(@project, @bottleneck) and 0 <= @bottleneck.length <= @normal_finish
@@ -44,6 +47,7 @@ pub type Curve {
     and can_finish_by(@project, @bottleneck.length)
   claim every step in @steps { nothing_is_below(@project, step) }
   claim lead_down(@steps, @normal_finish, @bottleneck.length)
+  claim every cut in @cuts { cut.bounds_time(@project) }
   claim @history.task_count() == @project.tasks.size
 
 // The chain takes longer than the deadline, even with each of its tasks at its shortest duration.
@@ -75,14 +79,15 @@ pub fn cost_curve(tasks: [Task], dependencies: [Dependency]) -> Curve fails Inva
   bottleneck = plans.longest_chain_at_full_speed(checked)
 
   var solver = Solver(checked, normal), history = History(tasks.size)
-  var steps = List<Step>(), finish = normal.finish, cost = 0
+  var steps = List<Step>(), cuts = List<Cut>(), finish = normal.finish, cost = 0
   while finish > bottleneck.length {
     invariant lead_down(steps, normal.finish, finish)
       and bottleneck.length <= finish <= normal.finish
     invariant cost == if steps.last() is some(last) { cost_on(last, finish) } else { 0 }
 
     certificate = solver.buy_cheapest_time(edit history)
-    step = certificate.step_to(checked, solver.finish()) else panic("a step isn't the cheapest")
+    cut = certificate.cut_to(checked, solver.finish()) else panic("a step isn't the cheapest")
+    step = cut.step
     last_price = steps.last()?.price else 0
     if step.from != finish
         or step.cost != cost
@@ -92,6 +97,7 @@ pub fn cost_curve(tasks: [Task], dependencies: [Dependency]) -> Curve fails Inva
     }
 
     (finish, cost) = (step.to, step.cost_at(step.to))
+    cuts.push(cut)
 
     // Cuts of different weights can have the same price, and then they make one straight piece.
     if steps.last() is some(last) and last.price == step.price {
@@ -101,7 +107,7 @@ pub fn cost_curve(tasks: [Task], dependencies: [Dependency]) -> Curve fails Inva
     }
   }
 
-  Curve { normal_finish: normal.finish, steps, bottleneck, project: checked, history }
+  Curve { normal_finish: normal.finish, steps, bottleneck, project: checked, history, cuts }
 }
 
 pub fn Curve.fastest_finish(self) -> Int { @bottleneck.length }
@@ -139,6 +145,7 @@ pub fn Curve.plan_for_deadline(self, deadline: Int) -> Plan fails ImpossibleDead
   }
 
   claim if succeeds { nothing_is_cheaper(@project, deadline, result.cost) }
+  claim if succeeds { wins_ties(@project, deadline, result) }
 
   @check_deadline(deadline)
   @plan_at(deadline)
@@ -152,6 +159,7 @@ pub fn Curve.plan_for_budget(self, budget: Int) -> Plan fails NegativeBudget {
   claim if succeeds { result.cost == true_cost(@project, result.durations) }
   claim if succeeds { nothing_is_cheaper(@project, result.finish, result.cost) }
   claim if succeeds { nothing_is_cheaper(@project, result.finish - 1, budget + 1) }
+  claim if succeeds { wins_ties(@project, result.finish, result) }
 
   if budget < 0 { fail NegativeBudget { budget } }
   var too_soon = @fastest_finish() - 1, affordable = @normal_finish
@@ -237,7 +245,17 @@ fn Curve.plan_at(self, deadline: Int) -> Plan {
   plan = plans.with_durations(@project, durations)
   if plan.finish != min(deadline, @normal_finish) { panic("a plan has the wrong finish") }
   if plan.cost != @cost_at(deadline) { panic("a plan doesn't cost what the curve says") }
+  if not @buys_least_time(deadline, plan) { panic("a plan buys more time than it needs") }
   plan
+}
+
+fn Curve.buys_least_time(self, deadline: Int, plan: Plan) -> Bool {
+  proved require is_feasible(@project, plan)
+  claim if result { wins_ties(@project, deadline, plan) }
+
+  time = plans.time_bought(@project, plan.durations)
+  at = @cuts.partition_point(cut => cut.step.to > deadline)
+  time == 0 or (@cuts.get(at) is some(cut) and cut.needs(deadline, plan.cost, time))
 }
 
 // How long a task takes in the plan for a deadline.

@@ -69,6 +69,13 @@ test "a free task is only hurried when that helps" {
   expect curve.plan_for_deadline(5).durations == [5, 5]
 }
 
+test "a plan that hurries a free task for nothing doesn't pass the check" {
+  curve = curve_of(sample([(10, 2, 3), (7, 1, 0)], []))
+  expect curve.buys_least_time(8, plans.with_durations(curve.project, [8, 7]))
+  expect not curve.buys_least_time(8, plans.with_durations(curve.project, [8, 6]))
+  expect not curve.buys_least_time(11, plans.with_durations(curve.project, [10, 6]))
+}
+
 test "a parallel chain is paid for once it's as long" {
   curve = curve_of(sample([(10, 2, 3), (7, 4, 5)], []))
   expect [11, 10, 8, 7, 6, 4].map(deadline => curve.cost_for_deadline(deadline))

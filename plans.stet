@@ -7,7 +7,7 @@ must only panic explicitly
 import ./project { Project }
 import ./rules {
   are_linked, are_within_limits, can_finish_by, full_speed_length, is_earliest, is_feasible,
-  is_full_speed_chain, nothing_finishes_before, true_cost,
+  is_full_speed_chain, nothing_finishes_before, true_cost, true_time_bought,
 }
 
 // How long each task takes and when it starts, by its position in the project. Time starts at 0,
@@ -107,6 +107,21 @@ pub fn cost_of(project: Project, durations: [Int]) -> Int {
   }
 
   cost
+}
+
+pub fn time_bought(project: Project, durations: [Int]) -> Int {
+  proved require are_within_limits(project, durations)
+  claim result == true_time_bought(project, durations) and result >= 0
+
+  var total = 0
+  for at, task in project.tasks {
+    invariant 0 <= total <= project.tasks[..at].sum(done => done.normal)
+
+    prove project.tasks[..at + 1].sum(done => done.normal) <= Int.max_value()
+    total += task.normal - durations[at]
+  }
+
+  total
 }
 
 // The chain that takes longest when every task is at its shortest duration.

@@ -84,6 +84,12 @@ pub spec fn true_cost(project: Project, durations: [Int]) -> Int {
   range_list(0, tasks.size).sum(at => tasks[at].price * (tasks[at].normal - durations[at]))
 }
 
+pub spec fn true_time_bought(project: Project, durations: [Int]) -> Int {
+  require durations.size == project.tasks.size
+
+  range_list(0, project.tasks.size).sum(at => project.tasks[at].normal - durations[at])
+}
+
 // Whether each of a chain's tasks waits for the one before it, and the chain's length is the sum of
 // their shortest durations.
 pub spec fn is_full_speed_chain(project: Project, chain: Chain) -> Bool {
@@ -117,6 +123,23 @@ pub spec fn nothing_is_cheaper(project: Project, deadline: Int, cost: Int) -> Bo
       true_cost(project, plan.durations) >= cost
     }
   }
+}
+
+// Whether every plan that meets the deadline for this cost or less buys at least this much time.
+pub spec fn nothing_buys_less(project: Project, deadline: Int, cost: Int, time: Int) -> Bool {
+  every plan: Plan {
+    if is_feasible(project, plan)
+        and plan.finish <= deadline
+        and true_cost(project, plan.durations) <= cost {
+      true_time_bought(project, plan.durations) >= time
+    }
+  }
+}
+
+// Whether a plan buys no more time than any other that meets the deadline as cheaply.
+pub spec fn wins_ties(project: Project, deadline: Int, plan: Plan) -> Bool {
+  is_feasible(project, plan)
+    and nothing_buys_less(project, deadline, plan.cost, true_time_bought(project, plan.durations))
 }
 
 // What a step says that a finish costs.

@@ -1,12 +1,7 @@
-// Why a certificate that passes the check rules out every cheaper plan.
+// Why a certificate that passes the check rules out every cheaper plan, and every one that costs
+// the same and buys less time.
 
 part of certificate
-
-spec fn true_time_bought(project: Project, durations: [Int]) -> Int {
-  require durations.size == project.tasks.size
-
-  range_list(0, project.tasks.size).sum(at => project.tasks[at].normal - durations[at])
-}
 
 spec fn true_weight(project: Project, durations: [Int]) -> Int {
   require durations.size == project.tasks.size
@@ -107,22 +102,30 @@ spec fn are_gains(
     }
 }
 
-proof fn bounds_step(project: Project, ours: Certificate, total: i128, step: Step) {
+proof fn bounds_cut(project: Project, ours: Certificate, total: i128, cut: Cut) {
+  spec step = cut.step
+
   require ours.is_sound(project, total), total >= 0
-  require step.from == ours.finish, step.cost == true_cost(project, ours.durations)
+  require is_in_range(step),
+    step.from == ours.finish,
+    step.cost == true_cost(project, ours.durations)
+  require cut.time_bought == true_time_bought(project, ours.durations)
+  require cut.time_per_unit == total - money_weight * step.price
+  require cut.time_bought >= 0, cut.time_at(step.to) >= 0
 
-  spec bought = true_time_bought(project, ours.durations)
-  spec time_per_unit = total - money_weight * step.price
-
-  require bought >= 0, bought + time_per_unit * (step.from - step.to) >= 0
-
-  claim nothing_is_below(project, step)
+  claim nothing_is_below(project, step) and cut.bounds_time(project)
 
   prove every deadline in step.to..=step.from {
-    nothing_is_cheaper(project, deadline, step.cost + step.price * (step.from - deadline))
+    nothing_is_cheaper(project, deadline, cost_on(step, deadline))
   } by {
-    stays_nonnegative(bought, time_per_unit, step.from - deadline, step.from - step.to)
-    bounds_cost(project, ours, total, deadline, step.cost + step.price * (step.from - deadline))
+    stays_nonnegative(cut.time_bought, cut.time_per_unit, step.from - deadline, step.from - step.to)
+    bounds_cost(project, ours, total, deadline, cost_on(step, deadline))
+  }
+
+  prove every deadline in step.to..=step.from {
+    nothing_buys_less(project, deadline, cost_on(step, deadline), cut.time_at(deadline))
+  } by {
+    bounds_time(project, ours, total, deadline, cost_on(step, deadline), cut.time_at(deadline))
   }
 }
 
@@ -145,6 +148,31 @@ proof fn bounds_cost(project: Project, ours: Certificate, total: i128, deadline:
   } by {
     weak_duality(project, ours, total, other)
     time_weighs_less_than_money(project, other)
+  }
+}
+
+// A plan that saves nothing on money has to make up the rest of that bound in time.
+proof fn bounds_time(
+  project: Project,
+  ours: Certificate,
+  total: i128,
+  deadline: Int,
+  cost: Int,
+  time: Int,
+) {
+  require ours.is_sound(project, total), total >= 0
+  require money_weight * cost + time
+    == true_weight(project, ours.durations) + total * (ours.finish - deadline)
+  claim nothing_buys_less(project, deadline, cost, time)
+
+  prove every other: Plan {
+    if is_feasible(project, other)
+        and other.finish <= deadline
+        and true_cost(project, other.durations) <= cost {
+      true_time_bought(project, other.durations) >= time
+    }
+  } by {
+    weak_duality(project, ours, total, other)
   }
 }
 
