@@ -8,6 +8,8 @@
 
 part proofs/certificate
 
+must only panic explicitly
+
 import ./plans { Plan }
 import ./project { Project }
 import ./rules {
@@ -63,7 +65,7 @@ pub fn Certificate.cut_to(self, project: Project, to: Int) -> Cut? {
 
   if not (0 <= to < @finish) { return none }
   weight = try @total_flow(project)
-  price = price_in(weight)
+  price = try price_in(weight)
   step = Step { from: @finish, to, cost: plans.cost_of(project, @durations), price }
   if step.cost + i128(price) * (@finish - to) > Int.max_value() { return none }
 
@@ -99,12 +101,10 @@ fn Certificate.total_flow(self, project: Project) -> i128? {
 
     flow = @dependency_flows[at]
     if flow == 0 { continue }
-    if flow < 0 or @starts[link.first] + @durations[link.first] != @starts[link.then] {
-      return none
-    }
+    if flow < 0 or @end_of(link.first) != @starts[link.then] { return none }
 
-    outflows[link.first] += flow
-    inflows[link.then] += flow
+    outflows[link.first] = try outflows[link.first].checked_add(flow)
+    inflows[link.then] = try inflows[link.then].checked_add(flow)
   }
 
   var total: i128 = 0
@@ -114,11 +114,17 @@ fn Certificate.total_flow(self, project: Project) -> i128? {
     (flow, start, duration) = (@task_flows[at], @starts[at], @durations[at])
     if flow < inflows[at] or flow < outflows[at] { return none }
     if flow > inflows[at] and start != 0 { return none }
-    if flow > outflows[at] and start + duration != @finish { return none }
+    if flow > outflows[at] and @end_of(at) != @finish { return none }
     if flow < weight_of(task.price) and duration != task.normal { return none }
     if flow > weight_of(task.price) and duration != task.shortest { return none }
-    total += flow - outflows[at]
+    total = try total.checked_add(flow - outflows[at])
   }
 
   total
+}
+
+fn Certificate.end_of(self, task: Int) -> i128 {
+  proved require 0 <= task < min(@starts.size, @durations.size)
+
+  i128(@starts[task]) + @durations[task]
 }

@@ -50,6 +50,29 @@ test "a step has to lead to a sooner finish, and not to one before the start" {
   expect honest().cut_to(three_tasks(), each(7, 6, -1, Int.min_value())) is none
 }
 
+test "numbers that are too large to add up are refused too" {
+  (most, huge) = (Int.max_value(), i128.max_value())
+  faulty = each(
+    Certificate { ..honest(), starts: [most, 3, 0] },
+    Certificate {
+      durations: [1, 1, 2],
+      starts: [0, 1, 0],
+      finish: 2,
+      task_flows: [huge, huge, huge],
+      dependency_flows: [huge],
+    },
+    Certificate {
+      durations: [1, 1, 5],
+      starts: [0, 1, 0],
+      finish: 2,
+      task_flows: [huge, huge, 0],
+      dependency_flows: [huge],
+    },
+  )
+
+  expect faulty.cut_to(three_tasks(), 1) is none
+}
+
 test "a flow that falls short of a price can't be rounded up to it" {
   flow = money_weight * 2 - 1
   certificate = Certificate {

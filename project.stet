@@ -2,6 +2,8 @@
 
 part proofs/project
 
+must only panic explicitly
+
 import graph
 import ./rules { are_within_limits, is_cycle, is_fault }
 
