@@ -20,4 +20,4 @@
 - A project with no tasks finishes at 0. A negative deadline for it is refused with an empty chain.
 - If several chains are too long for a deadline, the one that's shown is a longest one at full speed.
 - `changes` reads only a step's `from` and `to`, so it takes any step. It leaves out the part that's beyond the curve's ends, and a step that doesn't lead to a sooner finish changes nothing.
-- A project can have at most 2^30 tasks and as many dependencies, which is the limit of the graph library.
+- A project can have at most 2^28 tasks and 2^30 dependencies, since the solver numbers its edges with 32 bits.

@@ -35,10 +35,15 @@ InvalidProject is Shown {
       :cycle(tasks) => "tasks {tasks} wait for each other in a cycle"
       :total_duration_too_large => "the normal durations add up to more than an Int holds"
       :total_cost_too_large => "hurrying every task in full costs more than an Int holds"
-      :too_many_tasks_or_dependencies => "there are more than 2^30 tasks or dependencies"
+      :too_many_tasks_or_dependencies => "there are more than 2^28 tasks or 2^30 dependencies"
     }
   }
 }
+
+// The solver numbers its edges with 32 bits, and needs up to eight for a task and two for a
+// dependency.
+pub const max_tasks = 1 << 28
+pub const max_dependencies = 1 << 30
 
 // A project that has passed the checks, so it has no cycle, and no plan's times or cost overflow.
 pub type Project {
@@ -48,6 +53,7 @@ pub type Project {
   pub readonly order: List<u32>,             // Each task comes after all those that it waits for.
   pub readonly ranks: ProofOnly<List<Int>>,  // Where each task is in that order.
 }
+  claim @tasks.size <= max_tasks and @dependencies.size <= max_dependencies
   claim every task in @tasks { 0 <= task.shortest <= task.normal and task.price >= 0 }
   claim @tasks.sum(task => task.normal) <= Int.max_value()
   claim @tasks.sum(task => task.price * (task.normal - task.shortest)) <= Int.max_value()
@@ -76,6 +82,7 @@ pub fn Project.new(tasks: [Task], dependencies: [Dependency]) -> Project fails I
 
   claim if fails InvalidProject(reason) { is_fault(tasks, dependencies, reason) }
 
+  if tasks.size > max_tasks { fail :too_many_tasks_or_dependencies }
   check_tasks(tasks)
   check_dependencies(dependencies, tasks.size)
 

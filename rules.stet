@@ -19,7 +19,7 @@ pub spec fn is_fault(tasks: [Task], dependencies: [Dependency], reason: InvalidP
     :total_cost_too_large => any count in 0..=tasks.size {
       tasks[..count].sum(task => task.price * (task.normal - task.shortest)) > Int.max_value()
     }
-    :too_many_tasks_or_dependencies => tasks.size > 1 << 30 or dependencies.size > 1 << 30
+    :too_many_tasks_or_dependencies => tasks.size > 1 << 28 or dependencies.size > 1 << 30
   }
 }
 
