@@ -5,6 +5,9 @@ pub module
 
 part proofs/crashing
 
+must only panic explicitly
+must terminate
+
 import ./certificate { Cut }
 import ./history { History }
 import ./plans
@@ -84,6 +87,10 @@ pub fn cost_curve(tasks: [Task], dependencies: [Dependency]) -> Curve fails Inva
     invariant lead_down(steps, normal.finish, finish)
       and bottleneck.length <= finish <= normal.finish
     invariant cost == if steps.last() is some(last) { cost_on(last, finish) } else { 0 }
+
+    invariant solver.project.tasks.size == tasks.size
+      and history.task_count() == tasks.size
+      and history.has_reached(solver.finish())
 
     certificate = solver.buy_cheapest_time(edit history)
     cut = certificate.cut_to(checked, solver.finish()) else panic("a step isn't the cheapest")

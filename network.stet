@@ -5,6 +5,10 @@
 // they ask, which are those on the longest chains. So a maximum flow equals the price of the
 // cheapest cut across those chains.
 
+part proofs/network
+
+must only panic explicitly
+
 pub const source = 0
 pub const sink = 1
 
@@ -24,22 +28,48 @@ pub type Network {
   first_edge: List<Int>,  // Where each node's group begins, and then where the last one ends.
   twin_of_arc: List<u32>,
 }
+  claim @times.size >= 2 and @total_flow >= 0 and every time in @times { time >= 0 }
+  claim are_paired(@edges, @times.size)
+  claim are_grouped(@edges, @first_edge, @times.size)
+  claim every at in @twin_of_arc { at < @edges.size }
+
+pub spec fn Network.arc_count(self) -> Int { @twin_of_arc.size }
+
+// Whether each arc joins two of the nodes, and there are few enough for 32-bit edge numbers.
+pub spec fn are_valid(arcs: [Arc], node_count: Int) -> Bool {
+  2 <= node_count <= 1 << 32 and arcs.size <= 1 << 31 and every arc in arcs {
+    0 <= arc.from < node_count
+      and 0 <= arc.to < node_count
+      and arc.from != arc.to
+      and arc.length >= 0
+      and arc.capacity >= 0
+  }
+}
 
 const unreached = Int.max_value()
 
 // The times have to keep the ends of every arc at least its length apart.
 pub fn Network.new(take times: List<Int>, arcs: [Arc]) -> Network {
-  var first_edge = List.filled(times.size + 1, 0)
-  for arc in arcs {
-    first_edge[arc.from + 1] += 1
-    first_edge[arc.to + 1] += 1
-  }
+  proved require are_valid(arcs, times.size) and every time in times { time >= 0 }
+  claim result.times == old times and result.arc_count() == arcs.size
 
-  for node in 0..times.size { first_edge[node + 1] += first_edge[node] }
-
+  first_edge = first_edges(times.size, arcs)
   var edges = List.filled(2 * arcs.size, Edge { to: 0, twin: 0, length: 0, room: 0 })
   var next_edge = copy first_edge, twin_of_arc = List<u32>()
-  for arc in arcs {
+  for at, arc in arcs {
+    invariant edges.size == 2 * arcs.size
+      and next_edge.size == first_edge.size
+      and twin_of_arc.size == at
+    invariant every twin in twin_of_arc { twin < edges.size }
+    invariant every node in 0..times.size {
+      next_edge[node] == first_edge[node] + ends_at(arcs[..at], node)
+    }
+
+    invariant are_filled_to(edges, first_edge, next_edge)
+
+    proof has_room(arcs, at)
+    spec old_edges = edges
+    spec old_next_edge = next_edge
     (forward, backward) = (u32(next_edge[arc.from]), u32(next_edge[arc.to]))
     next_edge[arc.from] += 1
     next_edge[arc.to] += 1
@@ -52,27 +82,83 @@ pub fn Network.new(take times: List<Int>, arcs: [Arc]) -> Network {
 
     edges[backward] = Edge { to: u32(arc.from), twin: forward, length: -arc.length, room: 0 }
     twin_of_arc.push(backward)
+    proof fills_two_more(old_edges, edges, first_edge, old_next_edge, next_edge, arc)
   }
 
+  proof all_filled(edges, first_edge, next_edge)
   Network { times, total_flow: 0, edges, first_edge, twin_of_arc }
 }
 
+fn first_edges(node_count: Size, arcs: [Arc]) -> List<Int> {
+  proved require are_valid(arcs, node_count)
+  claim are_boundaries(result, node_count, 2 * arcs.size)
+  claim every node in 0..node_count { result[node + 1] == result[node] + ends_at(arcs, node) }
+
+  var first_edge = List.filled(node_count + 1, 0)
+  for at, arc in arcs {
+    invariant first_edge.size == node_count + 1
+    invariant every node, count in first_edge { count == ends_at(arcs[..at], node - 1) }
+
+    first_edge[arc.from + 1] += 1
+    first_edge[arc.to + 1] += 1
+  }
+
+  for node in 0..node_count {
+    invariant first_edge.size == node_count + 1
+    invariant every each, count in first_edge {
+      count == if each <= node { ends_before(arcs, each) } else { ends_at(arcs, each - 1) }
+    }
+
+    proof ends_add_up(arcs, node)
+    first_edge[node + 1] += first_edge[node]
+  }
+
+  proof ends_rise(arcs)
+  prove every node in 0..node_count {
+    ends_before(arcs, node + 1) == ends_before(arcs, node) + ends_at(arcs, node)
+  } by {
+    ends_add_up(arcs, node)
+  }
+
+  first_edge
+}
+
 // The flow along the arc at this position in the list that the network was made from.
-pub fn Network.flow(self, arc: Int) -> i128 { @edges[@twin_of_arc[arc]].room }
+pub fn Network.flow(self, arc: Int) -> i128 {
+  proved require 0 <= arc < @arc_count()
+
+  @edges[@twin_of_arc[arc]].room
+}
 
 // How much closer an edge's ends can get before flow may run along it.
-fn Network.slack(self, from: Int, edge: Edge) -> Int {
-  @times[edge.to] - @times[from] - edge.length
+fn Network.slack(self, from: Int, edge: Edge) -> i128 {
+  proved require 0 <= from < @times.size and edge.to < @times.size
+
+  i128(@times[edge.to] - @times[from]) - edge.length
+}
+
+fn Network.is_tight(self, from: Int, edge: Edge) -> Bool {
+  proved require 0 <= from < @times.size and edge.to < @times.size
+
+  @times[edge.to] - @times[from] == edge.length
 }
 
 fn Network.is_open(self, from: Int, edge: Edge) -> Bool {
-  edge.room > 0 and @slack(from, edge) == 0
+  proved require 0 <= from < @times.size and edge.to < @times.size
+
+  edge.room > 0 and @is_tight(from, edge)
 }
 
 // Adds flow until the cheapest cut is full, by Dinic's algorithm. There has to be a cut that can be
 // bought, so no longest chain may be made only of unlimited arcs.
 pub fn Network.fill_cheapest_cut(edit self) {
-  while @levels() is some(levels) { @fill_shortest_paths(levels) }
+  claim @times == old @times and @arc_count() == old @arc_count()
+
+  while @levels() is some(levels) {
+    decreases unlimited - @total_flow
+
+    @fill_shortest_paths(levels)
+  }
 }
 
 // The number of open edges from each node to the sink, for those that are nearer than the source.
@@ -81,14 +167,25 @@ pub fn Network.fill_cheapest_cut(edit self) {
 // The search starts at the sink because tasks start as early as they can. So open edges lead from
 // the source to nearly every node, but only the longest chains lead on to the sink.
 fn Network.levels(self) -> List<Int>? {
+  claim if result is some(levels) {
+    @lead_to_sink(levels, @first_edge) and levels[source] != unreached
+  }
+
   var levels = List.filled(@times.size, unreached), queue: List<Int> = [sink], done = 0
   levels[sink] = 0
   while done < queue.size {
+    invariant @lead_to_sink(levels, @first_edge) and is_queue_for(queue, levels) and 0 <= done
+    decreases @times.size - done
+
     node = queue[done]
     done += 1
     for edge in @edges[@first_edge[node]..@first_edge[node + 1]] {
-      if @slack(node, edge) == 0 and levels[edge.to] == unreached and @edges[edge.twin].room > 0 {
+      invariant @lead_to_sink(levels, @first_edge) and is_queue_for(queue, levels)
+      invariant levels[node] != unreached
+
+      if @is_tight(node, edge) and levels[edge.to] == unreached and @edges[edge.twin].room > 0 {
         levels[edge.to] = levels[node] + 1
+        prove @descends(levels, edge.to, edge.twin)
         if edge.to == source { return levels }
         queue.push(edge.to)
       }
@@ -100,8 +197,25 @@ fn Network.levels(self) -> List<Int>? {
 
 // Adds flow until every path to the sink that descends one level at a time has a full edge.
 fn Network.fill_shortest_paths(edit self, levels: [Int]) {
+  proved require @lead_to_sink(levels, @first_edge) and levels[source] != unreached
+  claim @total_flow > old @total_flow
+
   var next_edge = copy @first_edge, path = List<Int>()
   loop {
+    invariant levels.size == @times.size and next_edge.size == @first_edge.size
+    invariant every each in 0..@times.size {
+      @first_edge[each] <= next_edge[each] <= @first_edge[each + 1]
+    }
+
+    invariant next_edge[@times.size] == @edges.size
+    invariant is_descent(@edges, path, levels, next_edge)
+
+    // There's no dead end before the first path is filled, so that one is always found.
+    invariant @total_flow > old @total_flow
+      or (@total_flow == old @total_flow and @lead_to_sink(levels, next_edge))
+    decreases (unlimited - @total_flow, untried(next_edge, @edges.size), levels[source] - path.size)
+
+    prove every each in next_edge { each <= @edges.size }
     node = if path.last() is some(at) { Int(@edges[at].to) } else { source }
     at = next_edge[node]
     if node == sink {
@@ -120,15 +234,53 @@ fn Network.fill_shortest_paths(edit self, levels: [Int]) {
 
 // Sends all the flow that fits along a path of edges, and returns where its first full edge is.
 fn Network.fill_path(edit self, path: [Int]) -> Int {
-  narrowest = path.find_min_by(at => @edges[at].room) else panic("the source isn't the sink")
-  amount = @edges[path[narrowest]].room
-  for at in path {
-    @edges[at].room -= amount
-    @edges[@edges[at].twin].room += amount
+  proved require path.size > 0
+    and every at in path { 0 <= at < @edges.size and @edges[at].room > 0 }
+  proved require every later in 0..path.size {
+    every step in 0..later { path[step] != path[later] }
   }
 
-  @total_flow += amount
+  claim 0 <= result < path.size
+    and @total_flow > old @total_flow
+    and have_same_ends(@edges, old @edges)
+  claim every step in 0..result { @edges[path[step]].room > 0 }
+
+  var narrowest = 0
+  for step, at in path {
+    invariant 0 <= narrowest < path.size and narrowest <= step
+    invariant every each in 0..step {
+      @edges[path[each]].room >= @edges[path[narrowest]].room + if each < narrowest { 1 } else { 0 }
+    }
+
+    if @edges[at].room < @edges[path[narrowest]].room { narrowest = step }
+  }
+
+  amount = @edges[path[narrowest]].room
+  @total_flow = @total_flow.checked_add(amount) else panic("no cut can be bought")
+  for step, at in path {
+    invariant have_same_ends(@edges, old @edges)
+      and are_paired(@edges, @times.size)
+      and are_grouped(@edges, @first_edge, @times.size)
+    invariant every each in 0..path.size {
+      @edges[path[each]].room
+        >= (old @edges)[path[each]].room - if each < step { amount } else { 0 }
+    }
+
+    @send(at, amount)
+  }
+
   narrowest
+}
+
+fn Network.send(edit self, at: Int, amount: i128) {
+  proved require 0 <= at < @edges.size and 0 < amount <= @edges[at].room
+  claim have_same_ends(@edges, old @edges)
+  claim every each, edge in @edges {
+    edge.room >= (old @edges)[each].room - if each == at { amount } else { 0 }
+  }
+
+  @edges[at].room -= amount
+  @edges[@edges[at].twin].room += amount
 }
 
 // Brings the sink earlier for as long as the price of a cut stays the same, and returns how far
@@ -138,30 +290,72 @@ fn Network.fill_path(edit self, path: [Int]) -> Int {
 // stopped runs out of slack, and everything stops with the sink. So how far a node moves is the
 // least total slack on a path from the source, which Dijkstra's algorithm finds.
 pub fn Network.shorten(edit self) -> List<Int> {
+  claim result.size == @times.size
+    and @times.size == old @times.size
+    and @arc_count() == old @arc_count()
+  claim every node, moved in result {
+    0 <= moved <= result[sink] and @times[node] == (old @times)[node] - moved
+  }
+
+  var moved = @least_slacks()
+  for node in 0..@times.size {
+    invariant moved.size == @times.size
+      and @times.size == old @times.size
+      and every each in moved { each >= 0 }
+    invariant every each, time in @times {
+      time >= 0
+        and if each < node {
+          moved[each] <= moved[sink] and time == (old @times)[each] - moved[each]
+        } else {
+          time == (old @times)[each]
+        }
+    }
+
+    moved[node] = min(moved[node], moved[sink])
+    if moved[node] > @times[node] { panic("a node moved to before the start") }
+    @times[node] -= moved[node]
+  }
+
+  moved
+}
+
+// The least total slack on a path from the source to each node. The search stops at the sink's, so
+// any that are greater aren't exact.
+fn Network.least_slacks(self) -> List<Int> {
+  claim result.size == @times.size and every each in result { each >= 0 }
+
   var moved = List.filled(@times.size, @times[sink]), stopping = Heap<(Int, Int)>()
   var stopped = List<Int>()  // Nodes that stop at the current distance skip the heap.
   moved[source] = 0
   stopping.push((0, source), stops_sooner)
   while stopping.pop(stops_sooner) is some((distance, first)) and distance < moved[sink] {
+    invariant is_search(moved, stopping.items(), stopped, @times.size)
+    decreases moved.sum() + stopping.size
+
+    spec work = moved.sum() + stopping.size
     if distance == moved[first] { stopped.push(first) }
     while stopped.pop() is some(node) {
+      invariant is_search(moved, stopping.items(), stopped, @times.size)
+        and moved.sum() + stopping.size <= work
+      decreases moved.sum() + stopped.size
+
+      spec work_here = moved.sum() + stopped.size
       for edge in @edges[@first_edge[node]..@first_edge[node + 1]] {
+        invariant is_search(moved, stopping.items(), stopped, @times.size)
+        invariant moved.sum() + stopping.size <= work and moved.sum() + stopped.size <= work_here
+
         slack = @slack(node, edge)
         if (edge.room > 0) & (slack < min(moved[edge.to], moved[sink]) - distance) {
-          moved[edge.to] = distance + slack
+          if slack < 0 { panic("an edge with room is too short") }
+          moved[edge.to] = distance + Int(slack)
           if slack == 0 {
             stopped.push(edge.to)
           } else {
-            stopping.push((distance + slack, edge.to), stops_sooner)
+            stopping.push((moved[edge.to], edge.to), stops_sooner)
           }
         }
       }
     }
-  }
-
-  for node in 0..@times.size {
-    moved[node] = min(moved[node], moved[sink])
-    @times[node] -= moved[node]
   }
 
   moved

@@ -1,21 +1,38 @@
 // Takes a project from its normal finish to its fastest, by buying the cheapest cut across its
 // longest chains again and again. This is the method of Fulkerson and Kelley.
 
+must only panic explicitly
+
 import ./certificate { Certificate }
 import ./history { History, Move }
-import ./network { Arc, Network, sink, source, unlimited }
+import ./network { Arc, Network, are_valid, sink, source, unlimited }
 import ./plans { Plan }
-import ./project { Project }
+import ./project { Project, max_tasks }
+import ./rules { is_feasible }
 import ./weights { weight_of }
 
-pub type Solver { project: read Project, network: Network }
+pub type Solver { pub readonly project: read Project, network: Network }
+  claim @network.times.size == 2 + 2 * @project.tasks.size
+  claim @network.arc_count() >= 2 * @project.tasks.size + @project.dependencies.size
 
-fn start_node(task: Int) -> Int { 2 + 2 * task }
-fn end_node(task: Int) -> Int { 3 + 2 * task }
+type TaskNumber = Int where 0 <= it < max_tasks
+
+fn start_node(task: TaskNumber) -> Int { 2 + 2 * task }
+fn end_node(task: TaskNumber) -> Int { 3 + 2 * task }
 
 pub fn Solver.new(project: Project, normal: Plan) -> Solver {
+  proved require is_feasible(project, normal)
+  claim result.finish() == normal.finish
+
   var times: List<Int> = [0, normal.finish]
-  for task, start in normal.starts { times.extend([start, start + normal.durations[task]]) }
+  for task, start in normal.starts {
+    invariant times.size == 2 + 2 * task
+      and times[sink] == normal.finish
+      and every time in times { time >= 0 }
+
+    times.extend([start, start + normal.durations[task]])
+  }
+
   Solver { project, network: Network(times, arcs_of(project)) }
 }
 
@@ -23,21 +40,31 @@ pub fn Solver.new(project: Project, normal: Plan) -> Solver {
 // shortest, which can't. The tasks' arcs come first and then the dependencies', which is how
 // `certificate` finds them.
 fn arcs_of(project: Project) -> List<Arc> {
+  spec count = project.tasks.size
+  claim are_valid(result, 2 + 2 * count) and result.size >= 2 * count + project.dependencies.size
+
   var arcs = List<Arc>()
   for at, task in project.tasks {
+    invariant are_valid(arcs, 2 + 2 * count) and arcs.size == 2 * at
+
     (from, to) = (start_node(at), end_node(at))
     arcs.push(Arc { from, to, length: task.normal, capacity: weight_of(task.price) })
     arcs.push(Arc { from, to, length: task.shortest, capacity: unlimited })
   }
 
   var is_first = List.filled(project.tasks.size, true), is_last = copy is_first
-  for dependency in project.dependencies {
+  for at, dependency in project.dependencies {
+    invariant are_valid(arcs, 2 + 2 * count) and arcs.size == 2 * count + at
+
     arcs.push(in_order(end_node(dependency.first), start_node(dependency.then)))
     is_last[dependency.first] = false
     is_first[dependency.then] = false
   }
 
   for task in 0..project.tasks.size {
+    invariant are_valid(arcs, 2 + 2 * count)
+      and 0 <= arcs.size - 2 * count - project.dependencies.size <= 2 * task
+
     if is_first[task] { arcs.push(in_order(source, start_node(task))) }
     if is_last[task] { arcs.push(in_order(end_node(task), sink)) }
   }
@@ -52,6 +79,9 @@ pub fn Solver.finish(self) -> Int { @network.times[sink] }
 // Buys all the time that's on offer at the lowest weight for a unit, and returns the evidence that
 // it was the lowest. The project mustn't be at its fastest finish yet.
 pub fn Solver.buy_cheapest_time(edit self, edit history: History) -> Certificate {
+  proved require history.task_count() == @project.tasks.size and history.has_reached(@finish())
+  claim history.task_count() == @project.tasks.size and history.has_reached(@finish())
+
   @network.fill_cheapest_cut()
   certificate = @certificate()
   moved = @network.shorten()
@@ -67,7 +97,8 @@ fn Solver.certificate(self) -> Certificate {
     finish: @finish(),
     task_flows: List.filled_by(
       count,
-      task => @network.flow(2 * task) + @network.flow(2 * task + 1),
+      task => @network.flow(2 * task).checked_add(@network.flow(2 * task + 1))
+        else panic("a task has more flow than the whole network"),
     ),
     dependency_flows: List.filled_by(
       @project.dependencies.size,
@@ -79,6 +110,8 @@ fn Solver.certificate(self) -> Certificate {
 // The time between a task's two nodes, which is more than its normal duration if it has some to
 // spare.
 fn Solver.span(self, task: Int) -> Int {
+  proved require 0 <= task < @project.tasks.size
+
   @network.times[end_node(task)] - @network.times[start_node(task)]
 }
 
@@ -86,7 +119,21 @@ fn Solver.span(self, task: Int) -> Int {
 // until its end stops too. If its end stops first, it's relaxed until it's back to normal or its
 // start stops.
 fn Solver.record_moves(self, old_finish: Int, moved: [Int], edit history: History) {
+  proved require moved.size == @network.times.size and old_finish == @finish() + moved[sink]
+  proved require every node, time in @network.times {
+    0 <= moved[node] <= moved[sink] and time + moved[node] <= Int.max_value()
+  }
+
+  proved require history.task_count() == @project.tasks.size and history.has_reached(old_finish)
+  claim history.task_count() == @project.tasks.size and history.has_reached(@finish())
+
   for task in 0..@project.tasks.size {
+    invariant history.task_count() == @project.tasks.size
+    invariant every each in 0..@project.tasks.size {
+      history.time_moving(each)
+        <= Int.max_value() - if each < task { @finish() } else { old_finish }
+    }
+
     (start_moved, end_moved) = (moved[start_node(task)], moved[end_node(task)])
     if start_moved == end_moved { continue }
 
