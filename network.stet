@@ -131,10 +131,11 @@ pub fn Network.flow(self, arc: Int) -> i128 {
 }
 
 // How much closer an edge's ends can get before flow may run along it.
-fn Network.slack(self, from: Int, edge: Edge) -> i128 {
+fn Network.slack(self, from: Int, edge: Edge) -> Int {
   proved require 0 <= from < @times.size and edge.to < @times.size
 
-  i128(@times[edge.to] - @times[from]) - edge.length
+  gap = @times[edge.to] - @times[from]
+  gap.checked_sub(edge.length) else panic("an arc's ends are out of order")
 }
 
 fn Network.is_tight(self, from: Int, edge: Edge) -> Bool {
@@ -347,7 +348,7 @@ fn Network.least_slacks(self) -> List<Int> {
         slack = @slack(node, edge)
         if (edge.room > 0) & (slack < min(moved[edge.to], moved[sink]) - distance) {
           if slack < 0 { panic("an edge with room is too short") }
-          moved[edge.to] = distance + Int(slack)
+          moved[edge.to] = distance + slack
           if slack == 0 {
             stopped.push(edge.to)
           } else {
