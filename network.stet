@@ -4,6 +4,10 @@
 // by which they're closer than that. Flow only runs along arcs whose ends are no further apart than
 // they ask, which are those on the longest chains. So a maximum flow equals the price of the
 // cheapest cut across those chains.
+//
+// Each loop's `decreases` is made of values that the code keeps, and a `never` repeats any claim
+// that it rests on. `stet add` doesn't run the prover, and would otherwise warn that the loop may
+// not end.
 
 part proofs/network
 
@@ -28,6 +32,7 @@ pub type Network {
   first_edge: List<Int>,  // Where each node's group begins, and then where the last one ends.
   twin_of_arc: List<u32>,
 }
+  claim @edges.size <= 1 << 32 and @times.size <= 1 << 32
   claim @times.size >= 2 and @total_flow >= 0 and every time in @times { time >= 0 }
   claim are_paired(@edges, @times.size)
   claim are_grouped(@edges, @first_edge, @times.size)
@@ -158,7 +163,9 @@ pub fn Network.fill_cheapest_cut(edit self) {
   while @levels() is some(levels) {
     decreases unlimited - @total_flow
 
+    flow_before = @total_flow
     @fill_shortest_paths(levels)
+    if @total_flow <= flow_before { never }
   }
 }
 
@@ -169,17 +176,17 @@ pub fn Network.fill_cheapest_cut(edit self) {
 // the source to nearly every node, but only the longest chains lead on to the sink.
 fn Network.levels(self) -> List<Int>? {
   claim if result is some(levels) {
-    @lead_to_sink(levels, @first_edge) and levels[source] != unreached
+    @lead_to_sink(levels, @first_edge) and levels[source] <= @times.size
   }
 
-  var levels = List.filled(@times.size, unreached), queue: List<Int> = [sink], done = 0
+  var levels = List.filled(@times.size, unreached), queue: List<Int> = [sink]
   levels[sink] = 0
-  while done < queue.size {
-    invariant @lead_to_sink(levels, @first_edge) and is_queue_for(queue, levels) and 0 <= done
-    decreases @times.size - done
 
-    node = queue[done]
-    done += 1
+  // No node joins the queue twice.
+  for done in 0..@times.size {
+    invariant @lead_to_sink(levels, @first_edge) and is_queue_for(queue, levels)
+
+    node = queue.get(done) else break
     for edge in @edges[@first_edge[node]..@first_edge[node + 1]] {
       invariant @lead_to_sink(levels, @first_edge) and is_queue_for(queue, levels)
       invariant levels[node] != unreached
@@ -198,37 +205,48 @@ fn Network.levels(self) -> List<Int>? {
 
 // Adds flow until every path to the sink that descends one level at a time has a full edge.
 fn Network.fill_shortest_paths(edit self, levels: [Int]) {
-  proved require @lead_to_sink(levels, @first_edge) and levels[source] != unreached
+  proved require @lead_to_sink(levels, @first_edge) and levels[source] <= @times.size
   claim @total_flow > old @total_flow
 
   var next_edge = copy @first_edge, path = List<Int>()
+  proof none_are_tried(@first_edge, @times.size)
+  var level: Size = levels[source], untried: Size = @edges.size
   loop {
     invariant levels.size == @times.size and next_edge.size == @first_edge.size
     invariant every each in 0..@times.size {
       @first_edge[each] <= next_edge[each] <= @first_edge[each + 1]
     }
 
-    invariant next_edge[@times.size] == @edges.size
+    invariant level == levels[source] - path.size
+      and untried == untried_edges(@first_edge, next_edge)
     invariant is_descent(@edges, path, levels, next_edge)
 
     // There's no dead end before the first path is filled, so that one is always found.
     invariant @total_flow > old @total_flow
       or (@total_flow == old @total_flow and @lead_to_sink(levels, next_edge))
-    decreases (unlimited - @total_flow, untried(next_edge, @edges.size), levels[source] - path.size)
+    decreases (unlimited - @total_flow, untried, level)
 
-    prove every each in next_edge { each <= @edges.size }
     node = if path.last() is some(at) { Int(@edges[at].to) } else { source }
     at = next_edge[node]
     if node == sink {
+      flow_before = @total_flow
       path.truncate(@fill_path(path))
+      if @total_flow <= flow_before { never }
+      level = levels[source] - path.size
     } else if at == @first_edge[node + 1] {
       // This is a dead end, so the edge that led here is never tried again.
       last = path.pop() else return
-      next_edge[@edges[@edges[last].twin].to] += 1
-    } else if levels[@edges[at].to] == levels[node] - 1 and @is_open(node, @edges[at]) {
+      previous = @edges[@edges[last].twin].to
+      proof passes_one_edge(@first_edge, next_edge, previous)
+      next_edge[previous] = last + 1
+      (level, untried) = (level + 1, untried - 1)
+    } else if levels[@edges[at].to] == level - 1 and @is_open(node, @edges[at]) {
       path.push(at)
+      level -= 1
     } else {
+      proof passes_one_edge(@first_edge, next_edge, node)
       next_edge[node] += 1
+      untried -= 1
     }
   }
 }
@@ -320,6 +338,8 @@ pub fn Network.shorten(edit self) -> List<Int> {
   moved
 }
 
+type Gains = i128 where 0 <= it <= 1 << 120
+
 // The least total slack on a path from the source to each node. The search stops at the sink's, so
 // any that are greater aren't exact.
 fn Network.least_slacks(self) -> List<Int> {
@@ -327,28 +347,35 @@ fn Network.least_slacks(self) -> List<Int> {
 
   var moved = List.filled(@times.size, @times[sink]), stopping = Heap<(Int, Int)>()
   var stopped = List<Int>()  // Nodes that stop at the current distance skip the heap.
+
+  // Each gain takes at least a unit off a distance, so there can only be so many.
+  var gains_left: Gains = i128(@times.size) * @times[sink]
   moved[source] = 0
   stopping.push((0, source), stops_sooner)
   while stopping.pop(stops_sooner) is some((distance, first)) and distance < moved[sink] {
     invariant is_search(moved, stopping.items(), stopped, @times.size)
-    decreases moved.sum() + stopping.size
+    invariant moved.sum() <= gains_left
+    decreases gains_left + stopping.size
 
-    spec work = moved.sum() + stopping.size
+    work = gains_left + stopping.size
     if distance == moved[first] { stopped.push(first) }
     while stopped.pop() is some(node) {
       invariant is_search(moved, stopping.items(), stopped, @times.size)
-        and moved.sum() + stopping.size <= work
-      decreases moved.sum() + stopped.size
+      invariant moved.sum() <= gains_left
+      invariant gains_left + stopping.size <= work
+      decreases gains_left + stopped.size
 
-      spec work_here = moved.sum() + stopped.size
+      work_here = gains_left + stopped.size
       for edge in @edges[@first_edge[node]..@first_edge[node + 1]] {
         invariant is_search(moved, stopping.items(), stopped, @times.size)
-        invariant moved.sum() + stopping.size <= work and moved.sum() + stopped.size <= work_here
+        invariant moved.sum() <= gains_left
+        invariant gains_left + stopping.size <= work and gains_left + stopped.size <= work_here
 
         slack = @slack(node, edge)
         if (edge.room > 0) & (slack < min(moved[edge.to], moved[sink]) - distance) {
           if slack < 0 { panic("an edge with room is too short") }
           moved[edge.to] = distance + slack
+          gains_left -= 1
           if slack == 0 {
             stopped.push(edge.to)
           } else {

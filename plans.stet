@@ -134,13 +134,14 @@ pub fn longest_chain_at_full_speed(project: Project) -> Chain {
 
   // It's traced backward, from a task that ends last, through whichever task held each one up.
   var tasks = List<Int>(), next = ends.find(plan.finish)
-  while next is some(task) {
+  for rank, task in reverse project.order {
     invariant are_linked_backward(project, tasks + if next is some(first) { [first] } else { [] })
     invariant full_speed_length(project, tasks)
         + (if next is some(first) { ends[first] } else { 0 })
       == plan.finish
-    decreases if next is some(first) { project.ranks[first] + 1 } else { 0 }
+    invariant if next is some(first) { project.ranks[first] < rank }
 
+    if next != Int(task) { continue }
     tasks.push(task)
     earlier_tasks = project.waits_for.successors(task)
     next = earlier_tasks.first_where(earlier => ends[earlier] == plan.starts[task]).map(t => Int(t))

@@ -197,11 +197,34 @@ spec fn is_descent(edges: [Edge], path: [Int], levels: [Int], next_edge: [Int]) 
   }
 }
 
-// This falls whenever a node passes over one of its edges.
-spec fn untried(next_edge: [Int], edge_count: Int) -> Int {
-  claim if every at in next_edge { at <= edge_count } { result >= 0 }
+// How many edges the nodes have yet to pass over.
+spec fn untried_edges(first_edge: [Int], next_edge: [Int]) -> Int {
+  require next_edge.size == first_edge.size
 
-  next_edge.size * edge_count - next_edge.sum()
+  range_list(1, first_edge.size).sum(end => first_edge[end] - next_edge[end - 1])
+}
+
+proof fn none_are_tried(first_edge: [Int], count: Int) {
+  require 0 <= count < first_edge.size
+  claim range_list(1, count + 1).sum(end => first_edge[end] - first_edge[end - 1])
+    == first_edge[count] - first_edge[0]
+}
+
+proof fn passes_one_edge(first_edge: [Int], next_edge: [Int], node: Int) {
+  require next_edge.size == first_edge.size, 0 <= node < first_edge.size - 1
+  require every each in 0..first_edge.size - 1 { next_edge[each] <= first_edge[each + 1] }
+  require next_edge[node] < first_edge[node + 1]
+
+  spec after = next_edge.with_item_at(node, next_edge[node] + 1)
+  claim untried_edges(first_edge, after) == untried_edges(first_edge, next_edge) - 1
+  claim untried_edges(first_edge, after) >= 0
+
+  sum_differs_at(
+    range_list(1, first_edge.size),
+    node,
+    end => first_edge[end] - after[end - 1],
+    end => first_edge[end] - next_edge[end - 1],
+  )
 }
 
 // Whether a search for the least slacks has only real nodes, and no negative distance.
