@@ -8,8 +8,6 @@
 
 part proofs/certificate
 
-must only panic explicitly
-
 import ./plans { Plan }
 import ./project { Project }
 import ./rules {

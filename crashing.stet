@@ -13,9 +13,9 @@ import ./history { History }
 import ./plans
 import ./project { Project }
 import ./rules {
-  can_finish_by, cost_on, lead_down, nothing_buys_less, true_time_bought, wins_ties, is_earliest,
-  is_fault, is_feasible, is_full_speed_chain, is_normal_finish, nothing_finishes_before,
-  nothing_is_below, nothing_is_cheaper, true_cost,
+  can_finish_by, is_cycle, cost_on, lead_down, nothing_buys_less, true_time_bought, wins_ties,
+  is_earliest, is_fault, is_feasible, is_full_speed_chain, is_normal_finish,
+  nothing_finishes_before, nothing_is_below, nothing_is_cheaper, true_cost,
 }
 import ./solver { Solver }
 import ./step as curve_step
@@ -76,8 +76,12 @@ pub fn cost_curve(tasks: [Task], dependencies: [Dependency]) -> Curve fails Inva
   }
 
   claim if fails InvalidProject(reason) { is_fault(tasks, dependencies, reason) }
+  claim if succeeds {
+    every reason: InvalidProject { not is_fault(tasks, dependencies, reason) }
+  }
 
   checked = Project(tasks, dependencies)
+  proof has_no_fault(checked)
   normal = plans.at_normal_speed(checked)
   bottleneck = plans.longest_chain_at_full_speed(checked)
 

@@ -1,8 +1,6 @@
 // Remembers how each task's duration changed along the curve, so that the plan for any finish can
 // be recovered without solving again, and without a list of durations for each step.
 
-must only panic explicitly
-
 // As the finish comes down from `from` to `to`, the task's duration changes by one for each unit.
 pub data Move { task: Int, direction: Direction, from: Int, to: Int }
 

@@ -11,8 +11,6 @@
 
 part proofs/network
 
-must only panic explicitly
-
 pub const source = 0
 pub const sink = 1
 

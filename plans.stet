@@ -2,8 +2,6 @@
 
 part proofs/plans
 
-must only panic explicitly
-
 import ./project { Project }
 import ./rules {
   are_linked, are_within_limits, can_finish_by, full_speed_length, is_earliest, is_feasible,

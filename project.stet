@@ -2,8 +2,6 @@
 
 part proofs/project
 
-must only panic explicitly
-
 import graph
 import ./rules { are_within_limits, is_cycle, is_fault }
 

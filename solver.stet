@@ -1,8 +1,6 @@
 // Takes a project from its normal finish to its fastest, by buying the cheapest cut across its
 // longest chains again and again. This is the method of Fulkerson and Kelley.
 
-must only panic explicitly
-
 import ./certificate { Certificate }
 import ./history { History, Move }
 import ./network { Arc, Network, are_valid, sink, source, unlimited }

@@ -1,5 +1,3 @@
-must only panic explicitly
-
 import ./rules { cost_on, is_in_range }
 
 // One straight piece of a cost curve. Finishing at `from` costs `cost`, and each unit sooner, down

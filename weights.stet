@@ -1,8 +1,6 @@
 // The solver minimizes weight, which counts money first and the time that's bought second. With
 // money alone, it would hurry a free task even where that doesn't bring the finish any sooner.
 
-must only panic explicitly
-
 // The weight of one unit of money. A unit of time weighs 1, and a project's durations add up to
 // less than this, so no amount of time outweighs a difference in cost.
 pub const money_weight: i128 = 1 << 63

@@ -1,4 +1,5 @@
-// Why a deadline has only one cost, whichever step it's read from.
+// Why a deadline has only one cost, whichever step it's read from, and why a project that's
+// accepted has nothing wrong with it.
 
 part of crashing
 
@@ -6,5 +7,35 @@ proof fn steps_are_in_order(steps: [Step], from: Int, to: Int) {
   require lead_down(steps, from, to)
   claim every later in 0..steps.size {
     steps[later].from <= from and every at in 0..later { steps[later].from <= steps[at].to }
+  }
+}
+
+proof fn has_no_fault(checked: Project) {
+  claim every reason: InvalidProject { not is_fault(checked.tasks, checked.dependencies, reason) }
+
+  prove every task in checked.tasks { task.price * (task.normal - task.shortest) >= 0 }
+  prove every count in 0..=checked.tasks.size {
+    checked.tasks[..count].sum(task => task.normal) <= Int.max_value()
+      and checked.tasks[..count].sum(task => task.price * (task.normal - task.shortest))
+        <= Int.max_value()
+  }
+
+  prove every waiting: List<Int> { not is_cycle(checked.dependencies, waiting) } by {
+    has_no_cycle(checked, waiting)
+  }
+}
+
+// Ranks would have to fall all the way round it.
+proof fn has_no_cycle(checked: Project, waiting: [Int]) {
+  claim not is_cycle(checked.dependencies, waiting)
+
+  if is_cycle(checked.dependencies, waiting) {
+    prove every task in waiting { 0 <= task < checked.tasks.size }
+    prove every at in 1..waiting.size {
+      checked.ranks[waiting[at]] < checked.ranks[waiting[at - 1]]
+    }
+
+    prove every at in 0..waiting.size { checked.ranks[waiting[at]] <= checked.ranks[waiting[0]] }
+    prove checked.ranks[waiting[0]] < checked.ranks[waiting[waiting.size - 1]]
   }
 }
