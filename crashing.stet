@@ -92,10 +92,6 @@ pub fn cost_curve(tasks: [Task], dependencies: [Dependency]) -> Curve fails Inva
       and bottleneck.length <= finish <= normal.finish
     invariant cost == if steps.last() is some(last) { cost_on(last, finish) } else { 0 }
 
-    invariant solver.project.tasks.size == tasks.size
-      and history.task_count() == tasks.size
-      and history.has_reached(solver.finish())
-
     certificate = solver.buy_cheapest_time(edit history)
     cut = certificate.cut_to(checked, solver.finish()) else panic("a step isn't the cheapest")
     step = cut.step
@@ -205,10 +201,6 @@ pub fn Curve.changes(self, step: Step) -> List<Change> {
       0 <= change.task < task and change.by == @change_over(step, change.task) and change.by != 0
     }
 
-    invariant every done in 0..task {
-      @change_over(step, done) == 0 or any change in changes { change.task == done }
-    }
-
     if by != 0 { changes.push(Change { task, by }) }
   }
 
@@ -236,16 +228,6 @@ fn Curve.plan_at(self, deadline: Int) -> Plan {
 
   var durations = @history.changes(Int.max_value(), deadline)
   for at, task in @project.tasks {
-    invariant durations.size == @project.tasks.size
-    invariant every done in 0..at {
-      durations[done] == @duration_for(deadline, done)
-        and @project.tasks[done].shortest <= durations[done] <= @project.tasks[done].normal
-    }
-
-    invariant every left in at..durations.size {
-      durations[left] == @history.change_at(deadline, left)
-    }
-
     if not (task.shortest - task.normal <= durations[at] <= 0) {
       panic("a duration is out of its limits")
     }

@@ -99,7 +99,6 @@ fn first_edges(node_count: Size, arcs: [Arc]) -> List<Int> {
 
   var first_edge = List.filled(node_count + 1, 0)
   for at, arc in arcs {
-    invariant first_edge.size == node_count + 1
     invariant every node, count in first_edge { count == ends_at(arcs[..at], node - 1) }
 
     first_edge[arc.from + 1] += 1
@@ -107,20 +106,12 @@ fn first_edges(node_count: Size, arcs: [Arc]) -> List<Int> {
   }
 
   for node in 0..node_count {
-    invariant first_edge.size == node_count + 1
     invariant every each, count in first_edge {
       count == if each <= node { ends_before(arcs, each) } else { ends_at(arcs, each - 1) }
     }
 
     proof ends_add_up(arcs, node)
     first_edge[node + 1] += first_edge[node]
-  }
-
-  proof ends_rise(arcs)
-  prove every node in 0..node_count {
-    ends_before(arcs, node + 1) == ends_before(arcs, node) + ends_at(arcs, node)
-  } by {
-    ends_add_up(arcs, node)
   }
 
   first_edge
@@ -186,9 +177,6 @@ fn Network.levels(self) -> List<Int>? {
 
     node = queue.get(done) else break
     for edge in @edges[@first_edge[node]..@first_edge[node + 1]] {
-      invariant @lead_to_sink(levels, @first_edge) and is_queue_for(queue, levels)
-      invariant levels[node] != unreached
-
       if @is_tight(node, edge) and levels[edge.to] == unreached and @edges[edge.twin].room > 0 {
         levels[edge.to] = levels[node] + 1
         prove @descends(levels, edge.to, edge.twin)
@@ -275,9 +263,6 @@ fn Network.fill_path(edit self, path: [Int]) -> Int {
   amount = @edges[path[narrowest]].room
   @total_flow = @total_flow.checked_add(amount) else panic("no cut can be bought")
   for step, at in path {
-    invariant have_same_ends(@edges, old @edges)
-      and are_paired(@edges, @times.size)
-      and are_grouped(@edges, @first_edge, @times.size)
     invariant every each in 0..path.size {
       @edges[path[each]].room
         >= (old @edges)[path[each]].room - if each < step { amount } else { 0 }
@@ -316,18 +301,6 @@ pub fn Network.shorten(edit self) -> List<Int> {
 
   var moved = @least_slacks()
   for node in 0..@times.size {
-    invariant moved.size == @times.size
-      and @times.size == old @times.size
-      and every each in moved { each >= 0 }
-    invariant every each, time in @times {
-      time >= 0
-        and if each < node {
-          moved[each] <= moved[sink] and time == (old @times)[each] - moved[each]
-        } else {
-          time == (old @times)[each]
-        }
-    }
-
     moved[node] = min(moved[node], moved[sink])
     if moved[node] > @times[node] { panic("a node moved to before the start") }
     @times[node] -= moved[node]
@@ -358,9 +331,6 @@ fn Network.least_slacks(self) -> List<Int> {
     work = gains_left + stopping.size
     if distance == moved[first] { stopped.push(first) }
     while stopped.pop() is some(node) {
-      invariant is_search(moved, stopping.items(), stopped, @times.size)
-      invariant moved.sum() <= gains_left
-      invariant gains_left + stopping.size <= work
       decreases gains_left + stopped.size
 
       work_here = gains_left + stopped.size

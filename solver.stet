@@ -23,13 +23,7 @@ pub fn Solver.new(project: Project, normal: Plan) -> Solver {
   claim result.finish() == normal.finish
 
   var times: List<Int> = [0, normal.finish]
-  for task, start in normal.starts {
-    invariant times.size == 2 + 2 * task
-      and times[sink] == normal.finish
-      and every time in times { time >= 0 }
-
-    times.extend([start, start + normal.durations[task]])
-  }
+  for task, start in normal.starts { times.extend([start, start + normal.durations[task]]) }
 
   Solver { project, network: Network(times, arcs_of(project)) }
 }
@@ -43,8 +37,6 @@ fn arcs_of(project: Project) -> List<Arc> {
 
   var arcs = List<Arc>()
   for at, task in project.tasks {
-    invariant are_valid(arcs, 2 + 2 * count) and arcs.size == 2 * at
-
     (from, to) = (start_node(at), end_node(at))
     arcs.push(Arc { from, to, length: task.normal, capacity: weight_of(task.price) })
     arcs.push(Arc { from, to, length: task.shortest, capacity: unlimited })
@@ -60,9 +52,6 @@ fn arcs_of(project: Project) -> List<Arc> {
   }
 
   for task in 0..project.tasks.size {
-    invariant are_valid(arcs, 2 + 2 * count)
-      and 0 <= arcs.size - 2 * count - project.dependencies.size <= 2 * task
-
     if is_first[task] { arcs.push(in_order(source, start_node(task))) }
     if is_last[task] { arcs.push(in_order(end_node(task), sink)) }
   }
@@ -126,7 +115,6 @@ fn Solver.record_moves(self, old_finish: Int, moved: [Int], edit history: Histor
   claim history.task_count() == @project.tasks.size and history.has_reached(@finish())
 
   for task in 0..@project.tasks.size {
-    invariant history.task_count() == @project.tasks.size
     invariant every each in 0..@project.tasks.size {
       history.time_moving(each)
         <= Int.max_value() - if each < task { @finish() } else { old_finish }

@@ -8,6 +8,5 @@ internal fn Step.cost_at(self, finish: Int) -> Int {
   proved require is_in_range(self) and @to <= finish <= @from
   claim result == cost_on(self, finish)
 
-  prove 0 <= @price * (@from - finish) <= @price * (@from - @to)
   @cost + @price * (@from - finish)
 }

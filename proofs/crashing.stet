@@ -13,13 +13,6 @@ proof fn steps_are_in_order(steps: [Step], from: Int, to: Int) {
 proof fn has_no_fault(checked: Project) {
   claim every reason: InvalidProject { not is_fault(checked.tasks, checked.dependencies, reason) }
 
-  prove every task in checked.tasks { task.price * (task.normal - task.shortest) >= 0 }
-  prove every count in 0..=checked.tasks.size {
-    checked.tasks[..count].sum(task => task.normal) <= Int.max_value()
-      and checked.tasks[..count].sum(task => task.price * (task.normal - task.shortest))
-        <= Int.max_value()
-  }
-
   prove every waiting: List<Int> { not is_cycle(checked.dependencies, waiting) } by {
     has_no_cycle(checked, waiting)
   }
@@ -30,12 +23,8 @@ proof fn has_no_cycle(checked: Project, waiting: [Int]) {
   claim not is_cycle(checked.dependencies, waiting)
 
   if is_cycle(checked.dependencies, waiting) {
-    prove every task in waiting { 0 <= task < checked.tasks.size }
     prove every at in 1..waiting.size {
       checked.ranks[waiting[at]] < checked.ranks[waiting[at - 1]]
     }
-
-    prove every at in 0..waiting.size { checked.ranks[waiting[at]] <= checked.ranks[waiting[0]] }
-    prove checked.ranks[waiting[0]] < checked.ranks[waiting[waiting.size - 1]]
   }
 }

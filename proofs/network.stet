@@ -62,14 +62,6 @@ proof fn ends_add_up(arcs: [Arc], node: Int) {
   claim ends_before(arcs, node + 1) == ends_before(arcs, node) + ends_at(arcs, node)
 }
 
-proof fn ends_rise(arcs: [Arc]) {
-  claim every node: Int {
-    every later: Int {
-      if node <= later { ends_before(arcs, node) <= ends_before(arcs, later) }
-    }
-  }
-}
-
 // An arc that's still to be added has a place left in the groups of both its ends.
 proof fn has_room(arcs: [Arc], at: Int) {
   require 0 <= at < arcs.size
@@ -118,16 +110,6 @@ proof fn fills_two_more(
   require after[forward].to == arc.to, after[backward].to == arc.from
 
   claim are_filled_to(after, first_edge, next_after)
-
-  prove every node in 0..node_count {
-    every at in first_edge[node]..next_before[node] { at != forward and at != backward }
-  }
-
-  prove every node in 0..node_count {
-    every at in first_edge[node]..next_before[node] {
-      after[at] == before[at] and after[before[at].twin] == before[before[at].twin]
-    }
-  }
 }
 
 proof fn all_filled(edges: [Edge], first_edge: [Int], next_edge: [Int]) {
@@ -142,16 +124,7 @@ proof fn all_filled(edges: [Edge], first_edge: [Int], next_edge: [Int]) {
 
   prove every at in 0..edges.size {
     any node in 0..node_count { first_edge[node] <= at < first_edge[node + 1] }
-  } by {
-    has_group(first_edge, node_count, at)
   }
-}
-
-proof fn has_group(first_edge: [Int], count: Int, at: Int) {
-  require 0 <= count < first_edge.size, first_edge[0] <= at < first_edge[count]
-  claim any node in 0..count { first_edge[node] <= at < first_edge[node + 1] }
-
-  if at < first_edge[count - 1] { has_group(first_edge, count - 1, at) }
 }
 
 // Whether one of a node's edges is open, and leads one level down.

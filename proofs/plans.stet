@@ -15,12 +15,6 @@ proof fn one_more_task(project: Project, rank: Int) {
     == normal_time_before(project, rank) + project.tasks[project.order[rank]].normal
   claim normal_time_before(project, rank + 1) <= Int.max_value()
 
-  sum_differs_at(
-    range_list(0, project.tasks.size),
-    project.order[rank],
-    at => if project.ranks[at] < rank + 1 { project.tasks[at].normal } else { 0 },
-    at => if project.ranks[at] < rank { project.tasks[at].normal } else { 0 },
-  )
   prove every count in 0..=project.tasks.size {
     range_list(0, count)
         .sum(at => if project.ranks[at] < rank + 1 { project.tasks[at].normal } else { 0 })
@@ -38,8 +32,6 @@ proof fn cost_fits(project: Project, at: Int, duration: Int) {
   claim 0 <= task.price * (task.normal - duration) <= task.price * (task.normal - task.shortest)
   claim project.tasks[..at + 1].sum(done => done.price * (done.normal - done.shortest))
     <= Int.max_value()
-
-  prove every each in project.tasks { each.price * (each.normal - each.shortest) >= 0 }
 }
 
 // Whether a task starts at time 0, or just as one that it waits for ends.

@@ -15,6 +15,5 @@ proof fn ranks_invert(order: [u32]) {
   claim every task, rank in ranks { 0 <= rank < order.size and order[rank] == task }
   claim every rank, task in order { task < ranks.size and ranks[task] == rank }
 
-  prove every task, rank in ranks { 0 <= rank < order.size and order[rank] == task }
   pigeonhole_in_range(ranks, rank => rank, 0, order.size)
 }
