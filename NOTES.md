@@ -12,6 +12,8 @@
 4. No cheaper plan meets my deadline.
 5. I'm only told that a deadline is impossible if it is, and then I'm shown a chain of tasks that's too long even at full speed.
 6. My budget is never exceeded, and no plan within it finishes sooner.
+7. My project is only refused for a reason that's true of it.
+8. The steps show the same costs that I'm quoted, from the normal finish to exactly the fastest, and their changes lead from one plan to the next.
 
 ## Other rules that a user would notice
 - The project starts at time 0, and a task can start at the moment when the last one that it waits for ends.

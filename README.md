@@ -39,7 +39,7 @@ Tasks are named by their positions, and may be listed in any order. Times and pr
 
 | Call | What it gives |
 |-|-|
-| `cost_curve(tasks, dependencies)` | The project's `Curve`. It fails with `InvalidProject` for a negative number, a shortest duration above the normal one, an unknown task or a cycle. It also fails if the sum of all normal durations, or the cost of hurrying everything, doesn't fit in an Int. |
+| `cost_curve(tasks, dependencies)` | The project's `Curve`. It fails with `InvalidProject` for a negative number, a shortest duration above the normal one, an unknown task or a cycle. It also fails if the sum of all normal durations, or the cost of hurrying everything, doesn't fit in an Int, or if there are more than 2^28 tasks or 2^30 dependencies. |
 | `curve.normal_finish`, `curve.fastest_finish()` | The two ends of the curve. |
 | `curve.steps` | Its straight pieces. Finishing at a step's `from` costs its `cost`, and each unit sooner, down to `to`, costs `price` more. |
 | `curve.changes(step)` | The tasks that a step hurries (`by` is negative) or relaxes again (`by` is positive). |
@@ -51,15 +51,24 @@ Tasks are named by their positions, and may be listed in any order. Times and pr
 It finds the cheapest cut across all the longest chains as a maximum flow, buys that cut until its price changes, and repeats. Each round takes a few passes over the project, however much time it buys. On bench/main.stet's random projects, the whole curve takes about 40 ms for 1,000 tasks, and up to 10 s for 10,000. One with 100,000 tasks took over a minute. A plan then takes a few milliseconds at most.
 
 ## What's proved, checked and tested
-The search itself isn't proved. Its answers are **checked on every call**, and a bug in it would panic. It's **proved** that an answer which passes those checks keeps these rules, which rules.stet spells out:
-- Every duration is within its task's limits, no task starts before those that it waits for have ended, and all end by the deadline.
-- A plan's cost is exactly the sum of the time bought times its price. For a deadline, it's what `cost_for_deadline` quotes.
-- No plan that meets the deadline is cheaper than the one returned, or than the curve says.
-- A deadline is refused only if no plan meets it. The chain that comes back follows the dependencies, and its shortest durations add up to more than the deadline.
-- A budget's plan is within the budget. No plan within it finishes sooner, and none that finishes as soon is cheaper.
+rules.stet spells out the terms that the claims use.
 
-These are **only tested**, mostly against a model that tries every choice of durations on small projects:
-- Every valid project gets its answers, with no panic or endless loop, and an invalid one gets the right reason.
+These are **proved** outright:
+- A project is refused only for a reason that's true of it, and one with a fault is never accepted.
+- `normal_finish` is the finish with nothing hurried. Some plan meets `fastest_finish()`, and none beats it.
+- A deadline is refused only if no plan meets it. The refusal names that deadline. Its chain follows the dependencies, and its shortest durations add up to more than the deadline.
+- Given a plan's durations, each task starts as soon as those that it waits for have ended, `finish` is when the last task ends, and `cost` is exactly the sum of the time bought times its price.
+- `cost_for_deadline` never panics. It quotes what the steps say, and 0 from the normal finish on.
+- `changes` lists exactly the tasks whose durations differ between the plans for a step's two ends, and by how much.
+- Every loop in this package ends, and no index or sum goes out of range. It can only panic by running out of memory, or at one of the checks below. That doesn't cover the inside of Stet's `graph` library, and it says nothing of how long a call takes.
+
+The search for the cheapest cuts isn't proved to find them. Its answers are **checked on every call**, and a bug in it would panic. It's proved that an answer which passes those checks keeps these rules:
+- Every duration is within its task's limits, and a deadline's plan ends by the deadline.
+- The steps start at the normal finish at no cost, and end at exactly the fastest finish. Each starts at the finish and the cost where the last one ended, at a higher price.
+- No plan that meets a deadline is cheaper than the curve says, and the plan for that deadline costs just that. So that a quote can really be met is checked when you ask for its plan, and not before.
+- A budget's plan is within the budget. No plan within it finishes sooner, and none that finishes as soon is cheaper.
 - Of the cheapest plans, the one returned buys the least time.
-- Each task starts as early as it can, a plan's `finish` is when its last task ends, and `normal_finish` is the finish with nothing hurried.
-- Prices rise from step to step, and `changes` leads from one step's plan to the next.
+
+It's also checked that a cycle which `graph` reports is a real one, and that the search's flows and times stay in range. `stet add` counts all these checks as calls of `panic`.
+
+It's **only tested** that no check ever fails, so that every project gets its answers. The tests compare them with a model that tries every choice of durations, for up to 7 tasks, and with a second model for up to 50, on projects where speedups are often undone. They also try extreme numbers, and projects of 20,000 tasks.

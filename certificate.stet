@@ -11,8 +11,8 @@ part proofs/certificate
 import ./plans { Plan }
 import ./project { Project }
 import ./rules {
-  are_within_limits, cost_on, is_feasible, is_in_range, nothing_buys_less, true_time_bought,
-  nothing_is_below, nothing_is_cheaper, true_cost,
+  are_within_limits, cost_on, is_feasible, is_in_range, nothing_buys_less, nothing_is_below,
+  nothing_is_cheaper, true_cost, true_time_bought,
 }
 import ./step { Step }
 import ./weights { money_weight, price_in, weight_of }

@@ -13,9 +13,9 @@ import ./history { History }
 import ./plans
 import ./project { Project }
 import ./rules {
-  can_finish_by, is_cycle, cost_on, lead_down, nothing_buys_less, true_time_bought, wins_ties,
-  is_earliest, is_fault, is_feasible, is_full_speed_chain, is_normal_finish,
-  nothing_finishes_before, nothing_is_below, nothing_is_cheaper, true_cost,
+  can_finish_by, cost_on, is_cycle, is_earliest, is_fault, is_feasible, is_full_speed_chain,
+  is_normal_finish, lead_down, nothing_buys_less, nothing_finishes_before, nothing_is_below,
+  nothing_is_cheaper, true_cost, true_time_bought, wins_ties,
 }
 import ./solver { Solver }
 import ./step as curve_step
@@ -182,7 +182,8 @@ pub fn Curve.plan_for_budget(self, budget: Int) -> Plan fails NegativeBudget {
   @plan_at(affordable)
 }
 
-// The tasks that one of this curve's steps hurries or relaxes, in the order that they were given.
+// The tasks that a step hurries or relaxes, in the order that they were given. Only its `from` and
+// `to` are read, so it needn't be one of this curve's own.
 pub fn Curve.changes(self, step: Step) -> List<Change> {
   claim every at in 1..result.size { result[at - 1].task < result[at].task }
   claim every change in result {
