@@ -2,6 +2,7 @@
 
 part proofs/project
 
+import cost
 import graph
 import ./rules { are_within_limits, is_cycle, is_fault }
 
@@ -80,6 +81,9 @@ pub fn Project.new(tasks: [Task], dependencies: [Dependency]) -> Project fails I
 
   claim if fails InvalidProject(reason) { is_fault(tasks, dependencies, reason) }
 
+  // A project that's too large may have left no memory for working on it.
+  claim if tasks.size > max_tasks or dependencies.size > max_dependencies { cost.memory() <= 0 }
+
   if tasks.size > max_tasks { fail :too_many_tasks_or_dependencies }
   check_tasks(tasks)
   check_dependencies(dependencies, tasks.size)
@@ -116,8 +120,8 @@ fn check_tasks(tasks: [Task]) fails InvalidProject {
     if task.price < 0 { fail :negative_price(at) }
 
     total_duration = total_duration.checked_add(task.normal) else fail :total_duration_too_large
-    cost = task.price.checked_mul(task.normal - task.shortest) else fail :total_cost_too_large
-    total_cost = total_cost.checked_add(cost) else fail :total_cost_too_large
+    full_cost = task.price.checked_mul(task.normal - task.shortest) else fail :total_cost_too_large
+    total_cost = total_cost.checked_add(full_cost) else fail :total_cost_too_large
   }
 }
 
