@@ -84,12 +84,15 @@ pub fn Project.new(tasks: [Task], dependencies: [Dependency]) -> Project fails I
   // A project that's too large may have left no memory for working on it.
   claim if tasks.size > max_tasks or dependencies.size > max_dependencies { cost.memory() <= 0 }
 
-  if tasks.size > max_tasks { fail :too_many_tasks_or_dependencies }
+  if tasks.size > max_tasks or dependencies.size > max_dependencies {
+    fail :too_many_tasks_or_dependencies
+  }
+
   check_tasks(tasks)
   check_dependencies(dependencies, tasks.size)
 
   edges = dependencies.map(dependency => (dependency.then, dependency.first))
-  waits_for = graph.Graph.from_edges(tasks.size, edges) else fail :too_many_tasks_or_dependencies
+  waits_for = graph.Graph.from_edges(tasks.size, edges) else never
   order = waits_for.reverse_toposort() catch found {
     cycle = found.nodes.map(task => Int(task))
     if not wait_in_a_cycle(cycle, dependencies) { panic("the cycle isn't one") }
