@@ -3,7 +3,7 @@
 
 pub module
 
-part proofs/crashing
+part proofs/crashing, proofs/quotes
 
 must only panic explicitly
 must terminate
@@ -13,9 +13,10 @@ import ./history { History }
 import ./plans
 import ./project { Project }
 import ./rules {
-  can_finish_by, cost_on, is_cycle, is_earliest, is_fault, is_feasible, is_full_speed_chain,
-  is_normal_finish, lead_down, nothing_buys_less, nothing_finishes_before, nothing_is_below,
-  nothing_is_cheaper, true_cost, true_time_bought, wins_ties,
+  can_all_be_met, can_be_met, can_finish_by, cost_on, is_cycle, is_earliest, is_fault, is_feasible,
+  is_full_speed_chain, is_normal_finish, lead_down, meets, nothing_buys_less,
+  nothing_finishes_before, nothing_is_below, nothing_is_cheaper, true_cost, true_time_bought,
+  wins_ties,
 }
 import ./solver { Solver }
 import ./step as curve_step
@@ -49,6 +50,8 @@ pub type Curve {
   claim nothing_finishes_before(@project, @bottleneck.length)
     and can_finish_by(@project, @bottleneck.length)
   claim every step in @steps { nothing_is_below(@project, step) }
+  claim can_be_met(@project, @normal_finish, 0)
+  claim every step in @steps { can_all_be_met(@project, step) }
   claim lead_down(@steps, @normal_finish, @bottleneck.length)
   claim every cut in @cuts { cut.bounds_time(@project) }
   claim @history.task_count() == @project.tasks.size
@@ -91,6 +94,8 @@ pub fn cost_curve(tasks: [Task], dependencies: [Dependency]) -> Curve fails Inva
     invariant lead_down(steps, normal.finish, finish)
       and bottleneck.length <= finish <= normal.finish
     invariant cost == if steps.last() is some(last) { cost_on(last, finish) } else { 0 }
+    invariant can_be_met(checked, finish, cost)
+    invariant every done in steps { can_all_be_met(checked, done) }
 
     certificate = solver.buy_cheapest_time(edit history)
     cut = certificate.cut_to(checked, solver.finish()) else panic("a step isn't the cheapest")
@@ -104,6 +109,13 @@ pub fn cost_curve(tasks: [Task], dependencies: [Dependency]) -> Curve fails Inva
     }
 
     (finish, cost) = (step.to, step.cost_at(step.to))
+
+    // The certificate only shows that nothing is cheaper, and not that the price lasts this far.
+    if not plans.come_to(checked, solver.durations(), finish, cost) {
+      panic("a step goes further than its price does")
+    }
+
+    proof is_met_between_its_ends(checked, step)
     cuts.push(cut)
 
     // Cuts of different weights can have the same price, and then they make one straight piece.
@@ -124,6 +136,7 @@ pub fn Curve.cost_for_deadline(self, deadline: Int) -> Int fails ImpossibleDeadl
   claim fails == (deadline < @fastest_finish())
   claim if fails ImpossibleDeadline(refusal) { @justifies(refusal, deadline) }
   claim if succeeds { nothing_is_cheaper(@project, deadline, result) }
+  claim if succeeds { can_be_met(@project, deadline, result) }
   claim if deadline >= @normal_finish { succeeds and result == 0 }
   claim every step in @steps {
     if step.to <= deadline <= step.from { succeeds and result == cost_on(step, deadline) }

@@ -4,8 +4,8 @@ part proofs/plans
 
 import ./project { Project }
 import ./rules {
-  are_linked, are_within_limits, can_finish_by, full_speed_length, is_earliest, is_feasible,
-  is_full_speed_chain, nothing_finishes_before, true_cost, true_time_bought,
+  are_linked, are_within_limits, can_be_met, can_finish_by, full_speed_length, is_earliest,
+  is_feasible, is_full_speed_chain, nothing_finishes_before, true_cost, true_time_bought,
 }
 
 // How long each task takes and when it starts, by its position in the project. Time starts at 0,
@@ -16,6 +16,8 @@ pub data Plan { durations: List<Int>, starts: List<Int>, finish: Int, cost: Int 
 pub data Chain { tasks: List<Int>, length: Int }
 
 pub fn at_normal_speed(project: Project) -> Plan {
+  claim can_be_met(project, result.finish, 0)
+
   with_durations(project, project.tasks.map(task => task.normal))
 }
 
@@ -58,6 +60,15 @@ pub fn with_durations(project: Project, take durations: List<Int>) -> Plan {
   plan = Plan { durations, starts, finish, cost }
   proof nothing_starts_sooner(project, plan)
   plan
+}
+
+// Whether these durations are within their limits, and give exactly this finish and cost.
+pub fn come_to(project: Project, take durations: List<Int>, finish: Int, cost: Int) -> Bool {
+  claim if result { can_be_met(project, finish, cost) }
+
+  if not project.allows(durations) { return false }
+  plan = with_durations(project, durations)
+  plan.finish == finish and plan.cost == cost
 }
 
 fn earliest_start(project: Project, starts: [Int], durations: [Int], task: Int) -> Int {

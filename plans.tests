@@ -32,3 +32,10 @@ test "an empty project takes no time" {
   expect at_normal_speed(Project([], [])) == Plan { durations: [], starts: [], finish: 0, cost: 0 }
   expect longest_chain_at_full_speed(Project([], [])) == Chain { tasks: [], length: 0 }
 }
+
+test "durations only come to their own finish and cost, and only within their limits" {
+  expect come_to(diamond(), [2, 3, 4, 1], 7, 69)
+  (finish, cost) = each((6, 69), (8, 69), (7, 68), (7, 70))
+  expect not come_to(diamond(), [2, 3, 4, 1], finish, cost)
+  expect not come_to(diamond(), [1, 3, 4, 1], 6, 69)
+}

@@ -116,6 +116,17 @@ pub spec fn nothing_finishes_before(project: Project, finish: Int) -> Bool {
   }
 }
 
+// Whether a plan meets the deadline, and costs exactly this much.
+pub spec fn meets(project: Project, plan: Plan, deadline: Int, cost: Int) -> Bool {
+  is_feasible(project, plan)
+    and plan.finish <= deadline
+    and true_cost(project, plan.durations) == cost
+}
+
+pub spec fn can_be_met(project: Project, deadline: Int, cost: Int) -> Bool {
+  any plan: Plan { meets(project, plan, deadline, cost) }
+}
+
 // Whether every plan that meets the deadline costs at least this much.
 pub spec fn nothing_is_cheaper(project: Project, deadline: Int, cost: Int) -> Bool {
   every plan: Plan {
@@ -151,6 +162,10 @@ pub spec fn nothing_is_below(project: Project, step: Step) -> Bool {
   every deadline in step.to..=step.from {
     nothing_is_cheaper(project, deadline, cost_on(step, deadline))
   }
+}
+
+pub spec fn can_all_be_met(project: Project, step: Step) -> Bool {
+  every deadline in step.to..=step.from { can_be_met(project, deadline, cost_on(step, deadline)) }
 }
 
 // Whether a step leads to a sooner finish, and none of its costs is negative or too large for an

@@ -63,6 +63,10 @@ fn in_order(from: Int, to: Int) -> Arc { Arc { from, to, length: 0, capacity: un
 
 pub fn Solver.finish(self) -> Int { @network.times[sink] }
 
+pub fn Solver.durations(self) -> List<Int> {
+  List.filled_by(@project.tasks.size, task => min(@span(task), @project.tasks[task].normal))
+}
+
 // Buys all the time that's on offer at the lowest weight for a unit, and returns the evidence that
 // it was the lowest. The project mustn't be at its fastest finish yet.
 pub fn Solver.buy_cheapest_time(edit self, edit history: History) -> Certificate {
@@ -79,7 +83,7 @@ pub fn Solver.buy_cheapest_time(edit self, edit history: History) -> Certificate
 fn Solver.certificate(self) -> Certificate {
   count = @project.tasks.size
   Certificate {
-    durations: List.filled_by(count, task => min(@span(task), @project.tasks[task].normal)),
+    durations: @durations(),
     starts: List.filled_by(count, task => @network.times[start_node(task)]),
     finish: @finish(),
     task_flows: List.filled_by(
