@@ -209,17 +209,28 @@ pub fn Curve.changes(self, step: Step) -> List<Change> {
     @change_over(step, task) == 0 or any change in result { change.task == task }
   }
 
+  claim if step.to < step.from {
+    @has_cheapest_durations(step.from) and @has_cheapest_durations(step.to)
+  }
+
+  if step.to >= step.from { return [] }
+
+  // The history isn't read directly, since it's only checked as it's made into a plan.
+  (slower, faster) = (@plan_at(@achievable(step.from)), @plan_at(@achievable(step.to)))
   var changes = List<Change>()
-  for task, by in @history.changes(step.from, step.to) {
+  for task in 0..@project.tasks.size {
     invariant every change in changes {
       0 <= change.task < task and change.by == @change_over(step, change.task) and change.by != 0
     }
 
+    by = faster.durations[task] - slower.durations[task]
     if by != 0 { changes.push(Change { task, by }) }
   }
 
   changes
 }
+
+fn Curve.achievable(self, finish: Int) -> Int { max(finish, @fastest_finish()) }
 
 fn Curve.check_deadline(self, deadline: Int) {
   if deadline < @fastest_finish() { fail ImpossibleDeadline { deadline, chain: @bottleneck } }
@@ -240,7 +251,7 @@ fn Curve.cost_at(self, deadline: Int) -> Int {
 fn Curve.plan_at(self, deadline: Int) -> Plan {
   proved require deadline >= @fastest_finish()
 
-  var durations = @history.changes(Int.max_value(), deadline)
+  var durations = @history.changes_at(deadline)
   for at, task in @project.tasks {
     if not (task.shortest - task.normal <= durations[at] <= 0) {
       panic("a duration is out of its limits")
@@ -265,9 +276,20 @@ fn Curve.buys_least_time(self, deadline: Int, plan: Plan) -> Bool {
   time == 0 or (@cuts.get(at) is some(cut) and cut.needs(deadline, plan.cost, time))
 }
 
-// How long a task takes in the plan for a deadline.
+// How long a task takes in the plan for a deadline, or in the fastest plan if none meets it.
 spec fn Curve.duration_for(self, deadline: Int, task: Int) -> Int {
-  (@project.tasks.get(task)?.normal else 0) + @history.change_at(deadline, task)
+  (@project.tasks.get(task)?.normal else 0)
+    + @history.change_at(max(deadline, @bottleneck.length), task)
+}
+
+// Whether those durations are a real plan's, and no other is cheaper.
+spec fn Curve.has_cheapest_durations(self, deadline: Int) -> Bool {
+  finish = max(deadline, @bottleneck.length)
+  any plan: Plan {
+    meets(@project, plan, finish, plan.cost)
+      and nothing_is_cheaper(@project, finish, plan.cost)
+      and every task, duration in plan.durations { duration == @duration_for(deadline, task) }
+  }
 }
 
 spec fn Curve.change_over(self, step: Step, task: Int) -> Int {

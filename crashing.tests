@@ -1,4 +1,7 @@
+import sim
+import tasks as running
 import ./flow_model { FlowModel }
+import ./history { Move }
 import ./model { Sample, best_by, random_bridges, random_sample, sample }
 
 fn curve_of(given: Sample) -> Curve { cost_curve(given.tasks, given.dependencies) }
@@ -34,6 +37,17 @@ test "a step that isn't the curve's own covers only the part of the curve that i
   spans = [(least, 0), (0, most), (least, most), (4, 5), (5, 4), (4, least), (most, least)]
   changes = spans.map(((from, to)) => curve.changes(Step { from, to, cost: 0, price: 0 }))
   expect changes.map(list => list.map(change => change.by)) == [[], [], [], [], [-1], [-1], [-3]]
+}
+
+test "a history that has lost a move gives no wrong plan, and no wrong changes" {
+  var forgetful = History(5)
+  forgetful.add(Move { task: 2, direction: :hurry, from: 12, to: 11 })
+  curve = Curve { ..curve_of(bridge()), history: forgetful }
+  expect curve.changes(curve.steps[0]) == [Change { task: 2, by: -1 }]
+
+  sim.allow_panics(2)
+  expect running.isolated(() => curve.plan_for_budget(6)) fails running.StopReport { .. }
+  expect running.isolated(() => curve.changes(curve.steps[1])) fails running.StopReport { .. }
 }
 
 test "a generous deadline gets the normal plan, and the most negative one is refused" {

@@ -70,28 +70,16 @@ pub fn History.add(edit self, move: Move) {
   @moves.push(move)
 }
 
-// The net change in each task's duration as the finish comes down from `from` to `to`.
-pub fn History.changes(self, from: Int, to: Int) -> List<Int> {
+// How far each task's duration is from normal, at a finish.
+pub fn History.changes_at(self, finish: Int) -> List<Int> {
   claim result.size == @task_count()
-  claim if from == Int.max_value() {
-    every task, change in result { change == @change_at(to, task) }
-  }
-
-  claim every task, change in result {
-    change == if to < from { @change_at(to, task) - @change_at(from, task) } else { 0 }
-  }
+  claim every task, change in result { change == @change_at(finish, task) }
 
   var changes = List.filled(@last_move_of_task.size, 0)
   for at, move in @moves {
     invariant changes.size == @task_count()
     invariant every task, change in changes {
-      change
-        == if to < from {
-          @moves[..at].sum(done => done.change_at(to, task))
-            - @moves[..at].sum(done => done.change_at(from, task))
-        } else {
-          0
-        }
+      change == @moves[..at].sum(done => done.change_at(finish, task))
     }
 
     invariant every task, change in changes {
@@ -99,8 +87,9 @@ pub fn History.changes(self, from: Int, to: Int) -> List<Int> {
     }
 
     prove time_moving(@moves[..at + 1], move.task) <= time_moving(@moves, move.task)
-    (high, low) = (min(from, move.from), max(to, move.to))
-    if high > low { changes[move.task] += move.direction.change * (high - low) }
+    if move.from > finish {
+      changes[move.task] += move.direction.change * (move.from - max(finish, move.to))
+    }
   }
 
   changes
