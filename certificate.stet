@@ -48,6 +48,7 @@ pub fn Cut.needs(self, deadline: Int, cost: Int, time: Int) -> Bool {
     == (@step.to <= deadline <= @step.from
       and cost == cost_on(@step, deadline)
       and time == @time_at(deadline))
+  claim never panics  // `must only panic explicitly` takes the sum for a counter, and lets it off.
 
   @step.to <= deadline <= @step.from
     and cost == @step.cost_at(deadline)
@@ -60,6 +61,9 @@ pub fn Certificate.cut_to(self, project: Project, to: Int) -> Cut? {
   claim if result is some(cut) {
     nothing_is_below(project, cut.step) and cut.bounds_time(project) and cut.step.to == to
   }
+
+  // `must only panic explicitly` takes two sums for counters, and lets them off.
+  claim never panics
 
   if not (0 <= to < @finish) { return none }
   weight = try @total_flow(project)
