@@ -2,7 +2,7 @@ import sim
 import tasks as running
 import ./flow_model { FlowModel }
 import ./history { Move }
-import ./model { Sample, best_by, random_bridges, random_sample, sample }
+import ./model { Sample, best_by, nested_bridges, random_bridges, random_sample, sample }
 
 fn curve_of(given: Sample) -> Curve { cost_curve(given.tasks, given.dependencies) }
 
@@ -178,6 +178,15 @@ test "most projects of bridges undo a speedup" {
   }
 
   expect undone > 25
+}
+
+test "41 tasks can have 2,047 steps, and each leads to the cheapest plan" {
+  given = nested_bridges(10)
+  (curve, flows) = (curve_of(given), FlowModel(given))
+  expect given.tasks.size == 41 and curve.steps.size == 2047
+  for step in curve.steps {
+    expect given.outcome(curve.plan_for_deadline(step.to).durations) == flows.best_at(step.to)
+  }
 }
 
 fn expect_sound(given: Sample, plan: Plan) {

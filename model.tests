@@ -61,6 +61,28 @@ pub fn random_bridges(seed: Int, bridge_count: Size) -> Sample {
   Sample { tasks, dependencies: sample([], pairs).dependencies }
 }
 
+// Bridges within bridges, after Zadeh's worst case for flows. Each level adds four tasks, and
+// doubles the number of steps.
+pub fn nested_bridges(levels: Size) -> Sample {
+  // Each task runs between two numbered moments, as (start, end, time to spare, price).
+  var spans: List<(Int, Int, Int, Int)> = [(0, 1, 0, 1)]
+  for level in 1..=levels {
+    (spare, price) = ((1 << level) - 1, 1 << (level - 1))
+    spans.extend([(-level, 1 - level, 0, price), (level, level + 1, 0, price)])
+    spans.extend([(-level, level, spare, price), (1 - level, level + 1, spare, price)])
+  }
+
+  var tasks = List<Task>(), dependencies = List<Dependency>()
+  for first, (start, end, spare, price) in spans {
+    tasks.push(Task { normal: (end - start) * (2 << levels) - spare, shortest: 0, price })
+    for then, next in spans {
+      if next.0 == end { dependencies.push(Dependency { first, then }) }
+    }
+  }
+
+  Sample { tasks, dependencies }
+}
+
 // What comes of one choice of durations.
 pub data Outcome { finish: Int, cost: Int, time_bought: Int }
 
