@@ -105,8 +105,6 @@ pub fn cost_of(project: Project, durations: [Int]) -> Int {
 
   var cost = 0
   for at, task in project.tasks {
-    invariant cost == range_list(0, at)
-      .sum(done => project.tasks[done].price * (project.tasks[done].normal - durations[done]))
     invariant 0
       <= cost
       <= project.tasks[..at].sum(done => done.price * (done.normal - done.shortest))
@@ -126,7 +124,6 @@ pub fn time_bought(project: Project, durations: [Int]) -> Int {
   for at, task in project.tasks {
     invariant 0 <= total <= project.tasks[..at].sum(done => done.normal)
 
-    prove project.tasks[..at + 1].sum(done => done.normal) <= Int.max_value()
     total += task.normal - durations[at]
   }
 

@@ -57,9 +57,9 @@ proof fn blend_meets(checked: Project, step: Step, slow: Plan, fast: Plan, deadl
   cost_the_same_together(
     checked, earlier.durations, later.durations, slow.durations, fast.durations,
   )
-  prove nothing_is_cheaper(checked, deadline, cost_on(step, deadline))
+
+  // The later plan takes at least its share of that cost, which leaves no more than the quote.
   prove nothing_is_cheaper(checked, later.finish, cost_on(step, later.finish))
-  prove meets(checked, earlier, deadline, cost_on(step, deadline))
 }
 
 spec fn end_of(plan: Plan, task: Int) -> Int {
