@@ -48,7 +48,13 @@ Tasks are named by their positions, and may be listed in any order. Times and pr
 | `curve.plan_for_budget(budget)` | The plan that finishes soonest for that money. It fails with `NegativeBudget` below 0. |
 
 ## How it works
-It finds the cheapest cut across all the longest chains as a maximum flow, buys that cut until its price changes, and repeats. Each round takes a few passes over the project, however much time it buys. On bench/main.stet's random projects, the whole curve takes about 40 ms for 1,000 tasks, and up to 10 s for 10,000. One with 100,000 tasks took over a minute. A plan then takes a few milliseconds at most.
+It finds the cheapest cut across all the longest chains as a maximum flow, buys that cut until its price changes, and repeats. A round's work doesn't depend on how much time it buys. On bench/main.stet's random projects, the whole curve takes about 40 ms for 1,000 tasks, and up to 10 s for 10,000. One with 100,000 tasks took over a minute. A plan then takes a few milliseconds at most, and `changes` takes as long as two plans.
+
+Some projects take far longer than their size suggests:
+- Time can grow with the square of the number of tasks, even if the curve has one step. 20,000 free tasks side by side, all of different lengths, take about 15 s.
+- In a contrived project, the number of steps doubles with every four tasks. One of 81 tasks has 2 million steps, which take 12 s and 290 MB.
+
+`cost_curve` has no limit on its work. If a project comes from someone you don't trust, call it inside `tasks.isolated`, with limits on time and memory.
 
 ## What's proved, checked and tested
 rules.stet spells out the terms that the claims use.
@@ -56,19 +62,19 @@ rules.stet spells out the terms that the claims use.
 These are **proved** outright:
 - A project is refused only for a reason that's true of it, and one with a fault is never accepted.
 - `normal_finish` is the finish with nothing hurried. Some plan meets `fastest_finish()`, and none beats it.
-- A deadline is refused only if no plan meets it. The refusal names that deadline. Its chain follows the dependencies, and its shortest durations add up to more than the deadline.
+- A deadline is refused only if no plan meets it. The refusal names that deadline. Its chain follows the dependencies, and its shortest durations add up to more than the deadline, and to a finish that can be met.
 - Given a plan's durations, each task starts as soon as those that it waits for have ended, `finish` is when the last task ends, and `cost` is exactly the sum of the time bought times its price.
 - `cost_for_deadline` never panics. It quotes what the steps say, and 0 from the normal finish on.
-- `changes` lists exactly the tasks whose durations differ between the plans for a step's two ends, and by how much.
 - Every loop in this package ends, and no index or sum goes out of range. It can only panic by running out of memory, or at one of the checks below. That doesn't cover the inside of Stet's `graph` library, and it says nothing of how long a call takes.
 
 The search for the cheapest cuts isn't proved to find them. Its answers are **checked on every call**, and a bug in it would panic. It's proved that an answer which passes those checks keeps these rules:
 - Every duration is within its task's limits, and a deadline's plan ends by the deadline.
 - The steps start at the normal finish at no cost, and end at exactly the fastest finish. Each starts at the finish and the cost where the last one ended, at a higher price.
-- No plan that meets a deadline is cheaper than the curve says, and the plan for that deadline costs just that. So that a quote can really be met is checked when you ask for its plan, and not before.
+- A quote is the least cost of its deadline: some plan meets it for just that, and none does for less. That holds whether or not you ask for the plan, and the one that you get costs what was quoted.
+- `changes` lists exactly the tasks whose durations differ between the cheapest plans that you'd get for a step's two ends, and by how much.
 - A budget's plan is within the budget. No plan within it finishes sooner, and none that finishes as soon is cheaper.
 - Of the cheapest plans, the one returned buys the least time.
 
 It's also checked that a cycle which `graph` reports is a real one, and that the search's flows and times stay in range. `stet add` counts all these checks as calls of `panic`.
 
-It's **only tested** that no check ever fails, so that every project gets its answers. The tests compare them with a model that tries every choice of durations, for up to 7 tasks, and with a second model for up to 50, on projects where speedups are often undone. They also try extreme numbers, and projects of 20,000 tasks.
+It's **only tested** that no check ever fails, so that every project gets its answers. The tests compare them with a model that tries every choice of durations, for up to 7 tasks, and with a second model for up to 50, on projects where speedups are often undone. They also try extreme numbers, and projects of 20,000 tasks. slow/limits.stet, which is run by hand, tries one just over each limit on size. One just under a limit has never been tried, as it would take over 100 GB.
