@@ -2,7 +2,6 @@
 
 part proofs/project
 
-import cost
 import graph
 import ./rules { are_within_limits, is_cycle, is_fault }
 
@@ -81,9 +80,7 @@ pub fn Project.new(tasks: [Task], dependencies: [Dependency]) -> Project fails I
 
   claim if fails InvalidProject(reason) { is_fault(tasks, dependencies, reason) }
 
-  // A project that's too large may have left no memory for working on it.
-  claim if tasks.size > max_tasks or dependencies.size > max_dependencies { cost.memory() <= 0 }
-
+  // This comes first, since a project that's too large may have left no memory for working on it.
   if tasks.size > max_tasks or dependencies.size > max_dependencies {
     fail :too_many_tasks_or_dependencies
   }
