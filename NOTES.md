@@ -1,28 +1,33 @@
 # Notes
 
 ## Open questions about the spec
-- **Are times and prices whole numbers?** The spec asks for exact costs and for "every achievable finish", so they're taken to be. A caller with half days or cents picks a smaller unit.
-- **What does a budget buy?** It's taken to be the earliest finish that it covers, at the least cost for that finish. Money that can't buy a whole unit is left unspent.
-- **Which plan is returned when several cost the same?** One that saves the fewest units of task time, so even a task that's free to hurry is only hurried when that helps.
-- **How large a project has to be quick, and should the work have a limit?** The spec asks for the whole curve and gives no sizes, so there's no limit, and a contrived project of 93 tasks takes 2 GB and over a minute. The alternatives are a limit on steps that the caller sets, or a call that solves for one deadline alone.
-- **Should a prohibitive price be accepted?** A project is refused if hurrying every task would cost more than an Int holds, even where no plan would hurry the dear one. So a task that mustn't be hurried needs equal durations, and not a huge price. The sum of all normal durations has to fit too, even for tasks side by side. The alternative is to refuse only when a point on the curve doesn't fit.
+None.
 
 ## Rules that must always hold
 1. No task is planned to take less than its shortest duration, or more than its normal one.
-2. A plan can be carried out: no task starts before those that it depends on have ended, and all end by the deadline.
+2. A plan can be carried out: it keeps every dependency, with its kind and lag, no task starts before 0, and all end by the deadline.
 3. I pay for exactly the time that I buy, and that's what the curve quoted.
-4. No cheaper plan meets my deadline.
-5. I'm only told that a deadline is impossible if it is, and then I'm shown a chain of tasks that's too long even at full speed.
-6. My budget is never exceeded, and no plan within it finishes sooner.
+4. No choice of durations meets my deadline for less.
+5. I'm only told that a deadline is impossible if no choice of durations meets it. Then I'm shown a chain that's too long for it, and whose length adds up as below.
+6. My budget is never exceeded, and no choice of durations within it finishes sooner.
 7. My project is only refused for a reason that's true of it.
 8. The steps show the same costs that I'm quoted, from the normal finish to exactly the fastest, and their changes lead from one plan to the next.
 
 ## Other rules that a user would notice
-- The project starts at time 0, and a task can start at the moment when the last one that it waits for ends.
+- A dependency's kind names a point of its first task and one of its second, each a start or a finish. The second point comes at least the lag after the first. A lag may be negative, and can't be bought down. Left unsaid, they're finish-to-start and 0.
+- Two tasks may have several dependencies, even equal ones, and all of them hold. Tasks that depend on each other in a cycle are refused, whatever the kinds and lags.
+- Each task runs unbroken, and starts as early as its dependencies allow, but not before 0. The project finishes when the last of all its tasks ends.
+- The normal finish is the one with nothing hurried. The fastest is the soonest that any choice of durations gives, which may be sooner than hurrying everything.
 - A deadline at or after the normal finish gets the normal plan, at no cost. Any other achievable one is met exactly.
-- A task may take no time, have a price of 0, or have equal durations so that it can't be hurried. A dependency may be repeated.
+- A budget buys the earliest finish that it covers, at the least cost for that finish. Money that can't buy a whole unit is left unspent.
+- Of several plans that cost the same, the one returned buys the least time. So even a task that's free to hurry is only hurried when that helps.
+- A task may take no time, have a price of 0, or have equal durations so that it can't be hurried.
 - A project with no tasks finishes at 0. A negative deadline for it is refused with an empty chain.
-- If several chains are too long for a deadline, the one that's shown is a longest one at full speed.
+- A refusal's chain is a longest one, so its length is the fastest finish. It lists its tasks, and the positions of the dependencies that join them. It enters its first task by the start and leaves its last by the finish.
+- A chain's length is the sum of its lags, plus the shortest duration of each task that it crosses from start to finish, less the normal duration of each that it crosses from finish to start.
+- A refusal's message names each task that's crossed from finish to start, even one that takes no time or can't be hurried, and says that hurrying it wouldn't help. Only if there's none does it say "at full speed".
+- A project is refused if its normal durations and lags, without their signs, add up to more than an Int holds, even for tasks side by side. If the durations do so alone, the reason names just them.
+- A project is refused if hurrying every task would cost more than an Int holds, even where no plan would hurry the dear one. So a task that mustn't be hurried needs equal durations, and not a huge price.
 - A project with several faults is refused for one of them, and for its size before any other.
 - `changes` reads only a step's `from` and `to`, so it takes any step. It leaves out the part that's beyond the curve's ends, and a step that doesn't lead to a sooner finish changes nothing.
 - A project can have at most 2^28 tasks and 2^30 dependencies, since the solver numbers its edges with 32 bits.
