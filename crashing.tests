@@ -98,7 +98,11 @@ test "a parallel chain is paid for once it's as long" {
 
 test "an impossible deadline comes back with a chain" {
   curve = curve_of(sample([(5, 3, 1), (9, 1, 1), (4, 4, 1)], [(2, 0), (2, 1)]))
-  refusal = ImpossibleDeadline { deadline: 6, chain: Chain { tasks: [2, 0], length: 7 } }
+  refusal = ImpossibleDeadline {
+    deadline: 6,
+    chain: Chain { tasks: [2, 0], dependencies: [0], length: 7 },
+  }
+
   expect curve.cost_for_deadline(6) fails ImpossibleDeadline { deadline: 6, chain }
     and chain == refusal.chain
   expect "{refusal}" == "can't finish by 6: tasks [2, 0] take 7 even at full speed"
@@ -132,7 +136,7 @@ test "every deadline costs what trying all durations finds" (seed: Int, task_cou
     } else {
       expect curve.cost_for_deadline(deadline) fails ImpossibleDeadline { .. }
       expect curve.plan_for_deadline(deadline) fails ImpossibleDeadline { chain, .. }
-        and given.full_speed_length(chain.tasks) == chain.length
+        and given.chain_length(chain.tasks, chain.dependencies) == chain.length
         and chain.length > deadline
     }
   }

@@ -129,13 +129,15 @@ pub fn best_by(outcomes: [Outcome], deadline: Int) -> Outcome? {
   outcomes.filter(outcome => outcome.finish <= deadline).min_by(o => (o.cost, o.time_bought))
 }
 
-// How long some tasks take at full speed, or none if one of them doesn't wait for the one before.
-pub fn Sample.full_speed_length(self, chain: [Int]) -> Int? {
-  for at in 1..chain.size {
-    if not @dependencies.has(Dependency { first: chain[at - 1], then: chain[at] }) { return none }
+// The least time that a chain takes, or none if its dependencies don't join its tasks.
+pub fn Sample.chain_length(self, tasks: [Int], dependencies: [Int]) -> Int? {
+  if dependencies.size != max(tasks.size - 1, 0) { return none }
+  for place, at in dependencies {
+    link = @dependencies[at]
+    if (link.first, link.then) != (tasks[place], tasks[place + 1]) { return none }
   }
 
-  chain.sum(task => @tasks[task].shortest)
+  tasks.sum(task => @tasks[task].shortest)
 }
 
 // Every reason that a project could truly be refused for.

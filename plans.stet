@@ -4,16 +4,17 @@ part proofs/plans
 
 import ./project { Project }
 import ./rules {
-  are_linked, are_within_limits, can_be_met, can_finish_by, full_speed_length, is_earliest,
-  is_feasible, is_full_speed_chain, nothing_finishes_before, true_cost, true_time_bought,
+  are_within_limits, can_be_met, can_finish_by, full_speed_length, is_earliest, is_feasible,
+  is_full_speed_chain, is_linked, nothing_finishes_before, true_cost, true_time_bought,
 }
 
 // How long each task takes and when it starts, by its position in the project. Time starts at 0,
 // and `finish` is when the last task ends.
 pub data Plan { durations: List<Int>, starts: List<Int>, finish: Int, cost: Int }
 
-// Tasks that have to run one after another, in that order, and the time that they take together.
-pub data Chain { tasks: List<Int>, length: Int }
+// Tasks that each depend on the one before, the positions of the dependencies that join them, and
+// the least time that they take together.
+pub data Chain { tasks: List<Int>, dependencies: List<Int> = [], length: Int }
 
 pub fn at_normal_speed(project: Project) -> Plan {
   claim can_be_met(project, result.finish, 0)
@@ -89,10 +90,8 @@ fn earliest_start(project: Project, starts: [Int], durations: [Int], task: Int) 
   }
 
   var start = 0
-  earlier_tasks = project.waits_for.successors(task)
-  for at, earlier in earlier_tasks {
-    invariant every done in earlier_tasks[..at] { starts[done] + durations[done] <= start }
-
+  for at in project.waits_for.out_edges(task) {
+    earlier = project.dependencies[at].first
     start = max(start, starts[earlier] + durations[earlier])
   }
 
@@ -139,21 +138,20 @@ pub fn longest_chain_at_full_speed(project: Project) -> Chain {
   ends = List.filled_by(project.tasks.size, task => plan.starts[task] + plan.durations[task])
 
   // It's traced backward, from a task that ends last, through whichever task held each one up.
-  var tasks = List<Int>(), next = ends.find(plan.finish)
-  for rank, task in reverse project.order {
-    invariant are_linked_backward(project, tasks + if next is some(first) { [first] } else { [] })
-    invariant full_speed_length(project, tasks)
-        + (if next is some(first) { ends[first] } else { 0 })
-      == plan.finish
-    invariant if next is some(first) { project.ranks[first] < rank }
-
+  var tasks = List<Int>(), dependencies = List<Int>(), next = ends.find(plan.finish)
+  for task in reverse project.order {
     if next != Int(task) { continue }
     tasks.push(task)
-    earlier_tasks = project.waits_for.successors(task)
-    next = earlier_tasks.first_where(earlier => ends[earlier] == plan.starts[task]).map(t => Int(t))
+    at = project.waits_for.out_edges(task)
+        .first_where(each => ends[project.dependencies[each].first] == plan.starts[task])
+      else break
+    dependencies.push(at)
+    next = project.dependencies[at].first
   }
 
   tasks.reverse()
-  proof chain_holds_up_every_plan(project, tasks)
-  Chain { tasks, length: plan.finish }
+  dependencies.reverse()
+  chain = Chain { tasks, dependencies, length: plan.finish }
+  proof chain_holds_up_every_plan(project, chain)
+  chain
 }

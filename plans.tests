@@ -25,7 +25,8 @@ test "each unit that's saved costs its task's price" {
 }
 
 test "the longest chain at full speed needn't be the longest at normal speed" {
-  expect longest_chain_at_full_speed(diamond()) == Chain { tasks: [3, 2, 0], length: 6 }
+  expect longest_chain_at_full_speed(diamond())
+    == Chain { tasks: [3, 2, 0], dependencies: [1, 3], length: 6 }
 }
 
 test "an empty project takes no time" {

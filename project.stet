@@ -47,7 +47,7 @@ pub const max_dependencies = 1 << 30
 pub type Project {
   pub readonly tasks: List<Task>,
   pub readonly dependencies: List<Dependency>,
-  pub readonly waits_for: graph.Graph,
+  pub readonly waits_for: graph.Network,     // Each edge has the number of its dependency.
   pub readonly order: List<u32>,             // Each task comes after all those that it waits for.
   pub readonly ranks: ProofOnly<List<Int>>,  // Where each task is in that order.
 }
@@ -58,16 +58,15 @@ pub type Project {
   claim every link in @dependencies {
     0 <= link.first < @tasks.size and 0 <= link.then < @tasks.size
   }
-  claim @waits_for.node_count == @tasks.size
+  claim @waits_for.graph.node_count == @tasks.size
+    and @waits_for.edge_count == @dependencies.size
     and @order.size == @tasks.size
     and @ranks.size == @tasks.size
-  claim every link in @dependencies {
-    any earlier in @waits_for.successors(link.then) { earlier == link.first }
+  claim every at, link in @dependencies {
+    any edge in @waits_for.out_edges(link.then) { edge == at }
   }
   claim every task in 0..@tasks.size {
-    every earlier in @waits_for.successors(task) {
-      @dependencies.has(Dependency { first: earlier, then: task })
-    }
+    every edge in @waits_for.out_edges(task) { @dependencies[edge].then == task }
   }
   claim every task, rank in @ranks { 0 <= rank < @order.size and @order[rank] == task }
   claim every rank, task in @order { task < @ranks.size and @ranks[task] == rank }
@@ -89,8 +88,8 @@ pub fn Project.new(tasks: [Task], dependencies: [Dependency]) -> Project fails I
   check_dependencies(dependencies, tasks.size)
 
   edges = dependencies.map(dependency => (dependency.then, dependency.first))
-  waits_for = graph.Graph.from_edges(tasks.size, edges) else never
-  order = waits_for.reverse_toposort() catch found {
+  waits_for = graph.Network.from_edges(tasks.size, edges) else never
+  order = waits_for.graph.reverse_toposort() catch found {
     cycle = found.nodes.map(task => Int(task))
     if not wait_in_a_cycle(cycle, dependencies) { panic("the cycle isn't one") }
     fail :cycle(cycle)

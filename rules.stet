@@ -90,16 +90,20 @@ pub spec fn true_time_bought(project: Project, durations: [Int]) -> Int {
   range_list(0, project.tasks.size).sum(at => project.tasks[at].normal - durations[at])
 }
 
-// Whether each of a chain's tasks waits for the one before it, and the chain's length is the sum of
-// their shortest durations.
+// Whether a chain's dependencies join its tasks, and its length is the sum of their shortest
+// durations.
 pub spec fn is_full_speed_chain(project: Project, chain: Chain) -> Bool {
-  are_linked(project, chain.tasks) and chain.length == full_speed_length(project, chain.tasks)
+  is_linked(project, chain) and chain.length == full_speed_length(project, chain.tasks)
 }
 
-pub spec fn are_linked(project: Project, tasks: [Int]) -> Bool {
-  (every task in tasks { 0 <= task < project.tasks.size }) and every at in 1..tasks.size {
-    any link in project.dependencies { link.first == tasks[at - 1] and link.then == tasks[at] }
-  }
+pub spec fn is_linked(project: Project, chain: Chain) -> Bool {
+  chain.dependencies.size == max(chain.tasks.size - 1, 0)
+    and (every task in chain.tasks { 0 <= task < project.tasks.size })
+    and every place, at in chain.dependencies {
+      0 <= at < project.dependencies.size
+        and project.dependencies[at].first == chain.tasks[place]
+        and project.dependencies[at].then == chain.tasks[place + 1]
+    }
 }
 
 pub spec fn full_speed_length(project: Project, tasks: [Int]) -> Int {

@@ -73,29 +73,23 @@ proof fn starts_no_sooner(project: Project, plan: Plan, other: Plan, rank: Size)
   if rank > 0 { starts_no_sooner(project, plan, other, rank - 1) }
 }
 
-spec fn are_linked_backward(project: Project, tasks: [Int]) -> Bool {
-  (every task in tasks { 0 <= task < project.tasks.size }) and every at in 1..tasks.size {
-    any link in project.dependencies { link.first == tasks[at] and link.then == tasks[at - 1] }
-  }
-}
-
-proof fn chain_holds_up_every_plan(project: Project, tasks: [Int]) {
-  require are_linked(project, tasks)
-  claim nothing_finishes_before(project, full_speed_length(project, tasks))
+proof fn chain_holds_up_every_plan(project: Project, chain: Chain) {
+  require is_linked(project, chain)
+  claim nothing_finishes_before(project, full_speed_length(project, chain.tasks))
 
   prove every plan: Plan {
-    if is_feasible(project, plan) { plan.finish >= full_speed_length(project, tasks) }
+    if is_feasible(project, plan) { plan.finish >= full_speed_length(project, chain.tasks) }
   } by {
-    chain_holds_up(project, plan, tasks)
+    chain_holds_up(project, plan, chain, chain.tasks.size)
   }
 }
 
-// In any plan, a chain's last task ends no sooner than the chain takes at full speed.
-proof fn chain_holds_up(project: Project, plan: Plan, tasks: [Int]) {
-  require is_feasible(project, plan), are_linked(project, tasks)
-  claim if tasks.last() is some(last) {
-    plan.starts[last] + plan.durations[last] >= full_speed_length(project, tasks)
+// In any plan, a chain's first `count` tasks end no sooner than they take at full speed.
+proof fn chain_holds_up(project: Project, plan: Plan, chain: Chain, count: Int) {
+  require is_feasible(project, plan), is_linked(project, chain), 0 <= count <= chain.tasks.size
+  claim if chain.tasks.get(count - 1) is some(last) {
+    plan.starts[last] + plan.durations[last] >= full_speed_length(project, chain.tasks[..count])
   }
 
-  if tasks.size > 1 { chain_holds_up(project, plan, tasks[..tasks.size - 1]) }
+  if count > 1 { chain_holds_up(project, plan, chain, count - 1) }
 }
