@@ -103,7 +103,7 @@ fn Certificate.total_flow(self, project: Project) -> i128? {
 
     flow = @dependency_flows[at]
     if flow == 0 { continue }
-    if flow < 0 or @end_of(link.first) != @starts[link.then] { return none }
+    if flow < 0 or @end_of(link.first) + link.lag != @starts[link.then] { return none }
 
     outflows[link.first] = try outflows[link.first].checked_add(flow)
     inflows[link.then] = try inflows[link.then].checked_add(flow)

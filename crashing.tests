@@ -119,10 +119,14 @@ test "an invalid project has no curve" {
   expect curve_of(sample([(1, 1, 1)], [(0, 0)])) fails :cycle([0])
 }
 
+fn plain_or_mixed(given: Sample, seed: Int) -> Sample {
+  if each(false, true) { given.mixed(seed) } else { given }
+}
+
 type FewTasks = Int where 0 <= it <= 7
 
 test "every deadline costs what trying all durations finds" (seed: Int, task_count: FewTasks) {
-  given = random_sample(seed, task_count, 3)
+  given = plain_or_mixed(random_sample(seed, task_count, 3), seed)
   curve = curve_of(given)
   outcomes = given.all_outcomes()
   expect outcomes.map(outcome => outcome.finish).max() == curve.normal_finish
@@ -143,7 +147,7 @@ test "every deadline costs what trying all durations finds" (seed: Int, task_cou
 }
 
 test "every budget buys what trying all durations finds" (seed: Int, task_count: FewTasks) {
-  given = random_sample(seed, task_count, 3)
+  given = plain_or_mixed(random_sample(seed, task_count, 3), seed)
   curve = curve_of(given)
   outcomes = given.all_outcomes()
   for budget in 0..=curve.cost_for_deadline(curve.fastest_finish()) + 1 {
@@ -156,7 +160,8 @@ test "every budget buys what trying all durations finds" (seed: Int, task_count:
 }
 
 test "the two models agree" (seed: Int, task_count: FewTasks) {
-  given = each(random_sample(seed, task_count, 3), random_bridges(seed, 1))
+  shape = each(random_sample(seed, task_count, 3), random_bridges(seed, 1))
+  given = plain_or_mixed(shape, seed)
   (outcomes, flows) = (given.all_outcomes(), FlowModel(given))
   for finish in Set.of(outcomes.map(outcome => outcome.finish)) {
     expect best_by(outcomes, finish) == flows.best_at(finish)
@@ -164,7 +169,8 @@ test "the two models agree" (seed: Int, task_count: FewTasks) {
 }
 
 test "a larger project's plans are the cheapest, and of those they buy the least time" (seed: Int) {
-  given = each(random_sample(seed, 40, 9), random_bridges(seed, 2), random_bridges(seed, 10))
+  shape = each(random_sample(seed, 40, 9), random_bridges(seed, 2), random_bridges(seed, 10))
+  given = plain_or_mixed(shape, seed)
   (curve, flows) = (curve_of(given), FlowModel(given))
   for deadline in curve.fastest_finish()..=curve.normal_finish {
     plan = curve.plan_for_deadline(deadline)
@@ -198,15 +204,16 @@ fn expect_sound(given: Sample, plan: Plan) {
   expect plan.finish == outcome.finish and plan.cost == outcome.cost
   for at, task in given.tasks {
     expect task.shortest <= plan.durations[at] <= task.normal
-    ends = given.dependencies
+    bounds = given.dependencies
       .filter(dependency => dependency.then == at)
-      .map(dependency => plan.starts[dependency.first] + plan.durations[dependency.first])
-    expect plan.starts[at] == (ends.max() else 0)
+      .map(link => plan.starts[link.first] + plan.durations[link.first] + link.lag)
+    expect plan.starts[at] == max(bounds.max() else 0, 0)
   }
 }
 
 test "the steps of a larger project lead from plan to plan, at rising prices" (seed: Int) {
-  given = each(random_sample(seed, 40, 9), random_bridges(seed, 10))
+  shape = each(random_sample(seed, 40, 9), random_bridges(seed, 10))
+  given = plain_or_mixed(shape, seed)
   curve = curve_of(given)
   var durations = given.tasks.map(task => task.normal), finish = curve.normal_finish, price = -1
   for step in curve.steps {
@@ -223,14 +230,15 @@ test "the steps of a larger project lead from plan to plan, at rising prices" (s
 
 test "changing the units only scales the curve, even to near the limits" (seed: Int) {
   (time_scale, price_scale) = each((1 << 50, 1), (1, 1 << 50), (1 << 25, 1 << 25))
-  given = random_sample(seed, 30, 9)
+  given = plain_or_mixed(random_sample(seed, 30, 9), seed)
   scaled = given.tasks.map(task => Task {
     normal: task.normal * time_scale,
     shortest: task.shortest * time_scale,
     price: task.price * price_scale,
   })
 
-  expect cost_curve(scaled, given.dependencies).steps == curve_of(given).steps.map(step => Step {
+  links = given.dependencies.map(link => Dependency { ..link, lag: link.lag * time_scale })
+  expect cost_curve(scaled, links).steps == curve_of(given).steps.map(step => Step {
     from: step.from * time_scale,
     to: step.to * time_scale,
     cost: step.cost * time_scale * price_scale,

@@ -28,7 +28,7 @@ pub fn FlowModel.new(given: Sample) -> FlowModel {
   }
 
   for link in given.dependencies {
-    add_arc(edit arcs, 2 * link.first + 1, 2 * link.then, 0, plenty)
+    add_arc(edit arcs, 2 * link.first + 1, 2 * link.then, link.lag, plenty)
   }
 
   fastest = given.outcome(given.tasks.map(task => task.shortest)).finish

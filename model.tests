@@ -34,6 +34,16 @@ pub fn random_sample(seed: Int, task_count: Size, max_saving: Size) -> Sample {
   Sample { tasks, dependencies }
 }
 
+// The same project, with a small lag on most dependencies.
+pub fn Sample.mixed(self, seed: Int) -> Sample {
+  var rng = random.new(~u64.wrap(seed)), dependencies = List<Dependency>()
+  for link in @dependencies {
+    dependencies.push(Dependency { ..link, lag: rng.below(7) - 3 })
+  }
+
+  Sample { ..self, dependencies }
+}
+
 // Bridges of five tasks each, most of which wait for another. A bridge's middle task is cheap and
 // on its longest chain, so it tends to be hurried first and relaxed later. Prices are small, so
 // that many plans tie.
@@ -91,7 +101,7 @@ pub fn Sample.outcome(self, durations: [Int]) -> Outcome {
   while not is_settled {
     is_settled = true
     for dependency in @dependencies {
-      end = ends[dependency.first] + durations[dependency.then]
+      end = ends[dependency.first] + dependency.lag + durations[dependency.then]
       if end > ends[dependency.then] {
         ends[dependency.then] = end
         is_settled = false
@@ -137,7 +147,7 @@ pub fn Sample.chain_length(self, tasks: [Int], dependencies: [Int]) -> Int? {
     if (link.first, link.then) != (tasks[place], tasks[place + 1]) { return none }
   }
 
-  tasks.sum(task => @tasks[task].shortest)
+  tasks.sum(task => @tasks[task].shortest) + dependencies.sum(at => @dependencies[at].lag)
 }
 
 // Every reason that a project could truly be refused for.
@@ -157,12 +167,15 @@ pub fn Sample.faults(self) -> List<InvalidProject> {
     }
   }
 
+  var time = @tasks.sum(task => i128(task.normal).abs())
   for at, link in @dependencies {
+    time += i128(link.lag).abs()
     if min(link.first, link.then) < 0 or max(link.first, link.then) >= @tasks.size {
       faults.push(:unknown_task_in_dependency(at))
     }
   }
 
+  if time > Int.max_value() { faults.push(:durations_and_lags_too_large) }
   for task in 0..@tasks.size { @find_cycles([task], edit faults) }
   faults
 }
@@ -170,9 +183,8 @@ pub fn Sample.faults(self) -> List<InvalidProject> {
 // Follows each way on from a list of tasks that each wait for the next.
 fn Sample.find_cycles(self, waiting: [Int], edit faults: List<InvalidProject>) {
   for earlier in 0..@tasks.size {
-    if not @dependencies.has(Dependency { first: earlier, then: waiting[waiting.size - 1] }) {
-      continue
-    }
+    last = waiting[waiting.size - 1]
+    if not @dependencies.any(link => link.first == earlier and link.then == last) { continue }
 
     if earlier == waiting[0] { faults.push(:cycle(waiting)) }
     if not waiting.has(earlier) { @find_cycles(waiting + [earlier], edit faults) }

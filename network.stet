@@ -44,7 +44,7 @@ pub spec fn are_valid(arcs: [Arc], node_count: Int) -> Bool {
     0 <= arc.from < node_count
       and 0 <= arc.to < node_count
       and arc.from != arc.to
-      and arc.length >= 0
+      and arc.length > Int.min_value()
       and arc.capacity >= 0
   }
 }

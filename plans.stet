@@ -43,7 +43,7 @@ pub fn with_durations(project: Project, take durations: List<Int>) -> Plan {
 
     invariant every link in project.dependencies {
       if project.ranks[link.then] < rank {
-        starts[link.first] + durations[link.first] <= starts[link.then]
+        starts[link.first] + durations[link.first] + link.lag <= starts[link.then]
       }
     }
 
@@ -77,22 +77,24 @@ fn earliest_start(project: Project, starts: [Int], durations: [Int], task: Int) 
   proved require are_within_limits(project, durations)
   proved require every link in project.dependencies {
     if link.then == task {
-      0 <= starts[link.first] + durations[link.first] <= Int.max_value()
+      0 <= starts[link.first] + durations[link.first] <= Int.max_value() - max(link.lag, 0)
     }
   }
 
   claim every link in project.dependencies {
-    if link.then == task { starts[link.first] + durations[link.first] <= result }
+    if link.then == task {
+      starts[link.first] + durations[link.first] + link.lag <= result
+    }
   }
 
   claim result == 0 or any link in project.dependencies {
-    link.then == task and starts[link.first] + durations[link.first] == result
+    link.then == task and starts[link.first] + durations[link.first] + link.lag == result
   }
 
   var start = 0
   for at in project.waits_for.out_edges(task) {
-    earlier = project.dependencies[at].first
-    start = max(start, starts[earlier] + durations[earlier])
+    link = project.dependencies[at]
+    start = max(start, starts[link.first] + durations[link.first] + link.lag)
   }
 
   start
@@ -142,9 +144,12 @@ pub fn longest_chain_at_full_speed(project: Project) -> Chain {
   for task in reverse project.order {
     if next != Int(task) { continue }
     tasks.push(task)
-    at = project.waits_for.out_edges(task)
-        .first_where(each => ends[project.dependencies[each].first] == plan.starts[task])
-      else break
+    holding = project.waits_for.out_edges(task).first_where(each => {
+      link = project.dependencies[each]
+      ends[link.first] + link.lag == plan.starts[task]
+    })
+
+    at = holding else break
     dependencies.push(at)
     next = project.dependencies[at].first
   }

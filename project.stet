@@ -3,14 +3,15 @@
 part proofs/project
 
 import graph
-import ./rules { are_within_limits, is_cycle, is_fault }
+import ./rules { are_within_limits, is_cycle, is_fault, total_time }
 
 // A task takes `normal` units of time, and can be hurried down to `shortest`. Each unit that's
 // saved costs `price`.
 pub data Task { normal: Int, shortest: Int, price: Int }
 
-// The task at position `then` can't start until the one at position `first` has ended.
-pub data Dependency { first: Int, then: Int }
+// The task at position `then` starts at least `lag` after the one at position `first` has ended.
+// The lag may be negative.
+pub data Dependency { first: Int, then: Int, lag: Int = 0 }
 
 // Why a project was refused. Tasks and dependencies are named by their positions in their lists.
 pub type InvalidProject =
@@ -22,6 +23,7 @@ pub type InvalidProject =
   | total_duration_too_large
   | total_cost_too_large
   | too_many_tasks_or_dependencies
+  | durations_and_lags_too_large
 
 InvalidProject is Shown {
   fn text(self) -> Text {
@@ -34,6 +36,8 @@ InvalidProject is Shown {
       :total_duration_too_large => "the normal durations add up to more than an Int holds"
       :total_cost_too_large => "hurrying every task in full costs more than an Int holds"
       :too_many_tasks_or_dependencies => "there are more than 2^28 tasks or 2^30 dependencies"
+      :durations_and_lags_too_large =>
+        "the normal durations and the lags, without their signs, add up to more than an Int holds"
     }
   }
 }
@@ -54,6 +58,7 @@ pub type Project {
   claim @tasks.size <= max_tasks and @dependencies.size <= max_dependencies
   claim every task in @tasks { 0 <= task.shortest <= task.normal and task.price >= 0 }
   claim @tasks.sum(task => task.normal) <= Int.max_value()
+  claim total_time(@tasks, @dependencies) <= Int.max_value()
   claim @tasks.sum(task => task.price * (task.normal - task.shortest)) <= Int.max_value()
   claim every link in @dependencies {
     0 <= link.first < @tasks.size and 0 <= link.then < @tasks.size
@@ -86,6 +91,7 @@ pub fn Project.new(tasks: [Task], dependencies: [Dependency]) -> Project fails I
 
   check_tasks(tasks)
   check_dependencies(dependencies, tasks.size)
+  check_lags(tasks, dependencies)
 
   edges = dependencies.map(dependency => (dependency.then, dependency.first))
   waits_for = graph.Network.from_edges(tasks.size, edges) else never
@@ -132,13 +138,19 @@ fn check_dependencies(dependencies: [Dependency], task_count: Size) fails Invali
   }
 }
 
+fn check_lags(tasks: [Task], dependencies: [Dependency]) fails InvalidProject {
+  durations = tasks.sum(task => i128(task.normal))
+  lags = dependencies.sum(dependency => i128(dependency.lag).abs())
+  if durations + lags > Int.max_value() { fail :durations_and_lags_too_large }
+}
+
 fn wait_in_a_cycle(tasks: [Int], dependencies: [Dependency]) -> Bool {
   claim result == is_cycle(dependencies, tasks)
 
-  links = Set.of(dependencies)
+  links = Set.of(dependencies.map(link => (link.first, link.then)))
   for at, then in tasks {
     first = if at + 1 < tasks.size { tasks[at + 1] } else { tasks[0] }
-    if not links.has(Dependency { first, then }) { return false }
+    if not links.has((first, then)) { return false }
   }
 
   not tasks.is_empty()

@@ -29,6 +29,11 @@ test "a cycle is reported without the tasks that only wait for it" {
   expect Project([ordinary], [Dependency { first: 0, then: 0 }]) fails :cycle([0])
 }
 
+test "a cycle is refused even if its lags leave room for it" {
+  dependencies = [Dependency { first: 0, then: 1 }, Dependency { first: 1, then: 0, lag: -99 }]
+  expect Project([ordinary; 2], dependencies) fails :cycle([0, 1])
+}
+
 test "totals are accepted up to the largest Int, and no further" {
   long = Task { normal: Int.max_value(), shortest: 0, price: 1 }
   dear = Task { normal: 1, shortest: 0, price: Int.max_value() }
@@ -37,6 +42,18 @@ test "totals are accepted up to the largest Int, and no further" {
   expect Project([long, ordinary], []) fails :total_duration_too_large
   expect Project([dear, ordinary], []) fails :total_cost_too_large
   expect Project([Task { ..dear, normal: 2 }], []) fails :total_cost_too_large
+}
+
+test "lags count toward the total time whatever their signs, and so do those side by side" {
+  (room, sign) = (Int.max_value() - 10, each(1, -1))
+  link = Dependency { first: 0, then: 1, lag: sign * room }
+  expect Project([ordinary; 2], [link]) succeeds
+  expect Project([ordinary; 2], [
+    link,
+    Dependency { ..link, lag: each(1, -1) },
+  ]) fails :durations_and_lags_too_large
+  expect "{InvalidProject.durations_and_lags_too_large}"
+    == "the normal durations and the lags, without their signs, add up to more than an Int holds"
 }
 
 test "a refusal says what's wrong, and where" {

@@ -20,16 +20,21 @@ pub spec fn is_fault(tasks: [Task], dependencies: [Dependency], reason: InvalidP
       tasks[..count].sum(task => task.price * (task.normal - task.shortest)) > Int.max_value()
     }
     :too_many_tasks_or_dependencies => tasks.size > 1 << 28 or dependencies.size > 1 << 30
+    :durations_and_lags_too_large => total_time(tasks, dependencies) > Int.max_value()
   }
+}
+
+// The sum of the normal durations and the lags, each lag taken without its sign.
+pub spec fn total_time(tasks: [Task], dependencies: [Dependency]) -> Int {
+  tasks.sum(task => task.normal) + dependencies.sum(link => max(link.lag, -link.lag))
 }
 
 // Whether each of the tasks waits for the next, and the last waits for the first.
 pub spec fn is_cycle(dependencies: [Dependency], tasks: [Int]) -> Bool {
   tasks.size > 0 and every at, task in tasks {
-    dependencies.has(Dependency {
-      first: tasks[if at + 1 < tasks.size { at + 1 } else { 0 }],
-      then: task,
-    })
+    any link in dependencies {
+      link.first == tasks[if at + 1 < tasks.size { at + 1 } else { 0 }] and link.then == task
+    }
   }
 }
 
@@ -39,7 +44,7 @@ pub spec fn are_within_limits(project: Project, durations: [Int]) -> Bool {
 }
 
 // Whether a plan can be carried out: each duration is within its task's limits, each task runs
-// between time 0 and the plan's finish, and none starts before those that it waits for have ended.
+// between time 0 and the plan's finish, and every dependency is kept.
 pub spec fn is_feasible(project: Project, plan: Plan) -> Bool {
   plan.durations.size == project.tasks.size
     and plan.starts.size == project.tasks.size
@@ -50,7 +55,7 @@ pub spec fn is_feasible(project: Project, plan: Plan) -> Bool {
         and plan.starts[at] + plan.durations[at] <= plan.finish
     })
     and every link in project.dependencies {
-      plan.starts[link.first] + plan.durations[link.first] <= plan.starts[link.then]
+      plan.starts[link.first] + plan.durations[link.first] + link.lag <= plan.starts[link.then]
     }
 }
 
@@ -90,10 +95,13 @@ pub spec fn true_time_bought(project: Project, durations: [Int]) -> Int {
   range_list(0, project.tasks.size).sum(at => project.tasks[at].normal - durations[at])
 }
 
-// Whether a chain's dependencies join its tasks, and its length is the sum of their shortest
-// durations.
+// Whether a chain's dependencies join its tasks, and its length is the sum of its lags and
+// their shortest durations.
 pub spec fn is_full_speed_chain(project: Project, chain: Chain) -> Bool {
-  is_linked(project, chain) and chain.length == full_speed_length(project, chain.tasks)
+  is_linked(project, chain)
+    and chain.length
+      == full_speed_length(project, chain.tasks)
+        + chain.dependencies.sum(at => project.dependencies[at].lag)
 }
 
 pub spec fn is_linked(project: Project, chain: Chain) -> Bool {

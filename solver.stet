@@ -42,11 +42,14 @@ fn arcs_of(project: Project) -> List<Arc> {
     arcs.push(Arc { from, to, length: task.shortest, capacity: unlimited })
   }
 
+  // A task needs no arc from the source if a dependency already keeps it from starting before 0,
+  // and likewise for the sink. One with a negative lag does neither.
   var is_first = List.filled(project.tasks.size, true), is_last = copy is_first
   for at, dependency in project.dependencies {
     invariant are_valid(arcs, 2 + 2 * count) and arcs.size == 2 * count + at
 
-    arcs.push(in_order(end_node(dependency.first), start_node(dependency.then)))
+    arcs.push(in_order(end_node(dependency.first), start_node(dependency.then), dependency.lag))
+    if dependency.lag < 0 { continue }
     is_last[dependency.first] = false
     is_first[dependency.then] = false
   }
@@ -59,7 +62,9 @@ fn arcs_of(project: Project) -> List<Arc> {
   arcs
 }
 
-fn in_order(from: Int, to: Int) -> Arc { Arc { from, to, length: 0, capacity: unlimited } }
+fn in_order(from: Int, to: Int, lag: Int = 0) -> Arc {
+  Arc { from, to, length: lag, capacity: unlimited }
+}
 
 pub fn Solver.finish(self) -> Int { @network.times[sink] }
 

@@ -38,7 +38,8 @@ spec fn Certificate.suits_dependency(self, project: Project, at: Int) -> Bool {
   require @has_sizes_of(project), 0 <= at < project.dependencies.size
 
   (link, flow) = (project.dependencies[at], @dependency_flows[at])
-  flow == 0 or (flow > 0 and @starts[link.first] + @durations[link.first] == @starts[link.then])
+  flow == 0
+    or (flow > 0 and @starts[link.first] + @durations[link.first] + link.lag == @starts[link.then])
 }
 
 spec fn Certificate.suits_task(self, project: Project, at: Int) -> Bool {

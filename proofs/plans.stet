@@ -41,7 +41,7 @@ spec fn is_held_up(project: Project, starts: [Int], durations: [Int], task: Int)
     0 <= task < starts.size
 
   starts[task] == 0 or any link in project.dependencies {
-    link.then == task and starts[link.first] + durations[link.first] == starts[task]
+    link.then == task and starts[link.first] + durations[link.first] + link.lag == starts[task]
   }
 }
 
