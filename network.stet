@@ -17,10 +17,17 @@ pub const sink = 1
 // The capacity of an arc that can't be shortened at any price.
 pub const unlimited = i128.max_value()
 
-pub data Arc { from: Int, to: Int, length: Int, capacity: i128 }
+// The ends of a rigid arc can't be further apart than its length, at any price. So flow can also
+// run backward along it, and then counts as negative.
+pub data Arc { from: Int, to: Int, length: Int, capacity: i128, is_rigid: Bool = false }
+
+// How much flow can run backward along a rigid arc. It's more than any cut that can be bought
+// weighs, and it leaves room in an i128 for the arc's own capacity.
+const backward_room: i128 = 1 << 126
 
 // Each arc is stored as an edge that has room for more flow, and a twin in the other direction
-// whose room is the flow so far. Using the twin takes that flow back.
+// whose room is the flow so far. Using the twin takes that flow back. A rigid arc's twin has
+// `backward_room` as well, since a second arc would use up edge numbers that a large project needs.
 type Edge { to: u32, twin: u32, length: Int, room: i128 }
 
 pub type Network {
@@ -29,12 +36,13 @@ pub type Network {
   edges: List<Edge>,      // These are grouped by the node that they leave.
   first_edge: List<Int>,  // Where each node's group begins, and then where the last one ends.
   twin_of_arc: List<u32>,
+  is_arc_rigid: List<Bool>,
 }
   claim @edges.size <= 1 << 32 and @times.size <= 1 << 32
   claim @times.size >= 2 and @total_flow >= 0 and every time in @times { time >= 0 }
   claim are_paired(@edges, @times.size)
   claim are_grouped(@edges, @first_edge, @times.size)
-  claim every at in @twin_of_arc { at < @edges.size }
+  claim @is_arc_rigid.size == @twin_of_arc.size and every at in @twin_of_arc { at < @edges.size }
 
 pub spec fn Network.arc_count(self) -> Int { @twin_of_arc.size }
 
@@ -45,13 +53,18 @@ pub spec fn are_valid(arcs: [Arc], node_count: Int) -> Bool {
       and 0 <= arc.to < node_count
       and arc.from != arc.to
       and arc.length > Int.min_value()
-      and arc.capacity >= 0
+      and 0 <= arc.capacity <= unlimited - spare_room(arc.is_rigid)
   }
 }
 
 const unreached = Int.max_value()
 
-// The times have to keep the ends of every arc at least its length apart.
+fn spare_room(is_rigid: Bool) -> i128 {
+  if is_rigid { backward_room } else { 0 }
+}
+
+// The times have to keep the ends of every arc at least its length apart, and those of a rigid one
+// exactly that.
 pub fn Network.new(take times: List<Int>, arcs: [Arc]) -> Network {
   proved require are_valid(arcs, times.size) and every time in times { time >= 0 }
   claim result.times == old times and result.arc_count() == arcs.size
@@ -83,13 +96,15 @@ pub fn Network.new(take times: List<Int>, arcs: [Arc]) -> Network {
       room: arc.capacity,
     }
 
-    edges[backward] = Edge { to: u32(arc.from), twin: forward, length: -arc.length, room: 0 }
+    room = spare_room(arc.is_rigid)
+    edges[backward] = Edge { to: u32(arc.from), twin: forward, length: -arc.length, room }
     twin_of_arc.push(backward)
     proof fills_two_more(old_edges, edges, first_edge, old_next_edge, next_edge, arc)
   }
 
   proof all_filled(edges, first_edge, next_edge)
-  Network { times, total_flow: 0, edges, first_edge, twin_of_arc }
+  is_arc_rigid = arcs.map(arc => arc.is_rigid)
+  Network { times, total_flow: 0, edges, first_edge, twin_of_arc, is_arc_rigid }
 }
 
 fn first_edges(node_count: Size, arcs: [Arc]) -> List<Int> {
@@ -121,7 +136,7 @@ fn first_edges(node_count: Size, arcs: [Arc]) -> List<Int> {
 pub fn Network.flow(self, arc: Int) -> i128 {
   proved require 0 <= arc < @arc_count()
 
-  @edges[@twin_of_arc[arc]].room
+  @edges[@twin_of_arc[arc]].room - spare_room(@is_arc_rigid[arc])
 }
 
 // How much closer an edge's ends can get before flow may run along it.

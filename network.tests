@@ -54,3 +54,12 @@ test "shortening carries on through another cut at the same price" {
   network.fill_cheapest_cut()
   expect network.shorten() == [0, 7, 3] and network.times == [0, 3, 1]
 }
+
+test "a rigid arc carries flow backward, and its ends move together" {
+  rigid = Arc { ..arc(3, 2, 4, 1), is_rigid: true }
+  arcs = [arc(source, 2, 10, 5), rigid, arc(3, sink, 6, 9), arc(source, 3, 0, unlimited)]
+  var network = Network([0, 12, 10, 6], arcs)
+  network.fill_cheapest_cut()
+  expect [0, 1, 2, 3].map(at => network.flow(at)) == [5, -5, 5, 0]
+  expect network.shorten() == [0, 6, 6, 6] and network.times == [0, 6, 4, 0]
+}
