@@ -4,12 +4,13 @@
 // its finish. Suppose that only the longest chains are charged, and that each task's duration is
 // the best one for its fee: normal if the fee is below the task's weight, and shortest if it's
 // above. Then no task gains by changing its duration. A plan that finishes a unit sooner saves the
-// whole fee, so it has to spend at least that much on hurrying.
+// whole fee, so it has to spend at least that much on hurrying. A chain that crosses a task from
+// its finish to its start counts against that task's fee, which may then be negative.
 
 part proofs/certificate
 
 import ./plans { Plan }
-import ./project { Project }
+import ./project { Point, Project }
 import ./rules {
   are_within_limits, cost_on, is_feasible, is_in_range, nothing_buys_less, nothing_is_below,
   nothing_is_cheaper, true_cost, true_time_bought,
@@ -94,6 +95,7 @@ fn Certificate.total_flow(self, project: Project) -> i128? {
 
   if @dependency_flows.size != project.dependencies.size { return none }
 
+  // The net flow that dependencies bring to each task's start, and take from its finish.
   var inflows = List.filled(count, i128(0)), outflows = List.filled(count, i128(0))
   for at, link in project.dependencies {
     invariant every task in 0..count {
@@ -103,10 +105,18 @@ fn Certificate.total_flow(self, project: Project) -> i128? {
 
     flow = @dependency_flows[at]
     if flow == 0 { continue }
-    if flow < 0 or @end_of(link.first) + link.lag != @starts[link.then] { return none }
+    gap = @time_of(link.then, link.kind.to) - @time_of(link.first, link.kind.from)
+    if flow < 0 or gap != link.lag { return none }
 
-    outflows[link.first] = try outflows[link.first].checked_add(flow)
-    inflows[link.then] = try inflows[link.then].checked_add(flow)
+    match link.kind.from {
+      :start => inflows[link.first] = try inflows[link.first].checked_sub(flow)
+      :finish => outflows[link.first] = try outflows[link.first].checked_add(flow)
+    }
+
+    match link.kind.to {
+      :start => inflows[link.then] = try inflows[link.then].checked_add(flow)
+      :finish => outflows[link.then] = try outflows[link.then].checked_sub(flow)
+    }
   }
 
   var total: i128 = 0
@@ -116,17 +126,17 @@ fn Certificate.total_flow(self, project: Project) -> i128? {
     (flow, start, duration) = (@task_flows[at], @starts[at], @durations[at])
     if flow < inflows[at] or flow < outflows[at] { return none }
     if flow > inflows[at] and start != 0 { return none }
-    if flow > outflows[at] and @end_of(at) != @finish { return none }
+    if flow > outflows[at] and @time_of(at, :finish) != @finish { return none }
     if flow < weight_of(task.price) and duration != task.normal { return none }
     if flow > weight_of(task.price) and duration != task.shortest { return none }
-    total = try total.checked_add(flow - outflows[at])
+    total = try total.checked_add(try flow.checked_sub(outflows[at]))
   }
 
   total
 }
 
-fn Certificate.end_of(self, task: Int) -> i128 {
+fn Certificate.time_of(self, task: Int, point: Point) -> i128 {
   proved require 0 <= task < min(@starts.size, @durations.size)
 
-  i128(@starts[task]) + @durations[task]
+  i128(@starts[task]) + if point is :finish { @durations[task] } else { 0 }
 }

@@ -14,15 +14,17 @@ import ./plans
 import ./project { Project }
 import ./rules {
   can_all_be_met, can_be_met, can_finish_by, cost_on, is_cycle, is_earliest, is_fault, is_feasible,
-  is_full_speed_chain, is_normal_finish, lead_down, meets, nothing_buys_less,
-  nothing_finishes_before, nothing_is_below, nothing_is_cheaper, true_cost, true_time_bought,
-  wins_ties,
+  is_chain, is_normal_finish, lead_down, meets, nothing_buys_less, nothing_finishes_before,
+  nothing_is_below, nothing_is_cheaper, true_cost, true_time_bought, wins_ties,
 }
 import ./solver { Solver }
 import ./step as curve_step
 
+pub type Point = project.Point
+
 pub type Task = project.Task
 pub type Dependency = project.Dependency
+pub type DependencyKind = project.DependencyKind
 pub type InvalidProject = project.InvalidProject
 pub type Step = curve_step.Step
 pub type Plan = plans.Plan
@@ -39,14 +41,14 @@ pub type Curve {
   // The steps lead from the normal finish to the fastest, each at a higher price than the last.
   pub readonly steps: List<Step>,
 
-  // The longest chain with every task at full speed, which is why nothing can finish sooner.
+  // The longest chain, which is why nothing can finish sooner.
   bottleneck: Chain,
   project: Project,
   history: History,
   cuts: List<Cut>,  // A step is made of one or more of these.
 }
   claim is_normal_finish(@project, @normal_finish)
-  claim is_full_speed_chain(@project, @bottleneck) and 0 <= @bottleneck.length <= @normal_finish
+  claim is_chain(@project, @bottleneck) and 0 <= @bottleneck.length <= @normal_finish
   claim nothing_finishes_before(@project, @bottleneck.length)
     and can_finish_by(@project, @bottleneck.length)
   claim every step in @steps { nothing_is_below(@project, step) }
@@ -56,7 +58,7 @@ pub type Curve {
   claim every cut in @cuts { cut.bounds_time(@project) }
   claim @history.task_count() == @project.tasks.size
 
-// The chain takes longer than the deadline, even with each of its tasks at its shortest duration.
+// The chain takes longer than the deadline, whatever durations its tasks are given.
 pub data ImpossibleDeadline { deadline: Int, chain: Chain }
 
 ImpossibleDeadline is Shown {
@@ -86,7 +88,7 @@ pub fn cost_curve(tasks: [Task], dependencies: [Dependency]) -> Curve fails Inva
   checked = Project(tasks, dependencies)
   proof has_no_fault(checked)
   normal = plans.at_normal_speed(checked)
-  bottleneck = plans.longest_chain_at_full_speed(checked)
+  bottleneck = plans.longest_chain(checked)
 
   var solver = Solver(checked, normal), history = History(tasks.size)
   var steps = List<Step>(), cuts = List<Cut>(), finish = normal.finish, cost = 0
@@ -301,7 +303,7 @@ spec fn Curve.change_over(self, step: Step, task: Int) -> Int {
 // at all meets that deadline. The chain is a longest one, so its length can be met.
 spec fn Curve.justifies(self, refusal: ImpossibleDeadline, deadline: Int) -> Bool {
   refusal.deadline == deadline
-    and is_full_speed_chain(@project, refusal.chain)
+    and is_chain(@project, refusal.chain)
     and refusal.chain.length > deadline
     and can_finish_by(@project, refusal.chain.length)
     and nothing_finishes_before(@project, deadline + 1)

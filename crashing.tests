@@ -129,7 +129,8 @@ test "every deadline costs what trying all durations finds" (seed: Int, task_cou
   given = plain_or_mixed(random_sample(seed, task_count, 3), seed)
   curve = curve_of(given)
   outcomes = given.all_outcomes()
-  expect outcomes.map(outcome => outcome.finish).max() == curve.normal_finish
+  expect given.outcome(given.tasks.map(task => task.normal)).finish == curve.normal_finish
+  expect outcomes.map(outcome => outcome.finish).min() == curve.fastest_finish()
   for deadline in -1..=curve.normal_finish + 1 {
     if best_by(outcomes, deadline) is some(best) {
       plan = curve.plan_for_deadline(deadline)
@@ -141,6 +142,7 @@ test "every deadline costs what trying all durations finds" (seed: Int, task_cou
       expect curve.cost_for_deadline(deadline) fails ImpossibleDeadline { .. }
       expect curve.plan_for_deadline(deadline) fails ImpossibleDeadline { chain, .. }
         and given.chain_length(chain.tasks, chain.dependencies) == chain.length
+        and chain.length == curve.fastest_finish()
         and chain.length > deadline
     }
   }
@@ -163,7 +165,8 @@ test "the two models agree" (seed: Int, task_count: FewTasks) {
   shape = each(random_sample(seed, task_count, 3), random_bridges(seed, 1))
   given = plain_or_mixed(shape, seed)
   (outcomes, flows) = (given.all_outcomes(), FlowModel(given))
-  for finish in Set.of(outcomes.map(outcome => outcome.finish)) {
+  expect outcomes.map(outcome => outcome.finish).min() == flows.fastest
+  for finish in flows.fastest..=given.outcome(given.tasks.map(task => task.normal)).finish {
     expect best_by(outcomes, finish) == flows.best_at(finish)
   }
 }
@@ -202,13 +205,8 @@ test "41 tasks can have 2,047 steps, and each leads to the cheapest plan" {
 fn expect_sound(given: Sample, plan: Plan) {
   outcome = given.outcome(plan.durations)
   expect plan.finish == outcome.finish and plan.cost == outcome.cost
-  for at, task in given.tasks {
-    expect task.shortest <= plan.durations[at] <= task.normal
-    bounds = given.dependencies
-      .filter(dependency => dependency.then == at)
-      .map(link => plan.starts[link.first] + plan.durations[link.first] + link.lag)
-    expect plan.starts[at] == max(bounds.max() else 0, 0)
-  }
+  expect plan.starts == given.starts(plan.durations)
+  for at, task in given.tasks { expect task.shortest <= plan.durations[at] <= task.normal }
 }
 
 test "the steps of a larger project lead from plan to plan, at rising prices" (seed: Int) {
@@ -225,7 +223,7 @@ test "the steps of a larger project lead from plan to plan, at rising prices" (s
     (finish, price) = (step.to, step.price)
   }
 
-  expect finish == given.outcome(given.tasks.map(task => task.shortest)).finish
+  expect finish == FlowModel(given).fastest
 }
 
 test "changing the units only scales the curve, even to near the limits" (seed: Int) {

@@ -5,7 +5,7 @@
 // earned by sending flow through the project, where each unit earns the time by which its path
 // overruns. So it sends flow along the longest path that has room, again and again.
 
-import ./model { Outcome, Sample }
+import ./model { Outcome, Sample, enters_by_finish, leaves_by_finish }
 
 // An arc's twin, which takes its flow back, is beside it in the list.
 data Arc { from: Int, to: Int, length: Int, room: Int }
@@ -14,7 +14,7 @@ data Sent { length: Int, amount: Int }
 const plenty = 1 << 40
 
 // A unit of money counts for `scale` units of time, which is more than can be bought.
-pub type FlowModel { scale: Int, sent: List<Sent> }
+pub type FlowModel { pub readonly fastest: Int, scale: Int, sent: List<Sent> }
 
 pub fn FlowModel.new(given: Sample) -> FlowModel {
   scale = given.tasks.sum(task => task.normal) + 1
@@ -24,19 +24,24 @@ pub fn FlowModel.new(given: Sample) -> FlowModel {
     add_arc(edit arcs, start, 2 * at, 0, plenty)
     add_arc(edit arcs, 2 * at, 2 * at + 1, task.normal, task.price * scale + 1)
     add_arc(edit arcs, 2 * at, 2 * at + 1, task.shortest, plenty)
+    add_arc(edit arcs, 2 * at + 1, 2 * at, -task.normal, plenty)
     add_arc(edit arcs, 2 * at + 1, finish, 0, plenty)
   }
 
   for link in given.dependencies {
-    add_arc(edit arcs, 2 * link.first + 1, 2 * link.then, link.lag, plenty)
+    from = 2 * link.first + if leaves_by_finish(link) { 1 } else { 0 }
+    to = 2 * link.then + if enters_by_finish(link) { 1 } else { 0 }
+    add_arc(edit arcs, from, to, link.lag, plenty)
   }
 
-  fastest = given.outcome(given.tasks.map(task => task.shortest)).finish
+  // Nothing finishes before the longest path that no money can shorten.
+  fixed = arcs.filter(arc => arc.room == plenty)
+  fastest = longest_path(fixed, start, finish).sum(at => fixed[at].length)
   var sent = List<Sent>()
   loop {
     path = longest_path(arcs, start, finish)
     length = path.sum(at => arcs[at].length)
-    if length <= fastest { return FlowModel { scale, sent } }
+    if length <= fastest { return FlowModel { fastest, scale, sent } }
 
     amount = path.map(at => arcs[at].room).min() else panic("the path takes time")
     for at in path {

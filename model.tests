@@ -2,7 +2,7 @@
 // small enough for it. It calls none of the package's code.
 
 import random
-import ./project { Dependency, InvalidProject, Task }
+import ./project { Dependency, DependencyKind, InvalidProject, Task }
 
 pub data Sample { tasks: List<Task>, dependencies: List<Dependency> }
 
@@ -34,11 +34,12 @@ pub fn random_sample(seed: Int, task_count: Size, max_saving: Size) -> Sample {
   Sample { tasks, dependencies }
 }
 
-// The same project, with a small lag on most dependencies.
+// The same project, with dependencies of every kind, and a small lag on most.
 pub fn Sample.mixed(self, seed: Int) -> Sample {
   var rng = random.new(~u64.wrap(seed)), dependencies = List<Dependency>()
   for link in @dependencies {
-    dependencies.push(Dependency { ..link, lag: rng.below(7) - 3 })
+    kind = DependencyKind.all[rng.below(4)]
+    dependencies.push(Dependency { ..link, kind, lag: rng.below(7) - 3 })
   }
 
   Sample { ..self, dependencies }
@@ -96,19 +97,35 @@ pub fn nested_bridges(levels: Size) -> Sample {
 // What comes of one choice of durations.
 pub data Outcome { finish: Int, cost: Int, time_bought: Int }
 
-pub fn Sample.outcome(self, durations: [Int]) -> Outcome {
-  var ends = copy durations, is_settled = false
+pub fn leaves_by_finish(link: Dependency) -> Bool {
+  link.kind is :finish_to_start | :finish_to_finish
+}
+
+pub fn enters_by_finish(link: Dependency) -> Bool {
+  link.kind is :finish_to_finish | :start_to_finish
+}
+
+// Every task starts at 0, and is put off for as long as that breaks a dependency.
+pub fn Sample.starts(self, durations: [Int]) -> List<Int> {
+  var starts = List.filled(@tasks.size, 0), is_settled = false
   while not is_settled {
     is_settled = true
-    for dependency in @dependencies {
-      end = ends[dependency.first] + dependency.lag + durations[dependency.then]
-      if end > ends[dependency.then] {
-        ends[dependency.then] = end
+    for link in @dependencies {
+      from = starts[link.first] + if leaves_by_finish(link) { durations[link.first] } else { 0 }
+      to = starts[link.then] + if enters_by_finish(link) { durations[link.then] } else { 0 }
+      if to < from + link.lag {
+        starts[link.then] += from + link.lag - to
         is_settled = false
       }
     }
   }
 
+  starts
+}
+
+pub fn Sample.outcome(self, durations: [Int]) -> Outcome {
+  starts = @starts(durations)
+  ends = List.filled_by(starts.size, at => starts[at] + durations[at])
   var cost = 0, time_bought = 0
   for at, task in @tasks {
     cost += task.price * (task.normal - durations[at])
@@ -147,7 +164,16 @@ pub fn Sample.chain_length(self, tasks: [Int], dependencies: [Int]) -> Int? {
     if (link.first, link.then) != (tasks[place], tasks[place + 1]) { return none }
   }
 
-  tasks.sum(task => @tasks[task].shortest) + dependencies.sum(at => @dependencies[at].lag)
+  var length = dependencies.sum(at => @dependencies[at].lag)
+  for place, task in tasks {
+    is_in_by_finish = place > 0 and enters_by_finish(@dependencies[dependencies[place - 1]])
+    is_out_by_finish =
+      place == tasks.size - 1 or leaves_by_finish(@dependencies[dependencies[place]])
+    if is_out_by_finish and not is_in_by_finish { length += @tasks[task].shortest }
+    if is_in_by_finish and not is_out_by_finish { length -= @tasks[task].normal }
+  }
+
+  length
 }
 
 // Every reason that a project could truly be refused for.

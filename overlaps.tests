@@ -1,11 +1,16 @@
 // Worked examples of dependencies with kinds and lags.
 
-import ./crashing { Chain, Curve, Dependency, ImpossibleDeadline, Plan }
+import ./crashing { Chain, Change, Curve, Dependency, DependencyKind, ImpossibleDeadline, Plan }
 import ./model { sample }
 
-// Each task is (normal, shortest, price), and each dependency is (first, lag, then).
-fn curve_of(tasks: [(Int, Int, Int)], links: [(Int, Int, Int)]) -> Curve {
-  dependencies = links.map(((first, lag, then)) => Dependency { first, then, lag })
+const fs = DependencyKind.finish_to_start
+const ss = DependencyKind.start_to_start
+const ff = DependencyKind.finish_to_finish
+const sf = DependencyKind.start_to_finish
+
+// Each task is (normal, shortest, price), and each dependency is (first, kind, lag, then).
+fn curve_of(tasks: [(Int, Int, Int)], links: [(Int, DependencyKind, Int, Int)]) -> Curve {
+  dependencies = links.map(((first, kind, lag, then)) => Dependency { first, then, kind, lag })
   crashing.cost_curve(sample(tasks, []).tasks, dependencies)
 }
 
@@ -19,7 +24,7 @@ fn refusal_of(curve: Curve, deadline: Int) -> ImpossibleDeadline {
 }
 
 test "concrete cures" {
-  curve = curve_of([(5, 3, 100), (4, 2, 300)], [(0, 7, 1)])
+  curve = curve_of([(5, 3, 100), (4, 2, 300)], [(0, fs, 7, 1)])
   expect steps_of(curve) == [(16, 14, 0, 100), (14, 12, 200, 300)]
   expect curve.plan_for_deadline(13)
     == Plan { durations: [3, 3], starts: [0, 10], finish: 13, cost: 500 }
@@ -30,17 +35,63 @@ test "concrete cures" {
 }
 
 test "a lead stops at time 0" {
-  curve = curve_of([(6, 2, 10), (5, 4, 50)], [(0, -4, 1)])
+  curve = curve_of([(6, 2, 10), (5, 4, 50)], [(0, fs, -4, 1)])
   expect steps_of(curve) == [(7, 5, 0, 10), (5, 4, 20, 50)]
   expect curve.plan_for_deadline(4)
     == Plan { durations: [4, 4], starts: [0, 0], finish: 4, cost: 70 }
   expect refusal_of(curve, 3).chain == Chain { tasks: [1], dependencies: [], length: 4 }
 }
 
+test "the pipeline" {
+  links = [(0, ss, 2, 1), (0, ff, 2, 1), (1, ss, 1, 2), (1, ff, 1, 2)]
+  curve = curve_of([(10, 6, 100), (8, 5, 300), (9, 6, 50)], links)
+  expect curve.plan_for_budget(0).starts == [0, 4, 5]
+  expect steps_of(curve) == [(14, 13, 0, 50), (13, 11, 50, 100), (11, 9, 250, 450)]
+  expect curve.plan_for_budget(699)
+    == Plan { durations: [8, 8, 8], starts: [0, 2, 3], finish: 11, cost: 250 }
+  expect curve.plan_for_deadline(9)
+    == Plan { durations: [6, 6, 6], starts: [0, 2, 3], finish: 9, cost: 1150 }
+  expect refusal_of(curve, 8).chain == Chain { tasks: [0, 1, 2], dependencies: [0, 2], length: 9 }
+}
+
+test "hurrying does harm, even for free" {
+  curve = curve_of([(10, 8, 100), (4, 1, 0), (6, 5, 200)], [(0, ff, 0, 1), (1, ss, 0, 2)])
+  expect steps_of(curve) == [(12, 10, 0, 100), (10, 9, 200, 200)]
+  expect curve.plan_for_deadline(9)
+    == Plan { durations: [8, 4, 5], starts: [0, 4, 4], finish: 9, cost: 400 }
+
+  refusal = refusal_of(curve, 8)
+  expect refusal.chain == Chain { tasks: [0, 1, 2], dependencies: [0, 1], length: 9 }
+}
+
+test "a speedup is undone" {
+  tasks = [(4, 2, 30), (7, 7, 0), (4, 3, 10), (7, 7, 0), (4, 2, 30)]
+  curve = curve_of(tasks, [(0, fs, 0, 2), (1, ff, 0, 2), (2, ss, 0, 3), (2, fs, 0, 4)])
+  expect steps_of(curve) == [(12, 11, 0, 10), (11, 10, 10, 50)]
+  expect curve.changes(curve.steps[0]) == [Change { task: 2, by: -1 }]
+  expect curve.changes(curve.steps[1])
+    == [Change { task: 0, by: -1 }, Change { task: 2, by: 1 }, Change { task: 4, by: -1 }]
+  expect refusal_of(curve, 9).chain == Chain { tasks: [1, 2, 3], dependencies: [1, 2], length: 10 }
+}
+
+test "start-to-finish, and an earlier task that ends last" {
+  curve = curve_of([(4, 2, 10), (3, 1, 7), (5, 3, 30)], [(0, fs, 0, 1), (1, sf, 2, 2)])
+  expect curve.plan_for_budget(0)
+    == Plan { durations: [4, 3, 5], starts: [0, 4, 1], finish: 7, cost: 0 }
+  expect steps_of(curve) == [(7, 6, 0, 7), (6, 5, 7, 10), (5, 4, 17, 40)]
+  expect curve.plan_for_deadline(4)
+    == Plan { durations: [2, 2, 4], starts: [0, 2, 0], finish: 4, cost: 57 }
+  expect refusal_of(curve, 3).chain == Chain { tasks: [0, 1, 2], dependencies: [0, 1], length: 4 }
+}
+
+test "a cycle is refused, though starting both tasks at 0 would keep it" {
+  expect curve_of([(5, 5, 0); 2], [(0, ss, 0, 1), (1, ff, -3, 0)]) fails :cycle([0, 1])
+}
+
 test "the largest lags" {
   (tasks, most) = ([(1, 1, 0); 2], Int.max_value())
-  expect curve_of(tasks, [(0, most - 2, 1)]).normal_finish == most
+  expect curve_of(tasks, [(0, fs, most - 2, 1)]).normal_finish == most
   expect curve_of(tasks, [
-    (0, each(most - 1, Int.min_value()), 1),
+    (0, fs, each(most - 1, Int.min_value()), 1),
   ]) fails :durations_and_lags_too_large
 }

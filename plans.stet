@@ -2,10 +2,11 @@
 
 part proofs/plans
 
-import ./project { Project }
+import ./project { Dependency, Point, Project, Task }
 import ./rules {
-  are_within_limits, can_be_met, can_finish_by, full_speed_length, is_earliest, is_feasible,
-  is_full_speed_chain, is_linked, nothing_finishes_before, true_cost, true_time_bought,
+  are_within_limits, can_be_met, can_finish_by, entry_at, exit_at, first_point, is_chain,
+  is_earliest, is_feasible, is_kept, is_linked, least_time, nothing_finishes_before, second_point,
+  time_at, time_in_task, true_cost, true_time_bought,
 }
 
 // How long each task takes and when it starts, by its position in the project. Time starts at 0,
@@ -23,48 +24,39 @@ pub fn at_normal_speed(project: Project) -> Plan {
 }
 
 // Starts each task as early as its dependencies allow.
-pub fn with_durations(project: Project, take durations: List<Int>) -> Plan {
+pub fn with_durations(project: Project, durations: [Int]) -> Plan {
   proved require are_within_limits(project, durations)
-  claim result.durations == old durations and result.cost == true_cost(project, result.durations)
+  claim result.durations == durations and result.cost == true_cost(project, result.durations)
   claim is_feasible(project, result) and is_earliest(project, result)
-  claim every task in 0..project.tasks.size {
-    is_held_up(project, result.starts, result.durations, task)
-  }
 
-  var starts = List.filled(durations.size, 0), finish = 0
-  for rank, task in project.order {
-    invariant starts.size == durations.size and 0 <= finish <= normal_time_before(project, rank)
-    invariant every done in 0..starts.size {
-      if project.ranks[done] < rank {
-        0 <= starts[done] <= finish - durations[done]
-          and is_held_up(project, starts, durations, done)
-      }
-    }
-
-    invariant every link in project.dependencies {
-      if project.ranks[link.then] < rank {
-        starts[link.first] + durations[link.first] + link.lag <= starts[link.then]
-      }
-    }
-
-    invariant finish == 0 or any done in 0..starts.size {
-      project.ranks[done] < rank and starts[done] + durations[done] == finish
-    }
-
-    proof one_more_task(project, rank)
-    start = earliest_start(project, starts, durations, task)
-    starts[task] = start
-    finish = max(finish, start + durations[task])
-  }
-
-  cost = cost_of(project, durations)
-  plan = Plan { durations, starts, finish, cost }
+  plan = earliest_plan(project, durations, durations)
   proof nothing_starts_sooner(project, plan)
   plan
 }
 
+// Starts and ends each task as early as it can, if it may take any time from its shortest to its
+// longest here. So a task that's held by its finish takes long, in order to start sooner.
+fn earliest_plan(project: Project, shortest: [Int], longest: [Int]) -> Plan {
+  proved require are_within_limits(project, shortest) and are_within_limits(project, longest)
+  proved require every task, duration in shortest { duration <= longest[task] }
+  claim is_feasible(project, result) and result.cost == true_cost(project, result.durations)
+  claim every task, duration in result.durations { shortest[task] <= duration <= longest[task] }
+
+  var starts = List.filled(shortest.size, 0), durations = copy shortest, finish = 0
+  for task in project.order {
+    (earliest_start, earliest_end) = earliest_times(project, starts, durations, task)
+    start = max(earliest_start, earliest_end - longest[task])
+    end = max(earliest_end, start + shortest[task])
+    (starts[task], durations[task]) = (start, end - start)
+    finish = max(finish, end)
+  }
+
+  cost = cost_of(project, durations)
+  Plan { durations, starts, finish, cost }
+}
+
 // Whether these durations are within their limits, and give exactly this finish and cost.
-pub fn come_to(project: Project, take durations: List<Int>, finish: Int, cost: Int) -> Bool {
+pub fn come_to(project: Project, durations: [Int], finish: Int, cost: Int) -> Bool {
   claim if result { can_be_met(project, finish, cost) }
 
   if not project.allows(durations) { return false }
@@ -72,32 +64,29 @@ pub fn come_to(project: Project, take durations: List<Int>, finish: Int, cost: I
   plan.finish == finish and plan.cost == cost
 }
 
-fn earliest_start(project: Project, starts: [Int], durations: [Int], task: Int) -> Int {
+// The earliest start and the earliest end that a task's dependencies allow, neither before 0.
+fn earliest_times(project: Project, starts: [Int], durations: [Int], task: Int) -> (Int, Int) {
   proved require 0 <= task < project.tasks.size and starts.size == project.tasks.size
   proved require are_within_limits(project, durations)
-  proved require every link in project.dependencies {
-    if link.then == task {
-      0 <= starts[link.first] + durations[link.first] <= Int.max_value() - max(link.lag, 0)
-    }
-  }
 
-  claim every link in project.dependencies {
-    if link.then == task {
-      starts[link.first] + durations[link.first] + link.lag <= result
-    }
-  }
-
-  claim result == 0 or any link in project.dependencies {
-    link.then == task and starts[link.first] + durations[link.first] + link.lag == result
-  }
-
-  var start = 0
+  var start = 0, end = 0
   for at in project.waits_for.out_edges(task) {
     link = project.dependencies[at]
-    start = max(start, starts[link.first] + durations[link.first] + link.lag)
+    time = time_of(starts, durations, link.first, link.kind.from) + link.lag
+    match link.kind.to {
+      :start => start = max(start, time)
+      :finish => end = max(end, time)
+    }
   }
 
-  start
+  (start, end)
+}
+
+fn time_of(starts: [Int], durations: [Int], task: Int, point: Point) -> Int {
+  match point {
+    :start => starts[task]
+    :finish => starts[task] + durations[task]
+  }
 }
 
 pub fn cost_of(project: Project, durations: [Int]) -> Int {
@@ -131,32 +120,46 @@ pub fn time_bought(project: Project, durations: [Int]) -> Int {
   total
 }
 
-// The chain that takes longest when every task is at its shortest duration.
-pub fn longest_chain_at_full_speed(project: Project) -> Chain {
-  claim is_full_speed_chain(project, result) and nothing_finishes_before(project, result.length)
+// The chain whose least length is the greatest. That length is the fastest finish.
+pub fn longest_chain(project: Project) -> Chain {
+  claim is_chain(project, result) and nothing_finishes_before(project, result.length)
   claim can_finish_by(project, result.length)
 
-  plan = with_durations(project, project.tasks.map(task => task.shortest))
+  shortest = project.tasks.map(task => task.shortest)
+  plan = earliest_plan(project, shortest, project.tasks.map(task => task.normal))
   ends = List.filled_by(project.tasks.size, task => plan.starts[task] + plan.durations[task])
 
-  // It's traced backward, from a task that ends last, through whichever task held each one up.
-  var tasks = List<Int>(), dependencies = List<Int>(), next = ends.find(plan.finish)
+  // It's traced backward, from a task that ends last, through whichever dependency held up the
+  // point that it leaves each task by.
+  var tasks = List<Int>(), dependencies = List<Int>()
+  var next = ends.find(plan.finish), exit = Point.finish
   for task in reverse project.order {
     if next != Int(task) { continue }
     tasks.push(task)
-    holding = project.waits_for.out_edges(task).first_where(each => {
-      link = project.dependencies[each]
-      ends[link.first] + link.lag == plan.starts[task]
-    })
-
-    at = holding else break
+    links = project.waits_for.out_edges(task)
+    at = links.first_where(each => holds_up(project, plan, project.dependencies[each], exit))
+      else break
     dependencies.push(at)
-    next = project.dependencies[at].first
+    (next, exit) = (project.dependencies[at].first, project.dependencies[at].kind.from)
   }
 
   tasks.reverse()
   dependencies.reverse()
-  chain = Chain { tasks, dependencies, length: plan.finish }
-  proof chain_holds_up_every_plan(project, chain)
-  chain
+  Chain { tasks, dependencies, length: plan.finish }
+}
+
+// Whether a dependency keeps this point of its second task from coming sooner, whatever duration
+// that task has.
+fn holds_up(project: Project, plan: Plan, link: Dependency, point: Point) -> Bool {
+  entered = time_of(plan.starts, plan.durations, link.first, link.kind.from) + link.lag
+  i128(entered) + time_across(project.tasks[link.then], link.kind.to, point)
+    == time_of(plan.starts, plan.durations, link.then, point)
+}
+
+fn time_across(task: Task, entry: Point, exit: Point) -> Int {
+  match (entry, exit) {
+    (:start, :finish) => task.shortest
+    (:finish, :start) => -task.normal
+    (:start, :start) | (:finish, :finish) => 0
+  }
 }

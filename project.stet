@@ -9,9 +9,18 @@ import ./rules { are_within_limits, is_cycle, is_fault, total_time }
 // saved costs `price`.
 pub data Task { normal: Int, shortest: Int, price: Int }
 
-// The task at position `then` starts at least `lag` after the one at position `first` has ended.
-// The lag may be negative.
-pub data Dependency { first: Int, then: Int, lag: Int = 0 }
+// A point of the task at position `then` comes at least `lag` after a point of the one at position
+// `first`. The kind says which points, and the lag may be negative.
+pub data Dependency { first: Int, then: Int, kind: DependencyKind = :finish_to_start, lag: Int = 0 }
+
+pub type Point = start | finish
+
+pub table DependencyKind | from: Point | to: Point {
+  finish_to_start        | :finish     | :start
+  start_to_start         | :start      | :start
+  finish_to_finish       | :finish     | :finish
+  start_to_finish        | :start      | :finish
+}
 
 // Why a project was refused. Tasks and dependencies are named by their positions in their lists.
 pub type InvalidProject =

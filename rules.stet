@@ -1,7 +1,7 @@
 // The spec's terms, as the package's claims use them. Nothing here is compiled.
 
 import ./plans { Chain, Plan }
-import ./project { Dependency, InvalidProject, Project, Task }
+import ./project { Dependency, InvalidProject, Point, Project, Task }
 import ./step { Step }
 
 // Whether a reason for refusing a project is true of it.
@@ -54,9 +54,29 @@ pub spec fn is_feasible(project: Project, plan: Plan) -> Bool {
         and 0 <= plan.starts[at]
         and plan.starts[at] + plan.durations[at] <= plan.finish
     })
-    and every link in project.dependencies {
-      plan.starts[link.first] + plan.durations[link.first] + link.lag <= plan.starts[link.then]
-    }
+    and every link in project.dependencies { is_kept(link, plan.starts, plan.durations) }
+}
+
+// Whether a dependency's second point comes at least its lag after its first.
+pub spec fn is_kept(link: Dependency, starts: [Int], durations: [Int]) -> Bool {
+  require starts.size == durations.size, 0 <= link.first < starts.size, 0 <= link.then < starts.size
+
+  time_at(starts, durations, link.first, first_point(link)) + link.lag
+    <= time_at(starts, durations, link.then, second_point(link))
+}
+
+pub spec fn first_point(link: Dependency) -> Point {
+  if link.kind is :start_to_start | :start_to_finish { :start } else { :finish }
+}
+
+pub spec fn second_point(link: Dependency) -> Point {
+  if link.kind is :finish_to_start | :start_to_start { :start } else { :finish }
+}
+
+pub spec fn time_at(starts: [Int], durations: [Int], task: Int, point: Point) -> Int {
+  require starts.size == durations.size, 0 <= task < starts.size
+
+  starts[task] + if point is :finish { durations[task] } else { 0 }
 }
 
 // Whether a plan's finish is when its last task ends, and no plan with the same durations starts
@@ -95,13 +115,13 @@ pub spec fn true_time_bought(project: Project, durations: [Int]) -> Int {
   range_list(0, project.tasks.size).sum(at => project.tasks[at].normal - durations[at])
 }
 
-// Whether a chain's dependencies join its tasks, and its length is the sum of its lags and
-// their shortest durations.
-pub spec fn is_full_speed_chain(project: Project, chain: Chain) -> Bool {
+// Whether a chain's dependencies join its tasks, and its length is the sum of its lags and of the
+// least time that it can spend in each task.
+pub spec fn is_chain(project: Project, chain: Chain) -> Bool {
   is_linked(project, chain)
     and chain.length
-      == full_speed_length(project, chain.tasks)
-        + chain.dependencies.sum(at => project.dependencies[at].lag)
+      == chain.dependencies.sum(at => project.dependencies[at].lag)
+        + range_list(0, chain.tasks.size).sum(place => time_in_task(project, chain, place))
 }
 
 pub spec fn is_linked(project: Project, chain: Chain) -> Bool {
@@ -114,8 +134,29 @@ pub spec fn is_linked(project: Project, chain: Chain) -> Bool {
     }
 }
 
-pub spec fn full_speed_length(project: Project, tasks: [Int]) -> Int {
-  tasks.sum(task => project.tasks.get(task)?.shortest else 0)
+// The point by which a chain enters the task at one place along it.
+pub spec fn entry_at(project: Project, chain: Chain, place: Int) -> Point {
+  at = chain.dependencies.get(place - 1) else return :start
+  link = project.dependencies.get(at) else return :start
+  second_point(link)
+}
+
+pub spec fn exit_at(project: Project, chain: Chain, place: Int) -> Point {
+  at = chain.dependencies.get(place) else return :finish
+  link = project.dependencies.get(at) else return :finish
+  first_point(link)
+}
+
+pub spec fn time_in_task(project: Project, chain: Chain, place: Int) -> Int {
+  at = chain.tasks.get(place) else return 0
+  task = project.tasks.get(at) else return 0
+  (entry, exit) = (entry_at(project, chain, place), exit_at(project, chain, place))
+  least_time(task.shortest, task.normal, entry, exit)
+}
+
+// The least time from one point of a task to another.
+pub spec fn least_time(shortest: Int, longest: Int, entry: Point, exit: Point) -> Int {
+  if entry == exit { 0 } else if entry is :start { shortest } else { -longest }
 }
 
 pub spec fn can_finish_by(project: Project, finish: Int) -> Bool {

@@ -5,7 +5,7 @@ import ./certificate { Certificate }
 import ./history { History, Move }
 import ./network { Arc, Network, are_valid, sink, source, unlimited }
 import ./plans { Plan }
-import ./project { Project, max_tasks }
+import ./project { Dependency, Point, Project, max_tasks }
 import ./rules { is_feasible }
 import ./weights { weight_of }
 
@@ -17,6 +17,13 @@ type TaskNumber = Int where 0 <= it < max_tasks
 
 fn start_node(task: TaskNumber) -> Int { 2 + 2 * task }
 fn end_node(task: TaskNumber) -> Int { 3 + 2 * task }
+
+fn node_at(task: TaskNumber, point: Point) -> Int {
+  match point {
+    :start => start_node(task)
+    :finish => end_node(task)
+  }
+}
 
 pub fn Solver.new(project: Project, normal: Plan) -> Solver {
   proved require is_feasible(project, normal)
@@ -31,6 +38,9 @@ pub fn Solver.new(project: Project, normal: Plan) -> Solver {
 // A task has two arcs side by side: its normal duration, which can be bought down, and its
 // shortest, which can't. The tasks' arcs come first and then the dependencies', which is how
 // `certificate` finds them.
+//
+// A task's nodes may be further apart than its normal duration, and then it ends before its second
+// node. That would break a dependency on its finish, so a task that has one gets a rigid arc.
 fn arcs_of(project: Project) -> List<Arc> {
   spec count = project.tasks.size
   claim are_valid(result, 2 + 2 * count) and result.size >= 2 * count + project.dependencies.size
@@ -43,15 +53,16 @@ fn arcs_of(project: Project) -> List<Arc> {
   }
 
   // A task needs no arc from the source if a dependency already keeps it from starting before 0,
-  // and likewise for the sink. One with a negative lag does neither.
+  // nor one to the sink if something has to come after its end. A negative lag does neither.
   var is_first = List.filled(project.tasks.size, true), is_last = copy is_first
   for at, dependency in project.dependencies {
     invariant are_valid(arcs, 2 + 2 * count) and arcs.size == 2 * count + at
 
-    arcs.push(in_order(end_node(dependency.first), start_node(dependency.then), dependency.lag))
-    if dependency.lag < 0 { continue }
-    is_last[dependency.first] = false
-    is_first[dependency.then] = false
+    Dependency { first, then, kind, lag } = dependency
+    arcs.push(in_order(node_at(first, kind.from), node_at(then, kind.to), lag))
+    if kind.to is :finish { arcs[2 * then].is_rigid = true }
+    if lag >= 0 and kind.from is :finish { is_last[first] = false }
+    if lag >= 0 and kind.to is :start { is_first[then] = false }
   }
 
   for task in 0..project.tasks.size {

@@ -72,24 +72,3 @@ proof fn starts_no_sooner(project: Project, plan: Plan, other: Plan, rank: Size)
 
   if rank > 0 { starts_no_sooner(project, plan, other, rank - 1) }
 }
-
-proof fn chain_holds_up_every_plan(project: Project, chain: Chain) {
-  require is_linked(project, chain)
-  claim nothing_finishes_before(project, full_speed_length(project, chain.tasks))
-
-  prove every plan: Plan {
-    if is_feasible(project, plan) { plan.finish >= full_speed_length(project, chain.tasks) }
-  } by {
-    chain_holds_up(project, plan, chain, chain.tasks.size)
-  }
-}
-
-// In any plan, a chain's first `count` tasks end no sooner than they take at full speed.
-proof fn chain_holds_up(project: Project, plan: Plan, chain: Chain, count: Int) {
-  require is_feasible(project, plan), is_linked(project, chain), 0 <= count <= chain.tasks.size
-  claim if chain.tasks.get(count - 1) is some(last) {
-    plan.starts[last] + plan.durations[last] >= full_speed_length(project, chain.tasks[..count])
-  }
-
-  if count > 1 { chain_holds_up(project, plan, chain, count - 1) }
-}
