@@ -63,7 +63,11 @@ pub data ImpossibleDeadline { deadline: Int, chain: Chain }
 
 ImpossibleDeadline is Shown {
   fn text(self) -> Text {
-    "can't finish by {@deadline}: tasks {@chain.tasks} take {@chain.length} even at full speed"
+    opening = "can't finish by {@deadline}: tasks {@chain.tasks} take"
+    if @chain.backward_tasks.is_empty() { return "{opening} {@chain.length} even at full speed" }
+
+    names = @chain.backward_tasks.map(task => "task {task}").join(" or ")
+    "{opening} at least {@chain.length}, and hurrying {names} wouldn't help"
   }
 }
 

@@ -141,7 +141,7 @@ test "every deadline costs what trying all durations finds" (seed: Int, task_cou
     } else {
       expect curve.cost_for_deadline(deadline) fails ImpossibleDeadline { .. }
       expect curve.plan_for_deadline(deadline) fails ImpossibleDeadline { chain, .. }
-        and given.chain_length(chain.tasks, chain.dependencies) == chain.length
+        and given.chain_of(chain.tasks, chain.dependencies) == chain
         and chain.length == curve.fastest_finish()
         and chain.length > deadline
     }

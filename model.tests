@@ -2,6 +2,7 @@
 // small enough for it. It calls none of the package's code.
 
 import random
+import ./plans { Chain }
 import ./project { Dependency, DependencyKind, InvalidProject, Task }
 
 pub data Sample { tasks: List<Task>, dependencies: List<Dependency> }
@@ -156,24 +157,27 @@ pub fn best_by(outcomes: [Outcome], deadline: Int) -> Outcome? {
   outcomes.filter(outcome => outcome.finish <= deadline).min_by(o => (o.cost, o.time_bought))
 }
 
-// The least time that a chain takes, or none if its dependencies don't join its tasks.
-pub fn Sample.chain_length(self, tasks: [Int], dependencies: [Int]) -> Int? {
+// The chain of these tasks and dependencies, or none if they aren't joined.
+pub fn Sample.chain_of(self, tasks: [Int], dependencies: [Int]) -> Chain? {
   if dependencies.size != max(tasks.size - 1, 0) { return none }
   for place, at in dependencies {
     link = @dependencies[at]
     if (link.first, link.then) != (tasks[place], tasks[place + 1]) { return none }
   }
 
-  var length = dependencies.sum(at => @dependencies[at].lag)
+  var length = dependencies.sum(at => @dependencies[at].lag), backward_tasks = List<Int>()
   for place, task in tasks {
     is_in_by_finish = place > 0 and enters_by_finish(@dependencies[dependencies[place - 1]])
     is_out_by_finish =
       place == tasks.size - 1 or leaves_by_finish(@dependencies[dependencies[place]])
     if is_out_by_finish and not is_in_by_finish { length += @tasks[task].shortest }
-    if is_in_by_finish and not is_out_by_finish { length -= @tasks[task].normal }
+    if is_in_by_finish and not is_out_by_finish {
+      length -= @tasks[task].normal
+      backward_tasks.push(task)
+    }
   }
 
-  length
+  Chain { tasks, dependencies, backward_tasks, length }
 }
 
 // Every reason that a project could truly be refused for.

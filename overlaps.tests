@@ -61,7 +61,18 @@ test "hurrying does harm, even for free" {
     == Plan { durations: [8, 4, 5], starts: [0, 4, 4], finish: 9, cost: 400 }
 
   refusal = refusal_of(curve, 8)
-  expect refusal.chain == Chain { tasks: [0, 1, 2], dependencies: [0, 1], length: 9 }
+  expect refusal.chain
+    == Chain { tasks: [0, 1, 2], dependencies: [0, 1], backward_tasks: [1], length: 9 }
+  expect "{refusal}"
+    == "can't finish by 8: tasks [0, 1, 2] take at least 9, and hurrying task 1 wouldn't help"
+}
+
+test "a refusal names each task whose duration was subtracted, even if that was 0" {
+  tasks = [(9, 9, 0), (4, 1, 5), (7, 7, 0), (0, 0, 0), (3, 2, 1)]
+  curve = curve_of(tasks, [(0, ff, 0, 1), (1, ss, 0, 2), (2, ff, 0, 3), (3, ss, 0, 4)])
+  expect "{refusal_of(curve, 13)}"
+    == "can't finish by 13: tasks [0, 1, 2, 3, 4] take at least 14, "
+      + "and hurrying task 1 or task 3 wouldn't help"
 }
 
 test "a speedup is undone" {
@@ -71,7 +82,8 @@ test "a speedup is undone" {
   expect curve.changes(curve.steps[0]) == [Change { task: 2, by: -1 }]
   expect curve.changes(curve.steps[1])
     == [Change { task: 0, by: -1 }, Change { task: 2, by: 1 }, Change { task: 4, by: -1 }]
-  expect refusal_of(curve, 9).chain == Chain { tasks: [1, 2, 3], dependencies: [1, 2], length: 10 }
+  expect refusal_of(curve, 9).chain
+    == Chain { tasks: [1, 2, 3], dependencies: [1, 2], backward_tasks: [2], length: 10 }
 }
 
 test "start-to-finish, and an earlier task that ends last" {

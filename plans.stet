@@ -13,9 +13,16 @@ import ./rules {
 // and `finish` is when the last task ends.
 pub data Plan { durations: List<Int>, starts: List<Int>, finish: Int, cost: Int }
 
-// Tasks that each depend on the one before, the positions of the dependencies that join them, and
-// the least time that they take together.
-pub data Chain { tasks: List<Int>, dependencies: List<Int> = [], length: Int }
+// Tasks that each depend on the one before, and the least time that they take together.
+pub data Chain {
+  tasks: List<Int>,
+  dependencies: List<Int> = [],  // The positions of those that join the tasks, in order.
+
+  // The tasks that it enters by the finish and leaves by the start. Their normal durations are
+  // subtracted from its length, so hurrying them would only make it longer.
+  backward_tasks: List<Int> = [],
+  length: Int,
+}
 
 pub fn at_normal_speed(project: Project) -> Plan {
   claim can_be_met(project, result.finish, 0)
@@ -145,7 +152,19 @@ pub fn longest_chain(project: Project) -> Chain {
 
   tasks.reverse()
   dependencies.reverse()
-  Chain { tasks, dependencies, length: plan.finish }
+  backward_tasks = crossed_backward(project, dependencies)
+  Chain { tasks, dependencies, backward_tasks, length: plan.finish }
+}
+
+fn crossed_backward(project: Project, dependencies: [Int]) -> List<Int> {
+  var tasks = List<Int>()
+  for place in 1..dependencies.size {
+    entering = project.dependencies[dependencies[place - 1]]
+    leaving = project.dependencies[dependencies[place]]
+    if entering.kind.to is :finish and leaving.kind.from is :start { tasks.push(leaving.first) }
+  }
+
+  tasks
 }
 
 // Whether a dependency keeps this point of its second task from coming sooner, whatever duration

@@ -116,12 +116,22 @@ pub spec fn true_time_bought(project: Project, durations: [Int]) -> Int {
 }
 
 // Whether a chain's dependencies join its tasks, and its length is the sum of its lags and of the
-// least time that it can spend in each task.
+// least time that it can spend in each task. It also has to list just the tasks that it crosses
+// backward.
 pub spec fn is_chain(project: Project, chain: Chain) -> Bool {
   is_linked(project, chain)
     and chain.length
       == chain.dependencies.sum(at => project.dependencies[at].lag)
         + range_list(0, chain.tasks.size).sum(place => time_in_task(project, chain, place))
+    and chain.backward_tasks == backward_among(project, chain, chain.tasks.size)
+}
+
+// Those of a chain's first `count` tasks that it enters by the finish and leaves by the start.
+pub spec fn backward_among(project: Project, chain: Chain, count: Int) -> [Int] {
+  task = chain.tasks.get(count - 1) else return []
+  is_backward =
+    entry_at(project, chain, count - 1) is :finish and exit_at(project, chain, count - 1) is :start
+  backward_among(project, chain, count - 1) + if is_backward { [task] } else { [] }
 }
 
 pub spec fn is_linked(project: Project, chain: Chain) -> Bool {
