@@ -1,4 +1,5 @@
 import ./model { sample }
+import ./project { Dependency }
 
 // Task 1 waits for task 0, which is the cheaper to hurry. Task 2 runs beside them, with time to
 // spare.
@@ -44,6 +45,37 @@ test "a certificate is refused for any one fault" {
   )
 
   expect faulty.cut_to(three_tasks(), faulty.finish - 1) is none
+}
+
+// Task 1 ends 1 after task 0 does, and task 2 starts with it. So the longest chain crosses task 1
+// backward.
+fn overlapping_tasks() -> Project {
+  tasks = sample([(9, 5, 2), (4, 1, 0), (6, 6, 0)], []).tasks
+  held = Dependency { first: 0, then: 1, kind: :finish_to_finish, lag: 1 }
+  Project(tasks, [held, Dependency { first: 1, then: 2, kind: :start_to_start }])
+}
+
+test "flow can cross a task backward, but only at its normal duration and with no slack" {
+  flow = weight_of(2)
+  backward = Certificate {
+    durations: [9, 4, 6],
+    starts: [0, 6, 6],
+    finish: 12,
+    task_flows: [flow, -flow, flow],
+    dependency_flows: [flow, flow],
+  }
+
+  expect backward.cut_to(overlapping_tasks(), 11)?.step
+    == Step { from: 12, to: 11, cost: 0, price: 2 }
+
+  faulty = each(
+    Certificate { ..backward, durations: [9, 3, 6], starts: [0, 7, 7], finish: 13 },
+    Certificate { ..backward, starts: [0, 5, 5], finish: 11 },   // The lag is left out.
+    Certificate { ..backward, starts: [0, 6, 10], finish: 16 },  // The wrong point is left by.
+    Certificate { ..backward, task_flows: [flow, each(0, flow), flow] },
+  )
+
+  expect faulty.cut_to(overlapping_tasks(), faulty.finish - 1) is none
 }
 
 test "a step has to lead to a sooner finish, and not to one before the start" {

@@ -193,6 +193,17 @@ test "most projects of bridges undo a speedup" {
   expect undone > 25
 }
 
+test "many mixed projects finish sooner than if everything were hurried" {
+  var harmed = 0
+  for seed in 0..50 {
+    given = random_sample(seed, 40, 9).mixed(seed)
+    at_full_speed = given.outcome(given.tasks.map(task => task.shortest))
+    if curve_of(given).fastest_finish() < at_full_speed.finish { harmed += 1 }
+  }
+
+  expect harmed > 10
+}
+
 test "41 tasks can have 2,047 steps, and each leads to the cheapest plan" {
   given = nested_bridges(10)
   (curve, flows) = (curve_of(given), FlowModel(given))
@@ -250,6 +261,7 @@ type Shift = Int where 0 <= it < 63
 test "any numbers at all are planned, unless they're refused for a true reason" (
   numbers: [(Int, Int, Int); 4],
   links: List<(Position, Position)>,
+  joins: List<(DependencyKind, Int)>,
   budget: Size,
   shift: Shift,
 ) {
@@ -263,10 +275,18 @@ test "any numbers at all are planned, unless they're refused for a true reason" 
   smaller = tidied.map(((a, b, price)) => (a >> shift, b >> shift, price >> (63 - shift)))
   pairs = links.map(((first, then)) => (Int(first), Int(then)))
   known = pairs.filter(pair => 0 <= pair.0 < 4 and 0 <= pair.1 < 4)
-  given = sample(
+  var given = sample(
     each(copy numbers[..], tidied, smaller),
     each(pairs, known, known.filter(pair => pair.0 < pair.1)),
   )
+
+  // The lags are cut down too, or all but left out.
+  if each(false, true) {
+    lag_shift = each(0, shift, 62)
+    for at, (kind, lag) in joins.first_items(given.dependencies.size) {
+      given.dependencies[at] = Dependency { ..given.dependencies[at], kind, lag: lag >> lag_shift }
+    }
+  }
 
   curve = curve_of(given) catch reason {
     expect given.faults().has(reason)
