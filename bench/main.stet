@@ -1,6 +1,6 @@
 // Times the whole curve on large projects of several shapes.
 
-import crashing { Dependency, Task }
+import crashing { Dependency, DependencyKind, Task }
 import random
 
 // Each task waits for `links` others, picked from the `reach` tasks before it.
@@ -14,12 +14,25 @@ fn measure(name: Str, task_count: Size, links: Size, reach: Size, longest: Size)
     }
   }
 
+  time(name, tasks, dependencies)
+  if links == 0 { return }
+
+  // The same project, with dependencies of every kind, and lags of either sign.
+  for edit link in dependencies {
+    link.kind = DependencyKind.all[rng.below(4)]
+    link.lag = rng.below(longest) - longest / 4
+  }
+
+  time("{name}, mixed", tasks, dependencies)
+}
+
+fn time(name: Str, tasks: [Task], dependencies: [Dependency]) {
   start = Clock.monotonic()
   curve = crashing.cost_curve(tasks, dependencies)
   solved = Clock.monotonic()
   plan = curve.plan_for_deadline(curve.fastest_finish())
   planned = Clock.monotonic()
-  size = "{task_count} tasks, {curve.steps.size} steps, up to a cost of {plan.cost}"
+  size = "{tasks.size} tasks, {curve.steps.size} steps, up to a cost of {plan.cost}"
   Console.print("{name}: {size}. Curve in {solved - start}, plan in {planned - solved}")
   _ = Stdout.flush()
 }
