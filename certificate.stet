@@ -12,8 +12,8 @@ part proofs/certificate
 import ./plans { Plan }
 import ./project { Point, Project }
 import ./rules {
-  are_within_limits, cost_on, is_feasible, is_in_range, nothing_buys_less, nothing_is_below,
-  nothing_is_cheaper, true_cost, true_time_bought,
+  are_within_limits, cost_on, first_point, is_feasible, is_in_range, is_kept, nothing_buys_less,
+  nothing_is_below, nothing_is_cheaper, second_point, time_at, true_cost, true_time_bought,
 }
 import ./step { Step }
 import ./weights { money_weight, price_in, weight_of }
@@ -99,8 +99,8 @@ fn Certificate.total_flow(self, project: Project) -> i128? {
   var inflows = List.filled(count, i128(0)), outflows = List.filled(count, i128(0))
   for at, link in project.dependencies {
     invariant every task in 0..count {
-      inflows[task] == flow_at(thens(project), @dependency_flows, at, task)
-        and outflows[task] == flow_at(firsts(project), @dependency_flows, at, task)
+      inflows[task] == net_flow(project, @dependency_flows, at, 2 * task)
+        and outflows[task] == -net_flow(project, @dependency_flows, at, 2 * task + 1)
     }
 
     flow = @dependency_flows[at]

@@ -1,12 +1,12 @@
 // Works out when a project's tasks run and what they cost, once their durations have been chosen.
 
-part proofs/plans
+part proofs/chains, proofs/plans
 
 import ./project { Dependency, Point, Project, Task }
 import ./rules {
-  are_within_limits, can_be_met, can_finish_by, entry_at, exit_at, first_point, is_chain,
-  is_earliest, is_feasible, is_kept, is_linked, least_time, nothing_finishes_before, second_point,
-  time_at, time_in_task, true_cost, true_time_bought,
+  are_within_limits, backward_among, can_be_met, can_finish_by, entry_at, exit_at, first_point,
+  is_chain, is_earliest, is_feasible, is_kept, is_linked, least_time, nothing_finishes_before,
+  second_point, time_at, time_in_task, true_cost, true_time_bought,
 }
 
 // How long each task takes and when it starts, by its position in the project. Time starts at 0,
@@ -48,13 +48,36 @@ fn earliest_plan(project: Project, shortest: [Int], longest: [Int]) -> Plan {
   proved require every task, duration in shortest { duration <= longest[task] }
   claim is_feasible(project, result) and result.cost == true_cost(project, result.durations)
   claim every task, duration in result.durations { shortest[task] <= duration <= longest[task] }
+  claim are_held_up(project, result, shortest, longest)
+  claim result.finish == 0
+    or any at, start in result.starts { start + result.durations[at] == result.finish }
 
   var starts = List.filled(shortest.size, 0), durations = copy shortest, finish = 0
-  for task in project.order {
+  for rank, task in project.order {
+    invariant starts.size == shortest.size and durations.size == shortest.size
+    invariant 0 <= finish <= time_before(project, rank)
+    invariant every each, duration in durations { shortest[each] <= duration <= longest[each] }
+    invariant every done in 0..starts.size {
+      if project.ranks[done] < rank { 0 <= starts[done] <= finish - durations[done] }
+    }
+
+    invariant are_settled(project, starts, durations, shortest, longest, rank)
+    invariant finish == 0 or any done in 0..starts.size {
+      project.ranks[done] < rank and starts[done] + durations[done] == finish
+    }
+
+    proof one_more_task(project, rank)
+    spec old_starts = starts
+    spec old_durations = durations
     (earliest_start, earliest_end) = earliest_times(project, starts, durations, task)
     start = max(earliest_start, earliest_end - longest[task])
     end = max(earliest_end, start + shortest[task])
+    prove end <= time_before(project, rank + 1)
     (starts[task], durations[task]) = (start, end - start)
+    proof settles_one_more(
+      project, old_starts, old_durations, starts, durations, shortest, longest, rank,
+      earliest_start, earliest_end,
+    )
     finish = max(finish, end)
   }
 
@@ -75,9 +98,27 @@ pub fn come_to(project: Project, durations: [Int], finish: Int, cost: Int) -> Bo
 fn earliest_times(project: Project, starts: [Int], durations: [Int], task: Int) -> (Int, Int) {
   proved require 0 <= task < project.tasks.size and starts.size == project.tasks.size
   proved require are_within_limits(project, durations)
+  proved require every link in project.dependencies {
+    if link.then == task {
+      0 <= starts[link.first]
+        and starts[link.first] + durations[link.first] + max(link.lag, 0) <= Int.max_value()
+    }
+  }
+
+  claim is_earliest_time(project, starts, durations, task, :start, result.0)
+  claim is_earliest_time(project, starts, durations, task, :finish, result.1)
 
   var start = 0, end = 0
-  for at in project.waits_for.out_edges(task) {
+  links = project.waits_for.out_edges(task)
+  for place, at in links {
+    invariant every done in links[..place] {
+      due(project.dependencies[done], starts, durations)
+        <= if second_point(project.dependencies[done]) is :start { start } else { end }
+    }
+
+    invariant start >= 0 and is_asked_for(project, starts, durations, task, :start, start)
+    invariant end >= 0 and is_asked_for(project, starts, durations, task, :finish, end)
+
     link = project.dependencies[at]
     time = time_of(starts, durations, link.first, link.kind.from) + link.lag
     match link.kind.to {
@@ -90,6 +131,10 @@ fn earliest_times(project: Project, starts: [Int], durations: [Int], task: Int) 
 }
 
 fn time_of(starts: [Int], durations: [Int], task: Int, point: Point) -> Int {
+  proved require starts.size == durations.size and 0 <= task < starts.size
+  proved require starts[task] >= 0 and 0 <= durations[task] <= Int.max_value() - starts[task]
+  claim result == time_at(starts, durations, task, point)
+
   match point {
     :start => starts[task]
     :finish => starts[task] + durations[task]
@@ -135,30 +180,51 @@ pub fn longest_chain(project: Project) -> Chain {
   shortest = project.tasks.map(task => task.shortest)
   plan = earliest_plan(project, shortest, project.tasks.map(task => task.normal))
   ends = List.filled_by(project.tasks.size, task => plan.starts[task] + plan.durations[task])
+  last = ends.find(plan.finish) else return Chain { tasks: [], length: 0 }
 
-  // It's traced backward, from a task that ends last, through whichever dependency held up the
-  // point that it leaves each task by.
-  var tasks = List<Int>(), dependencies = List<Int>()
-  var next = ends.find(plan.finish), exit = Point.finish
-  for task in reverse project.order {
-    if next != Int(task) { continue }
-    tasks.push(task)
+  dependencies = trace_back(project, plan, last)
+  chain = Chain {
+    tasks: dependencies.map(at => project.dependencies[at].first) + [last],
+    dependencies,
+    backward_tasks: crossed_backward(project, dependencies),
+    length: plan.finish,
+  }
+
+  proof adds_up(project, plan, chain, last)
+  proof chain_holds_up_every_plan(project, chain)
+  chain
+}
+
+// The dependencies that keep a task from ending sooner, in order. They're traced backward, through
+// whichever one holds up the point that the chain leaves each task by.
+fn trace_back(project: Project, plan: Plan, last: Int) -> List<Int> {
+  proved require is_fastest(project, plan) and 0 <= last < project.tasks.size
+  claim is_trace(project, plan, result, last)
+
+  var dependencies = List<Int>(), next = last, exit = Point.finish
+  for rank, task in reverse project.order {
+    invariant 0 <= next < project.tasks.size and project.ranks[next] < rank
+    invariant is_traced_back_to(project, plan, dependencies, last, next, exit)
+
+    if next != task { continue }
     links = project.waits_for.out_edges(task)
-    at = links.first_where(each => holds_up(project, plan, project.dependencies[each], exit))
-      else break
+    at = links.first_where(each => holds_up(project, plan, each, exit)) else break
     dependencies.push(at)
     (next, exit) = (project.dependencies[at].first, project.dependencies[at].kind.from)
   }
 
-  tasks.reverse()
-  dependencies.reverse()
-  backward_tasks = crossed_backward(project, dependencies)
-  Chain { tasks, dependencies, backward_tasks, length: plan.finish }
+  proof turns_round(project, plan, dependencies, last, next, exit)
+  dependencies.reversed()
 }
 
 fn crossed_backward(project: Project, dependencies: [Int]) -> List<Int> {
+  proved require every at in dependencies { 0 <= at < project.dependencies.size }
+  claim result == backward_between(project, dependencies, dependencies.size)
+
   var tasks = List<Int>()
   for place in 1..dependencies.size {
+    invariant tasks == backward_between(project, dependencies, place)
+
     entering = project.dependencies[dependencies[place - 1]]
     leaving = project.dependencies[dependencies[place]]
     if entering.kind.to is :finish and leaving.kind.from is :start { tasks.push(leaving.first) }
@@ -169,13 +235,19 @@ fn crossed_backward(project: Project, dependencies: [Int]) -> List<Int> {
 
 // Whether a dependency keeps this point of its second task from coming sooner, whatever duration
 // that task has.
-fn holds_up(project: Project, plan: Plan, link: Dependency, point: Point) -> Bool {
+fn holds_up(project: Project, plan: Plan, at: Int, point: Point) -> Bool {
+  proved require is_feasible(project, plan) and 0 <= at < project.dependencies.size
+  claim result == is_tight(project, plan, at, point)
+
+  link = project.dependencies[at]
   entered = time_of(plan.starts, plan.durations, link.first, link.kind.from) + link.lag
   i128(entered) + time_across(project.tasks[link.then], link.kind.to, point)
     == time_of(plan.starts, plan.durations, link.then, point)
 }
 
 fn time_across(task: Task, entry: Point, exit: Point) -> Int {
+  proved require task.normal >= 0
+
   match (entry, exit) {
     (:start, :finish) => task.shortest
     (:finish, :start) => -task.normal

@@ -45,10 +45,16 @@ fn arcs_of(project: Project) -> List<Arc> {
   spec count = project.tasks.size
   claim are_valid(result, 2 + 2 * count) and result.size >= 2 * count + project.dependencies.size
 
+  var is_held = List.filled(project.tasks.size, false)
+  for link in project.dependencies {
+    if link.kind.to is :finish { is_held[link.then] = true }
+  }
+
   var arcs = List<Arc>()
   for at, task in project.tasks {
     (from, to) = (start_node(at), end_node(at))
-    arcs.push(Arc { from, to, length: task.normal, capacity: weight_of(task.price) })
+    capacity = weight_of(task.price)
+    arcs.push(Arc { from, to, length: task.normal, capacity, is_rigid: is_held[at] })
     arcs.push(Arc { from, to, length: task.shortest, capacity: unlimited })
   }
 
@@ -60,7 +66,6 @@ fn arcs_of(project: Project) -> List<Arc> {
 
     Dependency { first, then, kind, lag } = dependency
     arcs.push(in_order(node_at(first, kind.from), node_at(then, kind.to), lag))
-    if kind.to is :finish { arcs[2 * then].is_rigid = true }
     if lag >= 0 and kind.from is :finish { is_last[first] = false }
     if lag >= 0 and kind.to is :start { is_first[then] = false }
   }

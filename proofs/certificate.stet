@@ -9,22 +9,38 @@ spec fn true_weight(project: Project, durations: [Int]) -> Int {
   money_weight * true_cost(project, durations) + true_time_bought(project, durations)
 }
 
-// The flow on those of the first `count` dependencies that have `task` at one end, where `ends` has
-// the task at that end of each.
-spec fn flow_at(ends: [Int], flows: [i128], count: Int, task: Int) -> Int {
-  if not (0 < count <= min(ends.size, flows.size)) { return 0 }
-  flow_at(ends, flows, count - 1, task) + if ends[count - 1] == task { flows[count - 1] } else { 0 }
+// The points of all tasks are numbered in one row, each start just before its finish.
+spec fn number_of(task: Int, point: Point) -> Int {
+  2 * task + if point is :finish { 1 } else { 0 }
 }
 
-spec fn firsts(project: Project) -> [Int] { project.dependencies.map(link => link.first) }
-spec fn thens(project: Project) -> [Int] { project.dependencies.map(link => link.then) }
+// The flow on those of the first `count` dependencies that have `point` at one end, where `ends`
+// has the point at that end of each.
+spec fn flow_at(ends: [Int], flows: [i128], count: Int, point: Int) -> Int {
+  if not (0 < count <= min(ends.size, flows.size)) { return 0 }
+  flow_at(ends, flows, count - 1, point)
+    + if ends[count - 1] == point { flows[count - 1] } else { 0 }
+}
+
+spec fn firsts(project: Project) -> [Int] {
+  project.dependencies.map(link => number_of(link.first, first_point(link)))
+}
+
+spec fn thens(project: Project) -> [Int] {
+  project.dependencies.map(link => number_of(link.then, second_point(link)))
+}
+
+// What the first `count` dependencies bring to a point, less what they take from it.
+spec fn net_flow(project: Project, flows: [i128], count: Int, point: Int) -> Int {
+  flow_at(thens(project), flows, count, point) - flow_at(firsts(project), flows, count, point)
+}
 
 spec fn Certificate.inflow(self, project: Project, task: Int) -> Int {
-  flow_at(thens(project), @dependency_flows, project.dependencies.size, task)
+  net_flow(project, @dependency_flows, project.dependencies.size, 2 * task)
 }
 
 spec fn Certificate.outflow(self, project: Project, task: Int) -> Int {
-  flow_at(firsts(project), @dependency_flows, project.dependencies.size, task)
+  -net_flow(project, @dependency_flows, project.dependencies.size, 2 * task + 1)
 }
 
 spec fn Certificate.has_sizes_of(self, project: Project) -> Bool {
@@ -38,8 +54,9 @@ spec fn Certificate.suits_dependency(self, project: Project, at: Int) -> Bool {
   require @has_sizes_of(project), 0 <= at < project.dependencies.size
 
   (link, flow) = (project.dependencies[at], @dependency_flows[at])
-  flow == 0
-    or (flow > 0 and @starts[link.first] + @durations[link.first] + link.lag == @starts[link.then])
+  gap = time_at(@starts, @durations, link.then, second_point(link))
+    - time_at(@starts, @durations, link.first, first_point(link))
+  flow == 0 or (flow > 0 and gap == link.lag)
 }
 
 spec fn Certificate.suits_task(self, project: Project, at: Int) -> Bool {
@@ -61,11 +78,11 @@ spec fn Certificate.is_sound(self, project: Project, total: Int) -> Bool {
       == range_list(0, project.tasks.size).sum(at => @task_flows[at] - @outflow(project, at))
 }
 
-// Flows times their tasks' values add up to the same, whether by task or by dependency.
+// Flows times their points' values add up to the same, whether by point or by dependency.
 proof fn regroup(ends: [Int], flows: [i128], count: Int, values: [Int]) {
   require 0 <= count <= ends.size, ends.size == flows.size
   require every end in ends { 0 <= end < values.size }
-  claim by_task(ends, flows, count, values.size, values)
+  claim by_point(ends, flows, count, values.size, values)
     == range_list(0, count).sum(at => flows[at] * values[ends[at]])
 
   if count > 0 {
@@ -73,33 +90,57 @@ proof fn regroup(ends: [Int], flows: [i128], count: Int, values: [Int]) {
     sum_differs_at(
       range_list(0, values.size),
       ends[count - 1],
-      task => flow_at(ends, flows, count, task) * values[task],
-      task => flow_at(ends, flows, count - 1, task) * values[task],
+      point => flow_at(ends, flows, count, point) * values[point],
+      point => flow_at(ends, flows, count - 1, point) * values[point],
     )
   }
 }
 
-spec fn by_task(ends: [Int], flows: [i128], count: Int, task_count: Int, values: [Int]) -> Int {
-  require 0 <= task_count <= values.size
+spec fn by_point(ends: [Int], flows: [i128], count: Int, point_count: Int, values: [Int]) -> Int {
+  require 0 <= point_count <= values.size
 
-  range_list(0, task_count).sum(task => flow_at(ends, flows, count, task) * values[task])
+  range_list(0, point_count).sum(point => flow_at(ends, flows, count, point) * values[point])
 }
 
-// Whether these lists say how much sooner each task starts and ends in the other plan.
-spec fn are_gains(
-  project: Project,
-  ours: Certificate,
-  other: Plan,
-  starts: [Int],
-  ends: [Int],
-) -> Bool {
+proof fn one_more_point(ends: [Int], flows: [i128], point: Int, values: [Int]) {
+  require 0 <= point < values.size
+  claim by_point(ends, flows, flows.size, point + 1, values)
+    == by_point(ends, flows, flows.size, point, values)
+      + flow_at(ends, flows, flows.size, point) * values[point]
+}
+
+// The sum, over the points of the first `count` tasks, of each one's net flow times its gain.
+spec fn net_gain(project: Project, flows: [i128], count: Int, gains: [Int]) -> Int {
+  require 0 <= 2 * count <= gains.size
+
+  by_point(thens(project), flows, flows.size, 2 * count, gains)
+    - by_point(firsts(project), flows, flows.size, 2 * count, gains)
+}
+
+proof fn one_more_task(project: Project, ours: Certificate, at: Int, gains: [Int]) {
+  require ours.has_sizes_of(project), 0 <= at, 2 * at + 2 <= gains.size
+
+  spec flows = ours.dependency_flows
+  claim net_gain(project, flows, at + 1, gains)
+    == net_gain(project, flows, at, gains)
+      + ours.inflow(project, at) * gains[2 * at]
+      - ours.outflow(project, at) * gains[2 * at + 1]
+
+  one_more_point(thens(project), flows, 2 * at, gains)
+  one_more_point(thens(project), flows, 2 * at + 1, gains)
+  one_more_point(firsts(project), flows, 2 * at, gains)
+  one_more_point(firsts(project), flows, 2 * at + 1, gains)
+}
+
+// Whether this list says how much sooner each point comes in the other plan.
+spec fn are_gains(project: Project, ours: Certificate, other: Plan, gains: [Int]) -> Bool {
   ours.has_sizes_of(project)
     and is_feasible(project, other)
-    and starts.size == project.tasks.size
-    and ends.size == project.tasks.size
+    and gains.size == 2 * project.tasks.size
     and every at in 0..project.tasks.size {
-      starts[at] == ours.starts[at] - other.starts[at]
-        and ends[at] == starts[at] + ours.durations[at] - other.durations[at]
+      gains[2 * at] == ours.starts[at] - other.starts[at]
+        and gains[2 * at + 1]
+          == ours.starts[at] - other.starts[at] + ours.durations[at] - other.durations[at]
     }
 }
 
@@ -193,75 +234,67 @@ proof fn weak_duality(project: Project, ours: Certificate, total: Int, other: Pl
   claim true_weight(project, other.durations) - true_weight(project, ours.durations)
     >= total * (ours.finish - other.finish)
 
-  tasks = range_list(0, project.tasks.size)
-  start_gains = tasks.map(at => ours.starts[at] - other.starts[at])
-  end_gains = tasks.map(at => start_gains[at] + ours.durations[at] - other.durations[at])
-  dependencies_gain_nothing(project, ours, other, start_gains, end_gains)
-  tasks_pay(project, ours, other, start_gains, end_gains, tasks.size)
+  gains = range_list(0, 2 * project.tasks.size).map(number => {
+    (task, point) = (number / 2, if number % 2 == 0 { Point.start } else { Point.finish })
+    time_at(ours.starts, ours.durations, task, point)
+      - time_at(other.starts, other.durations, task, point)
+  })
+
+  dependencies_gain_nothing(project, ours, other, gains)
+  tasks_pay(project, ours, other, gains, project.tasks.size)
 }
 
-// A dependency with flow has no slack, so its second task can't gain more than its first.
-proof fn dependencies_gain_nothing(
-  project: Project,
-  ours: Certificate,
-  other: Plan,
-  start_gains: [Int],
-  end_gains: [Int],
-) {
-  require are_gains(project, ours, other, start_gains, end_gains)
+// A dependency with flow has no slack, so its second point can't gain more than its first.
+proof fn dependencies_gain_nothing(project: Project, ours: Certificate, other: Plan, gains: [Int]) {
+  require are_gains(project, ours, other, gains)
   require every at in 0..project.dependencies.size { ours.suits_dependency(project, at) }
 
   spec flows = ours.dependency_flows
-  claim by_task(thens(project), flows, flows.size, project.tasks.size, start_gains)
-    <= by_task(firsts(project), flows, flows.size, project.tasks.size, end_gains)
+  claim net_gain(project, flows, project.tasks.size, gains) <= 0
 
-  regroup(firsts(project), flows, flows.size, end_gains)
-  regroup(thens(project), flows, flows.size, start_gains)
+  regroup(firsts(project), flows, flows.size, gains)
+  regroup(thens(project), flows, flows.size, gains)
+  prove every at in 0..flows.size {
+    flows[at] == 0 or (flows[at] > 0 and gains[thens(project)[at]] <= gains[firsts(project)[at]])
+  } by {
+    prove ours.suits_dependency(project, at)
+    prove is_kept(project.dependencies[at], other.starts, other.durations)
+  }
+
   sum_le(
     range_list(0, flows.size),
-    at => flows[at] * start_gains[thens(project)[at]],
-    at => flows[at] * end_gains[firsts(project)[at]],
+    at => flows[at] * gains[thens(project)[at]],
+    at => flows[at] * gains[firsts(project)[at]],
   )
 }
 
 // Each of the first `count` tasks pays for the gain that leaves it, less the gain that enters it.
-proof fn tasks_pay(
-  project: Project,
-  ours: Certificate,
-  other: Plan,
-  start_gains: [Int],
-  end_gains: [Int],
-  count: Int,
-) {
-  require are_gains(project, ours, other, start_gains, end_gains), 0 <= count <= project.tasks.size
+proof fn tasks_pay(project: Project, ours: Certificate, other: Plan, gains: [Int], count: Int) {
+  require are_gains(project, ours, other, gains), 0 <= count <= project.tasks.size
   require every at in 0..project.tasks.size { ours.suits_task(project, at) }
 
-  spec flows = ours.dependency_flows
   claim weight_up_to(project, other.durations, count) - weight_up_to(project, ours.durations, count)
     >= range_list(0, count).sum(at => ours.task_flows[at] - ours.outflow(project, at))
         * (ours.finish - other.finish)
-      + by_task(firsts(project), flows, flows.size, count, end_gains)
-      - by_task(thens(project), flows, flows.size, count, start_gains)
+      - net_gain(project, ours.dependency_flows, count, gains)
 
   if count == 0 { return }
   at = count - 1
-  tasks_pay(project, ours, other, start_gains, end_gains, at)
+  tasks_pay(project, ours, other, gains, at)
+  one_more_task(project, ours, at, gains)
   (task, flow) = (project.tasks[at], ours.task_flows[at])
   (inflow, outflow) = (ours.inflow(project, at), ours.outflow(project, at))
+  (start_gain, end_gain) = (gains[2 * at], gains[2 * at + 1])
   prove ours.suits_task(project, at)
-  prove (money_weight * task.price + 1 - flow) * (end_gains[at] - start_gains[at]) >= 0
-  prove (flow - inflow) * start_gains[at] <= 0
-  prove (flow - outflow) * (end_gains[at] - (ours.finish - other.finish)) >= 0
+  prove (money_weight * task.price + 1 - flow) * (end_gain - start_gain) >= 0
+  prove (flow - inflow) * start_gain <= 0
+  prove (flow - outflow) * (end_gain - (ours.finish - other.finish)) >= 0
   prove weight_up_to(project, other.durations, count)
     == weight_up_to(project, other.durations, at)
       + (money_weight * task.price + 1) * (task.normal - other.durations[at])
   prove weight_up_to(project, ours.durations, count)
     == weight_up_to(project, ours.durations, at)
       + (money_weight * task.price + 1) * (task.normal - ours.durations[at])
-  prove by_task(firsts(project), flows, flows.size, count, end_gains)
-    == by_task(firsts(project), flows, flows.size, at, end_gains) + outflow * end_gains[at]
-  prove by_task(thens(project), flows, flows.size, count, start_gains)
-    == by_task(thens(project), flows, flows.size, at, start_gains) + inflow * start_gains[at]
   prove range_list(0, count).sum(t => ours.task_flows[t] - ours.outflow(project, t))
     == range_list(0, at).sum(t => ours.task_flows[t] - ours.outflow(project, t)) + flow - outflow
 }
