@@ -192,6 +192,8 @@ pub fn Curve.plan_for_budget(self, budget: Int) -> Plan fails NegativeBudget {
   while too_soon + 1 < affordable {
     invariant too_soon >= @fastest_finish() - 1
       and nothing_is_cheaper(@project, too_soon, budget + 1)
+
+    // The answer is above one bound, and no later than the other.
     invariant too_soon < affordable <= @normal_finish and @cost_at(affordable) <= budget
 
     middle = too_soon + 1 + (affordable - 1 - too_soon) / 2
@@ -223,6 +225,8 @@ pub fn Curve.changes(self, step: Step) -> List<Change> {
 
   // The history isn't read directly, since it's only checked as it's made into a plan.
   (slower, faster) = (@plan_at(@achievable(step.from)), @plan_at(@achievable(step.to)))
+  prove meets(@project, slower, @achievable(step.from), slower.cost)
+  prove meets(@project, faster, @achievable(step.to), faster.cost)
   var changes = List<Change>()
   for task in 0..@project.tasks.size {
     invariant every change in changes {
@@ -256,6 +260,10 @@ fn Curve.cost_at(self, deadline: Int) -> Int {
 
 fn Curve.plan_at(self, deadline: Int) -> Plan {
   proved require deadline >= @fastest_finish()
+  claim is_earliest(@project, result) and result.finish == min(deadline, @normal_finish)
+  claim result.cost == true_cost(@project, result.durations) and result.cost == @cost_at(deadline)
+  claim every task, duration in result.durations { duration == @duration_for(deadline, task) }
+  claim wins_ties(@project, deadline, result)
 
   var durations = @history.changes_at(deadline)
   for at, task in @project.tasks {

@@ -54,13 +54,12 @@ fn earliest_plan(project: Project, shortest: [Int], longest: [Int]) -> Plan {
 
   var starts = List.filled(shortest.size, 0), durations = copy shortest, finish = 0
   for rank, task in project.order {
-    invariant starts.size == shortest.size and durations.size == shortest.size
     invariant 0 <= finish <= time_before(project, rank)
-    invariant every each, duration in durations { shortest[each] <= duration <= longest[each] }
     invariant every done in 0..starts.size {
       if project.ranks[done] < rank { 0 <= starts[done] <= finish - durations[done] }
     }
 
+    // The tasks so far keep their dependencies, and none of their points could come sooner.
     invariant are_settled(project, starts, durations, shortest, longest, rank)
     invariant finish == 0 or any done in 0..starts.size {
       project.ranks[done] < rank and starts[done] + durations[done] == finish
@@ -223,8 +222,6 @@ fn crossed_backward(project: Project, dependencies: [Int]) -> List<Int> {
 
   var tasks = List<Int>()
   for place in 1..dependencies.size {
-    invariant tasks == backward_between(project, dependencies, place)
-
     entering = project.dependencies[dependencies[place - 1]]
     leaving = project.dependencies[dependencies[place]]
     if entering.kind.to is :finish and leaving.kind.from is :start { tasks.push(leaving.first) }

@@ -126,9 +126,7 @@ proof fn one_more_task(project: Project, ours: Certificate, at: Int, gains: [Int
       + ours.inflow(project, at) * gains[2 * at]
       - ours.outflow(project, at) * gains[2 * at + 1]
 
-  one_more_point(thens(project), flows, 2 * at, gains)
   one_more_point(thens(project), flows, 2 * at + 1, gains)
-  one_more_point(firsts(project), flows, 2 * at, gains)
   one_more_point(firsts(project), flows, 2 * at + 1, gains)
 }
 
@@ -256,9 +254,6 @@ proof fn dependencies_gain_nothing(project: Project, ours: Certificate, other: P
   regroup(thens(project), flows, flows.size, gains)
   prove every at in 0..flows.size {
     flows[at] == 0 or (flows[at] > 0 and gains[thens(project)[at]] <= gains[firsts(project)[at]])
-  } by {
-    prove ours.suits_dependency(project, at)
-    prove is_kept(project.dependencies[at], other.starts, other.durations)
   }
 
   sum_le(

@@ -90,10 +90,6 @@ proof fn turns_round(
   require is_traced_back_to(project, plan, links, last, task, point),
     is_free(project, plan, task, point)
   claim is_trace(project, plan, links.reversed(), last)
-
-  prove every place in 0..links.size {
-    links.reversed().get(place + 1) == links.get(links.size - 2 - place)
-  }
 }
 
 // The tasks that are crossed backward between the first `count` of these dependencies.
@@ -134,8 +130,6 @@ proof fn adds_up(project: Project, plan: Plan, chain: Chain, last: Int) {
     == backward_between(project, chain.dependencies, chain.dependencies.size)
   claim is_chain(project, chain)
 
-  prove is_linked(project, chain)
-
   has_no_slack(project, plan, chain, last, chain.tasks.size)
   lists_the_backward(project, chain, chain.dependencies.size)
 }
@@ -148,13 +142,6 @@ proof fn has_no_slack(project: Project, plan: Plan, chain: Chain, last: Int, cou
   if count > 1 {
     has_no_slack(project, plan, chain, last, count - 1)
     one_more_link(project, chain, count)
-    prove leads_to(
-      project,
-      plan,
-      chain.dependencies[count - 2],
-      chain.dependencies.get(count - 1),
-      last,
-    )
   }
 }
 
@@ -192,6 +179,5 @@ proof fn chain_holds_up(project: Project, plan: Plan, chain: Chain, count: Int) 
   if count > 1 {
     chain_holds_up(project, plan, chain, count - 1)
     one_more_link(project, chain, count)
-    prove is_kept(project.dependencies[chain.dependencies[count - 2]], plan.starts, plan.durations)
   }
 }

@@ -190,15 +190,6 @@ proof fn settles_one_more(
   require durations == old_durations.with_item_at(task, end - start)
 
   claim are_settled(project, starts, durations, shortest, longest, rank + 1)
-
-  prove every link in project.dependencies {
-    if project.ranks[link.then] <= rank {
-      due(link, starts, durations) == due(link, old_starts, old_durations)
-    }
-  }
-
-  prove is_held_up(project, starts, durations, shortest[task], longest[task], task, :start)
-  prove is_held_up(project, starts, durations, shortest[task], longest[task], task, :finish)
 }
 
 proof fn nothing_starts_sooner(project: Project, plan: Plan) {
