@@ -89,6 +89,10 @@ pub fn cost_curve(tasks: [Task], dependencies: [Dependency]) -> Curve fails Inva
     every reason: InvalidProject { not is_fault(tasks, dependencies, reason) }
   }
 
+  claim if tasks.size > 1 << 28 or dependencies.size > 1 << 30 {
+    fails InvalidProject(reason) and reason is :too_many_tasks_or_dependencies
+  }
+
   checked = Project(tasks, dependencies)
   proof has_no_fault(checked)
   normal = plans.at_normal_speed(checked)

@@ -1,7 +1,7 @@
 // Checks that a project just over either limit on its size is refused, with no memory to spare. Run
 // it with `stet run slow/limits.stet`.
 //
-// Its lists are zeros that are never touched, but they reserve 16 GB, which a smaller machine won't
+// Its lists are zeros that are never touched, but they reserve 32 GB, which a smaller machine won't
 // allow. So it isn't one of the tests.
 
 import crashing { Dependency, InvalidProject, Task }
