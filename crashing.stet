@@ -316,11 +316,12 @@ spec fn Curve.change_over(self, step: Step, task: Int) -> Int {
 }
 
 // Whether a refusal names the deadline and shows a real chain that's too long for it, and no plan
-// at all meets that deadline. The chain is a longest one, so its length can be met.
+// at all meets that deadline. The chain is a longest one, so its length is the fastest finish.
 spec fn Curve.justifies(self, refusal: ImpossibleDeadline, deadline: Int) -> Bool {
   refusal.deadline == deadline
     and is_chain(@project, refusal.chain)
     and refusal.chain.length > deadline
+    and refusal.chain.length == @fastest_finish()
     and can_finish_by(@project, refusal.chain.length)
     and nothing_finishes_before(@project, deadline + 1)
 }
