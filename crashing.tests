@@ -76,6 +76,25 @@ test "the longest and the dearest projects don't overflow" {
   expect dear.plan_for_budget(most).finish == 0 and dear.plan_for_budget(most - 1).finish == 1
 }
 
+test "a project whose durations and lags only just fit is solved, whatever its kinds and signs" {
+  (quarter, most) = (1 << 61, Int.max_value())
+  var given = sample([(quarter, 0, 1), (quarter, 1, 1), (3, 0, 1)], [(0, 1), (1, 2)])
+  for at, lag in [quarter, most - 3 * quarter - 3] {
+    given.dependencies[at].kind = each(DependencyKind.all)
+    given.dependencies[at].lag = lag * each(1, -1)
+  }
+
+  curve = curve_of(given)
+  for finish in [curve.normal_finish] + curve.steps.map(step => step.to) {
+    plan = curve.plan_for_deadline(finish)
+    expect_sound(given, plan)
+    expect plan.finish == finish
+  }
+
+  expect curve.plan_for_deadline(-1) fails ImpossibleDeadline { chain, .. }
+    and given.chain_of(chain.tasks, chain.dependencies) == chain
+}
+
 test "a free task is only hurried when that helps" {
   curve = curve_of(sample([(10, 2, 3), (7, 1, 0)], []))
   expect curve.steps == [Step { from: 10, to: 2, cost: 0, price: 3 }]
