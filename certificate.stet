@@ -20,6 +20,7 @@ import ./weights { money_weight, price_in, weight_of }
 
 // A schedule, and the flow through each task and along each dependency. If a task has more flow
 // than its dependencies bring or take away, the rest comes from the start or goes to the finish.
+// From the start, it can only reach a task that begins as soon as its date allows.
 pub data Certificate {
   durations: List<Int>,
   starts: List<Int>,
@@ -125,7 +126,7 @@ fn Certificate.total_flow(self, project: Project) -> i128? {
 
     (flow, start, duration) = (@task_flows[at], @starts[at], @durations[at])
     if flow < inflows[at] or flow < outflows[at] { return none }
-    if flow > inflows[at] and start != 0 { return none }
+    if flow > inflows[at] and start != task.ready_time() { return none }
     if flow > outflows[at] and @time_of(at, :finish) != @finish { return none }
     if flow < weight_of(task.price) and duration != task.normal { return none }
     if flow > weight_of(task.price) and duration != task.shortest { return none }

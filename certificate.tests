@@ -2,9 +2,9 @@ import ./model { sample }
 import ./project { Dependency }
 
 // Task 1 waits for task 0, which is the cheaper to hurry. Task 2 runs beside them, with time to
-// spare.
-fn three_tasks() -> Project {
-  given = sample([(4, 1, 2), (3, 1, 5), (5, 2, 1)], [(0, 1)])
+// spare. The date is task 1's.
+fn three_tasks(date: Int = 0) -> Project {
+  given = sample([(4, 1, 2), (3, 1, 5), (5, 2, 1)], [(0, 1)]).with_dates([0, date, 0])
   Project(given.tasks, given.dependencies)
 }
 
@@ -76,6 +76,20 @@ test "flow can cross a task backward, but only at its normal duration and with n
   )
 
   expect faulty.cut_to(overlapping_tasks(), faulty.finish - 1) is none
+}
+
+test "flow can come from the start to a task that begins at its date, and to no other" {
+  flow = weight_of(5)
+  waiting = Certificate {
+    durations: [4, 3, 5],
+    starts: [0, 6, 0],
+    finish: 9,
+    task_flows: [0, flow, 0],
+    dependency_flows: [0],
+  }
+
+  expect waiting.cut_to(three_tasks(date: 6), 8)?.step == Step { from: 9, to: 8, cost: 0, price: 5 }
+  expect waiting.cut_to(three_tasks(date: each(-6, 0, 5, 7)), 8) is none
 }
 
 test "a step has to lead to a sooner finish, and not to one before the start" {

@@ -15,6 +15,14 @@ pub fn sample(tasks: [(Int, Int, Int)], pairs: [(Int, Int)]) -> Sample {
   }
 }
 
+// The same project, with a date for each task.
+pub fn Sample.with_dates(self, dates: [Int]) -> Sample {
+  Sample {
+    ..self,
+    tasks: List.filled_by(@tasks.size, at => Task { ..@tasks[at], not_before: dates[at] }),
+  }
+}
+
 // Its numbers are small, so that ties, free tasks and instant ones are common. The tasks are in no
 // particular order, and a dependency may be repeated.
 pub fn random_sample(seed: Int, task_count: Size, max_saving: Size) -> Sample {

@@ -1,27 +1,7 @@
 // Worked examples of dependencies with kinds and lags.
 
-import ./crashing { Chain, Change, Curve, Dependency, DependencyKind, ImpossibleDeadline, Plan }
-import ./model { sample }
-
-const fs = DependencyKind.finish_to_start
-const ss = DependencyKind.start_to_start
-const ff = DependencyKind.finish_to_finish
-const sf = DependencyKind.start_to_finish
-
-// Each task is (normal, shortest, price), and each dependency is (first, kind, lag, then).
-fn curve_of(tasks: [(Int, Int, Int)], links: [(Int, DependencyKind, Int, Int)]) -> Curve {
-  dependencies = links.map(((first, kind, lag, then)) => Dependency { first, then, kind, lag })
-  crashing.cost_curve(sample(tasks, []).tasks, dependencies)
-}
-
-fn steps_of(curve: Curve) -> List<(Int, Int, Int, Int)> {
-  curve.steps.map(step => (step.from, step.to, step.cost, step.price))
-}
-
-fn refusal_of(curve: Curve, deadline: Int) -> ImpossibleDeadline {
-  _ = curve.plan_for_deadline(deadline) catch refusal { return refusal }
-  panic("the deadline was met")
-}
+import ./crashing { Chain, Change, Plan }
+import ./examples { curve_of, ff, fs, refusal_of, sf, ss, steps_of }
 
 test "concrete cures" {
   curve = curve_of([(5, 3, 100), (4, 2, 300)], [(0, fs, 7, 1)])

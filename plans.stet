@@ -13,7 +13,7 @@ import ./rules {
 // and `finish` is when the last task ends.
 pub data Plan { durations: List<Int>, starts: List<Int>, finish: Int, cost: Int }
 
-// Tasks that each depend on the one before, and the least time that they take together.
+// Tasks that each depend on the one before, and the least time from 0 until the last one ends.
 pub data Chain {
   tasks: List<Int>,
   dependencies: List<Int> = [],  // The positions of those that join the tasks, in order.
@@ -21,6 +21,9 @@ pub data Chain {
   // The tasks that it enters by the finish and leaves by the start. Their normal durations are
   // subtracted from its length, so hurrying them would only make it longer.
   backward_tasks: List<Int> = [],
+
+  // Its first task's date, or 0 if that has already come. The wait for it is part of the length.
+  not_before: Int = 0,
   length: Int,
 }
 
@@ -30,7 +33,7 @@ pub fn at_normal_speed(project: Project) -> Plan {
   with_durations(project, project.tasks.map(task => task.normal))
 }
 
-// Starts each task as early as its dependencies allow.
+// Starts each task as early as its date and its dependencies allow.
 pub fn with_durations(project: Project, durations: [Int]) -> Plan {
   proved require are_within_limits(project, durations)
   claim result.durations == durations and result.cost == true_cost(project, result.durations)
@@ -93,7 +96,8 @@ pub fn come_to(project: Project, durations: [Int], finish: Int, cost: Int) -> Bo
   plan.finish == finish and plan.cost == cost
 }
 
-// The earliest start and the earliest end that a task's dependencies allow, neither before 0.
+// The earliest start and the earliest end that a task's date and dependencies allow, neither
+// before 0.
 fn earliest_times(project: Project, starts: [Int], durations: [Int], task: Int) -> (Int, Int) {
   proved require 0 <= task < project.tasks.size and starts.size == project.tasks.size
   proved require are_within_limits(project, durations)
@@ -107,7 +111,7 @@ fn earliest_times(project: Project, starts: [Int], durations: [Int], task: Int) 
   claim is_earliest_time(project, starts, durations, task, :start, result.0)
   claim is_earliest_time(project, starts, durations, task, :finish, result.1)
 
-  var start = 0, end = 0
+  var start = project.tasks[task].ready_time(), end = 0
   links = project.waits_for.out_edges(task)
   for place, at in links {
     invariant every done in links[..place] {
@@ -182,10 +186,12 @@ pub fn longest_chain(project: Project) -> Chain {
   last = ends.find(plan.finish) else return Chain { tasks: [], length: 0 }
 
   dependencies = trace_back(project, plan, last)
+  tasks = dependencies.map(at => project.dependencies[at].first) + [last]
   chain = Chain {
-    tasks: dependencies.map(at => project.dependencies[at].first) + [last],
+    tasks,
     dependencies,
     backward_tasks: crossed_backward(project, dependencies),
+    not_before: project.tasks[tasks[0]].ready_time(),
     length: plan.finish,
   }
 

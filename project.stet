@@ -6,8 +6,11 @@ import graph
 import ./rules { are_within_limits, is_cycle, is_fault, total_time }
 
 // A task takes `normal` units of time, and can be hurried down to `shortest`. Each unit that's
-// saved costs `price`.
-pub data Task { normal: Int, shortest: Int, price: Int }
+// saved costs `price`. It can't start before its date, `not_before`, at any price.
+pub data Task { normal: Int, shortest: Int, price: Int, not_before: Int = 0 }
+
+// When a task could start if it had no dependencies. A date of 0 or less has already come.
+internal fn Task.ready_time(self) -> Int { max(@not_before, 0) }
 
 // A point of the task at position `then` comes at least `lag` after a point of the one at position
 // `first`. The kind says which points, and the lag may be negative.

@@ -58,8 +58,9 @@ fn arcs_of(project: Project) -> List<Arc> {
     arcs.push(Arc { from, to, length: task.shortest, capacity: unlimited })
   }
 
-  // A task needs no arc from the source if a dependency already keeps it from starting before 0,
-  // nor one to the sink if something has to come after its end. A negative lag does neither.
+  // A task's arc from the source is as long as the wait for its date. With no wait, it needs none
+  // if a dependency already keeps it from starting before 0. Nor does it need one to the sink if
+  // something has to come after its end. A negative lag does neither.
   var is_first = List.filled(project.tasks.size, true), is_last = copy is_first
   for at, dependency in project.dependencies {
     invariant are_valid(arcs, 2 + 2 * count) and arcs.size == 2 * count + at
@@ -71,7 +72,8 @@ fn arcs_of(project: Project) -> List<Arc> {
   }
 
   for task in 0..project.tasks.size {
-    if is_first[task] { arcs.push(in_order(source, start_node(task))) }
+    wait = project.tasks[task].ready_time()
+    if is_first[task] or wait > 0 { arcs.push(in_order(source, start_node(task), wait)) }
     if is_last[task] { arcs.push(in_order(end_node(task), sink)) }
   }
 
