@@ -61,3 +61,13 @@ test "time counts from 0 though every date is later, and a lead may start before
   expect curve.plan_for_budget(0)
     == Plan { durations: [4, 0], starts: [10, 3], finish: 14, cost: 0 }
 }
+
+test "the latest dates" {
+  (tasks, least, most) = ([(1, 1, 0); 2], Int.min_value(), Int.max_value())
+  expect curve_of(tasks, [], dates: [most - 2; 2]).normal_finish == most - 1
+  expect curve_of(tasks, [], dates: [least; 2]).normal_finish == 1
+
+  (late, other) = (each(most - 1, most), each(least, 0, most - 1))
+  dates = each([late, other], [other, late])
+  expect curve_of(tasks, [], dates) fails :date_durations_and_lags_too_large
+}

@@ -36,6 +36,7 @@ pub type InvalidProject =
   | total_cost_too_large
   | too_many_tasks_or_dependencies
   | durations_and_lags_too_large
+  | date_durations_and_lags_too_large  // They would fit without the latest date.
 
 InvalidProject is Shown {
   fn text(self) -> Text {
@@ -50,6 +51,9 @@ InvalidProject is Shown {
       :too_many_tasks_or_dependencies => "there are more than 2^28 tasks or 2^30 dependencies"
       :durations_and_lags_too_large =>
         "the normal durations and the lags, without their signs, add up to more than an Int holds"
+      :date_durations_and_lags_too_large =>
+        "the latest date, the normal durations and the lags, without their signs, "
+          + "add up to more than an Int holds"
     }
   }
 }
@@ -103,7 +107,7 @@ pub fn Project.new(tasks: [Task], dependencies: [Dependency]) -> Project fails I
 
   check_tasks(tasks)
   check_dependencies(dependencies, tasks.size)
-  check_lags(tasks, dependencies)
+  check_total_time(tasks, dependencies)
 
   edges = dependencies.map(dependency => (dependency.then, dependency.first))
   waits_for = graph.Network.from_edges(tasks.size, edges) else never
@@ -150,10 +154,13 @@ fn check_dependencies(dependencies: [Dependency], task_count: Size) fails Invali
   }
 }
 
-fn check_lags(tasks: [Task], dependencies: [Dependency]) fails InvalidProject {
+fn check_total_time(tasks: [Task], dependencies: [Dependency]) fails InvalidProject {
   durations = tasks.sum(task => i128(task.normal))
   lags = dependencies.sum(dependency => i128(dependency.lag).abs())
   if durations + lags > Int.max_value() { fail :durations_and_lags_too_large }
+
+  room = Int.max_value() - (durations + lags)
+  if tasks.any(task => task.not_before > room) { fail :date_durations_and_lags_too_large }
 }
 
 fn wait_in_a_cycle(tasks: [Int], dependencies: [Dependency]) -> Bool {

@@ -56,6 +56,26 @@ test "lags count toward the total time whatever their signs, and so do those sid
     == "the normal durations and the lags, without their signs, add up to more than an Int holds"
 }
 
+test "the latest date counts toward the total time, along with lags of either sign" {
+  links = [Dependency { first: 0, then: 1, lag: each(7, -7) }]
+  late = Task { ..ordinary, not_before: Int.max_value() - 17 }
+  expect Project([late, late], links) succeeds
+
+  later = Task { ..late, not_before: late.not_before + 1 }
+  expect Project([ordinary, later], links) fails :date_durations_and_lags_too_large
+  expect "{InvalidProject.date_durations_and_lags_too_large}"
+    == "the latest date, the normal durations and the lags, without their signs, "
+      + "add up to more than an Int holds"
+}
+
+test "a date is neither blamed for durations and lags that are too large, nor makes room for them" {
+  dated = Task { ..ordinary, not_before: each(Int.min_value(), 1, Int.max_value()) }
+  long = Task { ..dated, normal: Int.max_value(), price: 0 }
+  link = Dependency { first: 0, then: 1, lag: Int.max_value() }
+  expect Project([dated, long], []) fails :total_duration_too_large
+  expect Project([dated, dated], [link]) fails :durations_and_lags_too_large
+}
+
 test "a refusal says what's wrong, and where" {
   expect "{InvalidProject.negative_price(4)}" == "task 4 has a negative price"
   expect "{InvalidProject.cycle([1, 2])}" == "tasks [1, 2] wait for each other in a cycle"

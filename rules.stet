@@ -21,6 +21,10 @@ pub spec fn is_fault(tasks: [Task], dependencies: [Dependency], reason: InvalidP
     }
     :too_many_tasks_or_dependencies => tasks.size > 1 << 28 or dependencies.size > 1 << 30
     :durations_and_lags_too_large => total_time(tasks, dependencies) > Int.max_value()
+    :date_durations_and_lags_too_large => total_time(tasks, dependencies) <= Int.max_value()
+      and any task in tasks {
+        task.not_before + total_time(tasks, dependencies) > Int.max_value()
+      }
   }
 }
 
