@@ -58,16 +58,22 @@ pub type Curve {
   claim every cut in @cuts { cut.bounds_time(@project) }
   claim @history.task_count() == @project.tasks.size
 
-// The chain takes longer than the deadline, whatever durations its tasks are given.
+// The chain ends after the deadline, whatever durations its tasks are given.
 pub data ImpossibleDeadline { deadline: Int, chain: Chain }
 
 ImpossibleDeadline is Shown {
   fn text(self) -> Text {
-    opening = "can't finish by {@deadline}: tasks {@chain.tasks} take"
-    if @chain.backward_tasks.is_empty() { return "{opening} {@chain.length} even at full speed" }
+    var opening = "can't finish by {@deadline}:"
+    if @chain.not_before > 0 and @chain.tasks.first() is some(first) {
+      opening.add(" task {first} can't start before {@chain.not_before}, and then")
+    }
+
+    opening.add(" tasks {@chain.tasks} take")
+    time = i128(@chain.length) - @chain.not_before  // A caller can build a chain of any numbers.
+    if @chain.backward_tasks.is_empty() { return "{opening} {time} even at full speed" }
 
     names = @chain.backward_tasks.map(task => "task {task}").join(" or ")
-    "{opening} at least {@chain.length}, and hurrying {names} wouldn't help"
+    "{opening} at least {time}, and hurrying {names} wouldn't help"
   }
 }
 

@@ -62,6 +62,34 @@ test "time counts from 0 though every date is later, and a lead may start before
     == Plan { durations: [4, 0], starts: [10, 3], finish: 14, cost: 0 }
 }
 
+test "a refusal names the date that its chain waits for, and the time that it takes from then" {
+  curve = curve_of([(10, 6, 100), (8, 5, 300)], [(0, fs, 0, 1)], dates: [0, 8])
+  expect "{refusal_of(curve, 12)}"
+    == "can't finish by 12: task 1 can't start before 8, "
+      + "and then tasks [1] take 5 even at full speed"
+}
+
+test "a chain that waits for a date can cross a task backward" {
+  tasks = [(10, 8, 100), (4, 1, 0), (6, 5, 200)]
+  refusal = refusal_of(curve_of(tasks, [(0, ff, 0, 1), (1, ss, 0, 2)], dates: [3, 1, 2]), 11)
+  expect refusal.chain == Chain {
+    tasks: [0, 1, 2],
+    dependencies: [0, 1],
+    backward_tasks: [1],
+    not_before: 3,
+    length: 12,
+  }
+
+  expect "{refusal}"
+    == "can't finish by 11: task 0 can't start before 3, and then tasks [0, 1, 2] take at least 9, "
+      + "and hurrying task 1 wouldn't help"
+}
+
+test "a refusal doesn't name a date that has already come" {
+  curve = curve_of([(10, 6, 100)], [], dates: [each(Int.min_value(), -5, 0)])
+  expect "{refusal_of(curve, 5)}" == "can't finish by 5: tasks [0] take 6 even at full speed"
+}
+
 test "the latest dates" {
   (tasks, least, most) = ([(1, 1, 0); 2], Int.min_value(), Int.max_value())
   expect curve_of(tasks, [], dates: [most - 2; 2]).normal_finish == most - 1
