@@ -84,6 +84,10 @@ test "a project whose durations and lags only just fit is solved, whatever its k
     given.dependencies[at].lag = lag * each(1, -1)
   }
 
+  expect_solved(given)
+}
+
+fn expect_solved(given: Sample) {
   curve = curve_of(given)
   for finish in [curve.normal_finish] + curve.steps.map(step => step.to) {
     plan = curve.plan_for_deadline(finish)
@@ -93,6 +97,18 @@ test "a project whose durations and lags only just fit is solved, whatever its k
 
   expect curve.plan_for_deadline(-1) fails ImpossibleDeadline { chain, .. }
     and given.chain_of(chain.tasks, chain.dependencies) == chain
+}
+
+test "a project whose date, durations and lags only just fit is solved, wherever the date is" {
+  (eighth, most) = (1 << 60, Int.max_value())
+  var given = sample([(eighth, 0, 1), (eighth, 1, 1), (3, 0, 1)], [(0, 1), (1, 2)])
+  for edit link in given.dependencies {
+    link.kind = each(DependencyKind.all)
+    link.lag = eighth * each(1, -1)
+  }
+
+  given.tasks[each(0..3)].not_before = most - 4 * eighth - 3
+  expect_solved(given)
 }
 
 test "a free task is only hurried when that helps" {
@@ -138,14 +154,16 @@ test "an invalid project has no curve" {
   expect curve_of(sample([(1, 1, 1)], [(0, 0)])) fails :cycle([0])
 }
 
-fn plain_or_mixed(given: Sample, seed: Int) -> Sample {
-  if each(false, true) { given.mixed(seed) } else { given }
+// The project with plain or mixed dependencies, and with or without dates.
+fn each_variety(given: Sample, seed: Int) -> Sample {
+  linked = if each(false, true) { given.mixed(seed) } else { given }
+  if each(false, true) { linked.dated(seed) } else { linked }
 }
 
 type FewTasks = Int where 0 <= it <= 7
 
 test "every deadline costs what trying all durations finds" (seed: Int, task_count: FewTasks) {
-  given = plain_or_mixed(random_sample(seed, task_count, 3), seed)
+  given = each_variety(random_sample(seed, task_count, 3), seed)
   curve = curve_of(given)
   outcomes = given.all_outcomes()
   expect given.outcome(given.tasks.map(task => task.normal)).finish == curve.normal_finish
@@ -168,7 +186,7 @@ test "every deadline costs what trying all durations finds" (seed: Int, task_cou
 }
 
 test "every budget buys what trying all durations finds" (seed: Int, task_count: FewTasks) {
-  given = plain_or_mixed(random_sample(seed, task_count, 3), seed)
+  given = each_variety(random_sample(seed, task_count, 3), seed)
   curve = curve_of(given)
   outcomes = given.all_outcomes()
   for budget in 0..=curve.cost_for_deadline(curve.fastest_finish()) + 1 {
@@ -182,7 +200,7 @@ test "every budget buys what trying all durations finds" (seed: Int, task_count:
 
 test "the two models agree" (seed: Int, task_count: FewTasks) {
   shape = each(random_sample(seed, task_count, 3), random_bridges(seed, 1))
-  given = plain_or_mixed(shape, seed)
+  given = each_variety(shape, seed)
   (outcomes, flows) = (given.all_outcomes(), FlowModel(given))
   expect outcomes.map(outcome => outcome.finish).min() == flows.fastest
   for finish in flows.fastest..=given.outcome(given.tasks.map(task => task.normal)).finish {
@@ -192,7 +210,7 @@ test "the two models agree" (seed: Int, task_count: FewTasks) {
 
 test "a larger project's plans are the cheapest, and of those they buy the least time" (seed: Int) {
   shape = each(random_sample(seed, 40, 9), random_bridges(seed, 2), random_bridges(seed, 10))
-  given = plain_or_mixed(shape, seed)
+  given = each_variety(shape, seed)
   (curve, flows) = (curve_of(given), FlowModel(given))
   for deadline in curve.fastest_finish()..=curve.normal_finish {
     plan = curve.plan_for_deadline(deadline)
@@ -223,6 +241,33 @@ test "many mixed projects finish sooner than if everything were hurried" {
   expect harmed > 10
 }
 
+test "in many dated projects, a date holds up the fastest finish and not the normal one" {
+  var held = 0
+  for seed in 0..50 {
+    given = random_sample(seed, 40, 9)
+    (plain, dated) = (curve_of(given), curve_of(given.dated(seed)))
+    if dated.normal_finish == plain.normal_finish and dated.bottleneck.not_before > 0 { held += 1 }
+  }
+
+  expect held > 10
+}
+
+test "a plan keeps every date, and each unit that it buys is needed for its deadline" (seed: Int) {
+  given = each_variety(random_sample(seed, 15, 5), seed)
+  curve = curve_of(given)
+  for deadline in curve.fastest_finish()..=curve.normal_finish {
+    plan = curve.plan_for_deadline(deadline)
+    for at, task in given.tasks {
+      expect plan.starts[at] >= task.not_before
+      if plan.durations[at] == task.normal { continue }
+
+      var relaxed = copy plan.durations
+      relaxed[at] += 1
+      expect given.outcome(relaxed).finish > deadline
+    }
+  }
+}
+
 test "41 tasks can have 2,047 steps, and each leads to the cheapest plan" {
   given = nested_bridges(10)
   (curve, flows) = (curve_of(given), FlowModel(given))
@@ -241,7 +286,7 @@ fn expect_sound(given: Sample, plan: Plan) {
 
 test "the steps of a larger project lead from plan to plan, at rising prices" (seed: Int) {
   shape = each(random_sample(seed, 40, 9), random_bridges(seed, 10))
-  given = plain_or_mixed(shape, seed)
+  given = each_variety(shape, seed)
   curve = curve_of(given)
   var durations = given.tasks.map(task => task.normal), finish = curve.normal_finish, price = -1
   for step in curve.steps {
@@ -258,11 +303,12 @@ test "the steps of a larger project lead from plan to plan, at rising prices" (s
 
 test "changing the units only scales the curve, even to near the limits" (seed: Int) {
   (time_scale, price_scale) = each((1 << 50, 1), (1, 1 << 50), (1 << 25, 1 << 25))
-  given = plain_or_mixed(random_sample(seed, 30, 9), seed)
+  given = each_variety(random_sample(seed, 30, 9), seed)
   scaled = given.tasks.map(task => Task {
     normal: task.normal * time_scale,
     shortest: task.shortest * time_scale,
     price: task.price * price_scale,
+    not_before: task.not_before * time_scale,
   })
 
   links = given.dependencies.map(link => Dependency { ..link, lag: link.lag * time_scale })
@@ -281,6 +327,7 @@ test "any numbers at all are planned, unless they're refused for a true reason" 
   numbers: [(Int, Int, Int); 4],
   links: List<(Position, Position)>,
   joins: List<(DependencyKind, Int)>,
+  dates: [Int; 4],
   budget: Size,
   shift: Shift,
 ) {
@@ -307,6 +354,11 @@ test "any numbers at all are planned, unless they're refused for a true reason" 
     }
   }
 
+  if each(false, true) {
+    date_shift = each(0, shift)
+    given = given.with_dates(dates.map(date => date >> date_shift))
+  }
+
   curve = curve_of(given) catch reason {
     expect given.faults().has(reason)
     return
@@ -328,4 +380,13 @@ test "a very long chain and a very wide project are solved" {
 
   expect chain.plan_for_budget(20_003).finish == 39_999
   expect curve_of(sample(tasks, [])).steps == [Step { from: 3, to: 1, cost: 0, price: 30_000 }]
+}
+
+test "a very long chain is solved, with a date on every task" {
+  count = 20_000
+  links = List.filled_by(count - 1, task => (task, task + 1))
+  given = sample(List.filled(count, (3, 1, 1)), links)
+  curve = curve_of(given.with_dates(List.filled_by(count, task => min(2 * task, task + 100))))
+  expect curve.steps == [Step { from: 60_000, to: 20_100, cost: 0, price: 1 }]
+  expect curve.plan_for_deadline(20_100).starts[100] == 200
 }

@@ -22,6 +22,7 @@ pub fn FlowModel.new(given: Sample) -> FlowModel {
   var arcs = List<Arc>()
   for at, task in given.tasks {
     add_arc(edit arcs, start, 2 * at, 0, plenty)
+    add_arc(edit arcs, start, 2 * at, task.not_before, plenty)
     add_arc(edit arcs, 2 * at, 2 * at + 1, task.normal, task.price * scale + 1)
     add_arc(edit arcs, 2 * at, 2 * at + 1, task.shortest, plenty)
     add_arc(edit arcs, 2 * at + 1, 2 * at, -task.normal, plenty)

@@ -54,6 +54,19 @@ pub fn Sample.mixed(self, seed: Int) -> Sample {
   Sample { ..self, dependencies }
 }
 
+// The same project, with a date on about half of its tasks. Each is near the task's start at full
+// speed or at normal speed, or between them, so it tends to hold for just part of the curve.
+pub fn Sample.dated(self, seed: Int) -> Sample {
+  var rng = random.new(u64.wrap(seed) ^ 1), dates = List<Int>()
+  fast = @starts(@tasks.map(task => task.shortest))
+  for at, slow in @starts(@tasks.map(task => task.normal)) {
+    date = min(fast[at], slow) - 2 + rng.below((slow - fast[at]).abs() + 5)
+    dates.push(if rng.below(2) == 0 { date } else { 0 })
+  }
+
+  @with_dates(dates)
+}
+
 // Bridges of five tasks each, most of which wait for another. A bridge's middle task is cheap and
 // on its longest chain, so it tends to be hurried first and relaxed later. Prices are small, so
 // that many plans tie.
@@ -114,11 +127,15 @@ pub fn enters_by_finish(link: Dependency) -> Bool {
   link.kind is :finish_to_finish | :start_to_finish
 }
 
-// Every task starts at 0, and is put off for as long as that breaks a dependency.
+// Every task starts at 0, and is put off for as long as that breaks its date or a dependency.
 pub fn Sample.starts(self, durations: [Int]) -> List<Int> {
   var starts = List.filled(@tasks.size, 0), is_settled = false
   while not is_settled {
     is_settled = true
+    for at, task in @tasks {
+      if starts[at] < task.not_before { starts[at] = task.not_before }
+    }
+
     for link in @dependencies {
       from = starts[link.first] + if leaves_by_finish(link) { durations[link.first] } else { 0 }
       to = starts[link.then] + if enters_by_finish(link) { durations[link.then] } else { 0 }
@@ -173,7 +190,9 @@ pub fn Sample.chain_of(self, tasks: [Int], dependencies: [Int]) -> Chain? {
     if (link.first, link.then) != (tasks[place], tasks[place + 1]) { return none }
   }
 
-  var length = dependencies.sum(at => @dependencies[at].lag), backward_tasks = List<Int>()
+  not_before = if tasks.is_empty() { 0 } else { max(@tasks[tasks[0]].not_before, 0) }
+  var length = not_before + dependencies.sum(at => @dependencies[at].lag)
+  var backward_tasks = List<Int>()
   for place, task in tasks {
     is_in_by_finish = place > 0 and enters_by_finish(@dependencies[dependencies[place - 1]])
     is_out_by_finish =
@@ -185,7 +204,7 @@ pub fn Sample.chain_of(self, tasks: [Int], dependencies: [Int]) -> Chain? {
     }
   }
 
-  Chain { tasks, dependencies, backward_tasks, length }
+  Chain { tasks, dependencies, backward_tasks, not_before, length }
 }
 
 // Every reason that a project could truly be refused for.
@@ -213,7 +232,13 @@ pub fn Sample.faults(self) -> List<InvalidProject> {
     }
   }
 
-  if time > Int.max_value() { faults.push(:durations_and_lags_too_large) }
+  latest_date = @tasks.map(task => task.not_before).filter(date => date > 0).max() else 0
+  if time > Int.max_value() {
+    faults.push(:durations_and_lags_too_large)
+  } else if latest_date + time > Int.max_value() {
+    faults.push(:date_durations_and_lags_too_large)
+  }
+
   for task in 0..@tasks.size { @find_cycles([task], edit faults) }
   faults
 }
