@@ -1,6 +1,6 @@
 // Times the whole curve on large projects of several shapes.
 
-import crashing { Dependency, DependencyKind, Task }
+import crashing { Curve, Dependency, DependencyKind, Task }
 import random
 
 // Each task waits for `links` others, picked from the `reach` tasks before it.
@@ -14,19 +14,25 @@ fn measure(name: Str, task_count: Size, links: Size, reach: Size, longest: Size)
     }
   }
 
-  time(name, tasks, dependencies)
+  curve = time(name, tasks, dependencies)
+
+  // The same project, where a tenth of the tasks have dates that rule out the end of that curve.
+  hurried = curve.plan_for_deadline((curve.normal_finish + 3 * curve.fastest_finish()) / 4)
+  var dated = copy tasks
+  for at in 0..task_count by 10 { dated[at].not_before = hurried.starts[at] }
+  _ = time("{name}, dated", dated, dependencies)
   if links == 0 { return }
 
-  // The same project, with dependencies of every kind, and lags of either sign.
+  // The undated project, with dependencies of every kind, and lags of either sign.
   for edit link in dependencies {
     link.kind = DependencyKind.all[rng.below(4)]
     link.lag = rng.below(longest) - longest / 4
   }
 
-  time("{name}, mixed", tasks, dependencies)
+  _ = time("{name}, mixed", tasks, dependencies)
 }
 
-fn time(name: Str, tasks: [Task], dependencies: [Dependency]) {
+fn time(name: Str, tasks: [Task], dependencies: [Dependency]) -> Curve {
   start = Clock.monotonic()
   curve = crashing.cost_curve(tasks, dependencies)
   solved = Clock.monotonic()
@@ -35,6 +41,7 @@ fn time(name: Str, tasks: [Task], dependencies: [Dependency]) {
   size = "{tasks.size} tasks, {curve.steps.size} steps, up to a cost of {plan.cost}"
   Console.print("{name}: {size}. Curve in {solved - start}, plan in {planned - solved}")
   _ = Stdout.flush()
+  curve
 }
 
 fn main() {
