@@ -14,6 +14,7 @@ import ./project { Point, Project }
 import ./rules {
   are_within_limits, cost_on, first_point, is_feasible, is_in_range, is_kept, nothing_buys_less,
   nothing_is_below, nothing_is_cheaper, second_point, time_at, true_cost, true_time_bought,
+  wait_for,
 }
 import ./step { Step }
 import ./weights { money_weight, price_in, weight_of }

@@ -243,6 +243,10 @@ pub fn Curve.changes(self, step: Step) -> List<Change> {
       0 <= change.task < task and change.by == @change_over(step, change.task) and change.by != 0
     }
 
+    invariant every done in 0..task {
+      @change_over(step, done) == 0 or any change in changes { change.task == done }
+    }
+
     by = faster.durations[task] - slower.durations[task]
     if by != 0 { changes.push(Change { task, by }) }
   }

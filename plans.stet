@@ -6,7 +6,7 @@ import ./project { Dependency, Point, Project, Task }
 import ./rules {
   are_within_limits, backward_among, can_be_met, can_finish_by, entry_at, exit_at, first_point,
   is_chain, is_earliest, is_feasible, is_kept, is_linked, least_time, nothing_finishes_before,
-  second_point, time_at, time_in_task, true_cost, true_time_bought,
+  second_point, time_at, time_in_task, total_time, true_cost, true_time_bought, wait_for,
 }
 
 // How long each task takes and when it starts, by its position in the project. Time starts at 0,
@@ -62,7 +62,7 @@ fn earliest_plan(project: Project, shortest: [Int], longest: [Int]) -> Plan {
       if project.ranks[done] < rank { 0 <= starts[done] <= finish - durations[done] }
     }
 
-    // The tasks so far keep their dependencies, and none of their points could come sooner.
+    // The tasks so far keep their dates and dependencies, and none of their points could be sooner.
     invariant are_settled(project, starts, durations, shortest, longest, rank)
     invariant finish == 0 or any done in 0..starts.size {
       project.ranks[done] < rank and starts[done] + durations[done] == finish
@@ -119,7 +119,8 @@ fn earliest_times(project: Project, starts: [Int], durations: [Int], task: Int) 
         <= if second_point(project.dependencies[done]) is :start { start } else { end }
     }
 
-    invariant start >= 0 and is_asked_for(project, starts, durations, task, :start, start)
+    invariant start >= wait_for(project.tasks[task])
+      and is_asked_for(project, starts, durations, task, :start, start)
     invariant end >= 0 and is_asked_for(project, starts, durations, task, :finish, end)
 
     link = project.dependencies[at]

@@ -75,6 +75,9 @@ pub type Project {
   claim every task in @tasks { 0 <= task.shortest <= task.normal and task.price >= 0 }
   claim @tasks.sum(task => task.normal) <= Int.max_value()
   claim total_time(@tasks, @dependencies) <= Int.max_value()
+  claim every task in @tasks {
+    task.not_before + total_time(@tasks, @dependencies) <= Int.max_value()
+  }
   claim @tasks.sum(task => task.price * (task.normal - task.shortest)) <= Int.max_value()
   claim every link in @dependencies {
     0 <= link.first < @tasks.size and 0 <= link.then < @tasks.size

@@ -48,7 +48,7 @@ pub spec fn are_within_limits(project: Project, durations: [Int]) -> Bool {
 }
 
 // Whether a plan can be carried out: each duration is within its task's limits, each task runs
-// between time 0 and the plan's finish, and every dependency is kept.
+// between time 0 and the plan's finish, and every date and every dependency is kept.
 pub spec fn is_feasible(project: Project, plan: Plan) -> Bool {
   plan.durations.size == project.tasks.size
     and plan.starts.size == project.tasks.size
@@ -56,6 +56,7 @@ pub spec fn is_feasible(project: Project, plan: Plan) -> Bool {
     and (every at, task in project.tasks {
       task.shortest <= plan.durations[at] <= task.normal
         and 0 <= plan.starts[at]
+        and task.not_before <= plan.starts[at]
         and plan.starts[at] + plan.durations[at] <= plan.finish
     })
     and every link in project.dependencies { is_kept(link, plan.starts, plan.durations) }
@@ -119,15 +120,23 @@ pub spec fn true_time_bought(project: Project, durations: [Int]) -> Int {
   range_list(0, project.tasks.size).sum(at => project.tasks[at].normal - durations[at])
 }
 
-// Whether a chain's dependencies join its tasks, and its length is the sum of its lags and of the
-// least time that it can spend in each task. It also has to list just the tasks that it crosses
-// backward.
+// Whether a chain's dependencies join its tasks, and its length is the sum of the wait for its
+// first task's date, its lags and the least time that it can spend in each task. It also has to
+// give that wait, and list just the tasks that it crosses backward.
 pub spec fn is_chain(project: Project, chain: Chain) -> Bool {
   is_linked(project, chain)
+    and chain.not_before
+      == (if chain.tasks.is_empty() { 0 } else { wait_for(project.tasks[chain.tasks[0]]) })
     and chain.length
-      == chain.dependencies.sum(at => project.dependencies[at].lag)
+      == chain.not_before
+        + chain.dependencies.sum(at => project.dependencies[at].lag)
         + range_list(0, chain.tasks.size).sum(place => time_in_task(project, chain, place))
     and chain.backward_tasks == backward_among(project, chain, chain.tasks.size)
+}
+
+// The time from 0 until a task's date has come.
+pub spec fn wait_for(task: Task) -> Int {
+  if task.not_before > 0 { task.not_before } else { 0 }
 }
 
 // Those of a chain's first `count` tasks that it enters by the finish and leaves by the start.

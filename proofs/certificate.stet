@@ -64,7 +64,7 @@ spec fn Certificate.suits_task(self, project: Project, at: Int) -> Bool {
 
   (task, flow) = (project.tasks[at], @task_flows[at])
   (inflow, outflow) = (@inflow(project, at), @outflow(project, at))
-  (flow == inflow or (flow > inflow and @starts[at] == 0))
+  (flow == inflow or (flow > inflow and @starts[at] == wait_for(task)))
     and (flow == outflow or (flow > outflow and @starts[at] + @durations[at] == @finish))
     and (flow >= money_weight * task.price + 1 or @durations[at] == task.normal)
     and (flow <= money_weight * task.price + 1 or @durations[at] == task.shortest)

@@ -17,8 +17,13 @@ spec fn lag_before(project: Project, rank: Int, link: Dependency) -> Int {
   if (project.ranks.get(link.then) else 0) < rank { max(link.lag, -link.lag) } else { 0 }
 }
 
+// The latest date that the project could have, and still be accepted.
+spec fn room_for_dates(project: Project) -> Int {
+  Int.max_value() - total_time(project.tasks, project.dependencies)
+}
+
 spec fn time_before(project: Project, rank: Int) -> Int {
-  normal_time_before(project, rank) + lags_before(project, rank)
+  room_for_dates(project) + normal_time_before(project, rank) + lags_before(project, rank)
 }
 
 proof fn one_more_task(project: Project, rank: Int) {
@@ -31,6 +36,7 @@ proof fn one_more_task(project: Project, rank: Int) {
     if link.then == task { link.lag <= room }
   }
 
+  claim wait_for(project.tasks[task]) <= time_before(project, rank)
   claim time_before(project, rank + 1) <= Int.max_value()
 
   one_more_duration(project, rank)
@@ -84,7 +90,12 @@ spec fn has_sizes(project: Project, starts: [Int], durations: [Int]) -> Bool {
   starts.size == project.tasks.size and durations.size == project.tasks.size
 }
 
-// Whether a time is 0, or is just when a dependency allows this point of a task.
+// The earliest time for a point of a task, leaving out its dependencies and its duration.
+spec fn floor_of(task: Task, point: Point) -> Int {
+  if point is :start { wait_for(task) } else { 0 }
+}
+
+// Whether a time is that floor, or is just when a dependency allows this point of a task.
 spec fn is_asked_for(
   project: Project,
   starts: [Int],
@@ -93,9 +104,9 @@ spec fn is_asked_for(
   point: Point,
   time: Int,
 ) -> Bool {
-  require has_sizes(project, starts, durations)
+  require has_sizes(project, starts, durations), 0 <= task < starts.size
 
-  time == 0 or any link in project.dependencies {
+  time == floor_of(project.tasks[task], point) or any link in project.dependencies {
     link.then == task and second_point(link) == point and due(link, starts, durations) == time
   }
 }
@@ -108,17 +119,17 @@ spec fn is_earliest_time(
   point: Point,
   time: Int,
 ) -> Bool {
-  require has_sizes(project, starts, durations)
+  require has_sizes(project, starts, durations), 0 <= task < starts.size
 
-  time >= 0
+  time >= floor_of(project.tasks[task], point)
     and is_asked_for(project, starts, durations, task, point, time)
     and every link in project.dependencies {
       if link.then == task and second_point(link) == point { due(link, starts, durations) <= time }
     }
 }
 
-// Whether a point of a task comes just the least time after time 0, or after one of its
-// dependencies allows.
+// Whether a point of a task comes just the least time after the wait for its date, or after
+// one of its dependencies allows.
 spec fn is_held_up(
   project: Project,
   starts: [Int],
@@ -131,14 +142,16 @@ spec fn is_held_up(
   require has_sizes(project, starts, durations), 0 <= task < starts.size
 
   time = time_at(starts, durations, task, point)
-  time == least_time(shortest, longest, :start, point) or any link in project.dependencies {
+  wait = wait_for(project.tasks[task])
+  time == wait + least_time(shortest, longest, :start, point) or any link in project.dependencies {
     link.then == task
       and due(link, starts, durations) + least_time(shortest, longest, second_point(link), point)
         == time
   }
 }
 
-// Whether the first `rank` tasks keep their dependencies, and both points of each are held up.
+// Whether the first `rank` tasks keep their dates and dependencies, and both points of each are
+// held up.
 spec fn are_settled(
   project: Project,
   starts: [Int],
@@ -154,7 +167,8 @@ spec fn are_settled(
     })
     and every task in 0..project.tasks.size {
       if project.ranks[task] < rank {
-        is_held_up(project, starts, durations, shortest[task], longest[task], task, :start)
+        starts[task] >= project.tasks[task].not_before
+          and is_held_up(project, starts, durations, shortest[task], longest[task], task, :start)
           and is_held_up(project, starts, durations, shortest[task], longest[task], task, :finish)
       }
     }
