@@ -14,8 +14,9 @@ import ./plans
 import ./project { Project }
 import ./rules {
   can_all_be_met, can_be_met, can_finish_by, cost_on, is_cycle, is_earliest, is_fault, is_feasible,
-  is_chain, is_normal_finish, lead_down, meets, nothing_buys_less, nothing_finishes_before,
-  nothing_is_below, nothing_is_cheaper, true_cost, true_time_bought, wins_ties,
+  gives_time_back, is_chain, is_normal_finish, keeps_dates, lead_down, meets, needs_all_it_buys,
+  nothing_buys_less, nothing_finishes_before, nothing_is_below, nothing_is_cheaper, true_cost,
+  true_time_bought, wins_ties,
 }
 import ./solver { Solver }
 import ./step as curve_step
@@ -182,6 +183,9 @@ pub fn Curve.plan_for_deadline(self, deadline: Int) -> Plan fails ImpossibleDead
 
   claim if succeeds { nothing_is_cheaper(@project, deadline, result.cost) }
   claim if succeeds { wins_ties(@project, deadline, result) }
+  claim if succeeds {
+    keeps_dates(@project.tasks, result) and needs_all_it_buys(@project, result)
+  }
 
   @check_deadline(deadline)
   @plan_at(deadline)
@@ -196,6 +200,9 @@ pub fn Curve.plan_for_budget(self, budget: Int) -> Plan fails NegativeBudget {
   claim if succeeds { nothing_is_cheaper(@project, result.finish, result.cost) }
   claim if succeeds { nothing_is_cheaper(@project, result.finish - 1, budget + 1) }
   claim if succeeds { wins_ties(@project, result.finish, result) }
+  claim if succeeds {
+    keeps_dates(@project.tasks, result) and needs_all_it_buys(@project, result)
+  }
 
   if budget < 0 { fail NegativeBudget { budget } }
   var too_soon = @fastest_finish() - 1, affordable = @normal_finish
@@ -277,7 +284,7 @@ fn Curve.plan_at(self, deadline: Int) -> Plan {
   claim is_earliest(@project, result) and result.finish == min(deadline, @normal_finish)
   claim result.cost == true_cost(@project, result.durations) and result.cost == @cost_at(deadline)
   claim every task, duration in result.durations { duration == @duration_for(deadline, task) }
-  claim wins_ties(@project, deadline, result)
+  claim wins_ties(@project, deadline, result) and needs_all_it_buys(@project, result)
 
   var durations = @history.changes_at(deadline)
   for at, task in @project.tasks {
@@ -292,6 +299,7 @@ fn Curve.plan_at(self, deadline: Int) -> Plan {
   if plan.finish != min(deadline, @normal_finish) { panic("a plan has the wrong finish") }
   if plan.cost != @cost_at(deadline) { panic("a plan doesn't cost what the curve says") }
   if not @buys_least_time(deadline, plan) { panic("a plan buys more time than it needs") }
+  proof wastes_nothing(@project, deadline, plan)
   plan
 }
 

@@ -229,6 +229,26 @@ pub spec fn wins_ties(project: Project, deadline: Int, plan: Plan) -> Bool {
     and nothing_buys_less(project, deadline, plan.cost, true_time_bought(project, plan.durations))
 }
 
+// Whether no task of a plan starts before its date.
+pub spec fn keeps_dates(tasks: [Task], plan: Plan) -> Bool {
+  plan.starts.size == tasks.size and every at, task in tasks { plan.starts[at] >= task.not_before }
+}
+
+// Whether giving back any of the time that a plan buys would make the project finish later. Time
+// that's only spent waiting could be given back.
+pub spec fn needs_all_it_buys(project: Project, plan: Plan) -> Bool {
+  every other: Plan {
+    if is_feasible(project, other) and gives_time_back(plan, other) { other.finish > plan.finish }
+  }
+}
+
+// Whether the other plan takes longer over some task, and is quicker at none.
+pub spec fn gives_time_back(plan: Plan, other: Plan) -> Bool {
+  other.durations.size == plan.durations.size
+    and (every at, duration in plan.durations { other.durations[at] >= duration })
+    and any at, duration in plan.durations { other.durations[at] > duration }
+}
+
 // What a step says that a finish costs.
 pub spec fn cost_on(step: Step, finish: Int) -> Int {
   step.cost + step.price * (step.from - finish)
