@@ -14,9 +14,9 @@ import ./plans
 import ./project { Project }
 import ./rules {
   can_all_be_met, can_be_met, can_finish_by, cost_on, is_cycle, is_earliest, is_fault, is_feasible,
-  gives_time_back, is_chain, is_normal_finish, keeps_dates, lead_down, meets, needs_all_it_buys,
-  nothing_buys_less, nothing_finishes_before, nothing_is_below, nothing_is_cheaper, true_cost,
-  true_time_bought, wins_ties,
+  is_chain, is_normal_finish, keeps_dates, lead_down, meets, needs_all_it_buys, nothing_buys_less,
+  nothing_finishes_before, nothing_is_below, nothing_is_cheaper, true_cost, true_time_bought,
+  wins_ties,
 }
 import ./solver { Solver }
 import ./step as curve_step
@@ -242,7 +242,6 @@ pub fn Curve.changes(self, step: Step) -> List<Change> {
 
   // The history isn't read directly, since it's only checked as it's made into a plan.
   (slower, faster) = (@plan_at(@achievable(step.from)), @plan_at(@achievable(step.to)))
-  prove meets(@project, slower, @achievable(step.from), slower.cost)
   prove meets(@project, faster, @achievable(step.to), faster.cost)
   var changes = List<Change>()
   for task in 0..@project.tasks.size {

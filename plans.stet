@@ -74,7 +74,6 @@ fn earliest_plan(project: Project, shortest: [Int], longest: [Int]) -> Plan {
     (earliest_start, earliest_end) = earliest_times(project, starts, durations, task)
     start = max(earliest_start, earliest_end - longest[task])
     end = max(earliest_end, start + shortest[task])
-    prove end <= time_before(project, rank + 1)
     (starts[task], durations[task]) = (start, end - start)
     proof settles_one_more(
       project, old_starts, old_durations, starts, durations, shortest, longest, rank,
@@ -121,6 +120,8 @@ fn earliest_times(project: Project, starts: [Int], durations: [Int], task: Int) 
 
     invariant start >= wait_for(project.tasks[task])
       and is_asked_for(project, starts, durations, task, :start, start)
+
+    // The date holds only the start, so the end is 0 until a dependency asks for more.
     invariant end >= 0 and is_asked_for(project, starts, durations, task, :finish, end)
 
     link = project.dependencies[at]

@@ -243,7 +243,7 @@ pub spec fn needs_all_it_buys(project: Project, plan: Plan) -> Bool {
 }
 
 // Whether the other plan takes longer over some task, and is quicker at none.
-pub spec fn gives_time_back(plan: Plan, other: Plan) -> Bool {
+spec fn gives_time_back(plan: Plan, other: Plan) -> Bool {
   other.durations.size == plan.durations.size
     and (every at, duration in plan.durations { other.durations[at] >= duration })
     and any at, duration in plan.durations { other.durations[at] > duration }

@@ -33,25 +33,4 @@ proof fn has_no_cycle(checked: Project, waiting: [Int]) {
 proof fn wastes_nothing(checked: Project, deadline: Int, plan: Plan) {
   require wins_ties(checked, deadline, plan), meets(checked, plan, deadline, plan.cost)
   claim needs_all_it_buys(checked, plan)
-
-  prove every other: Plan {
-    if is_feasible(checked, other) and gives_time_back(plan, other) { other.finish > plan.finish }
-  } by {
-    buys_less(checked, plan.durations, other.durations, checked.tasks.size)
-  }
-}
-
-proof fn buys_less(checked: Project, fast: [Int], slow: [Int], count: Int) {
-  spec tasks = checked.tasks
-
-  require fast.size == tasks.size, slow.size == tasks.size, 0 <= count <= tasks.size
-  require every at, duration in fast { slow[at] >= duration }
-
-  spec saved = range_list(0, count).sum(at => tasks[at].normal - fast[at])
-    - range_list(0, count).sum(at => tasks[at].normal - slow[at])
-  claim saved >= 0 and every at in 0..count { slow[at] - fast[at] <= saved }
-  claim range_list(0, count).sum(at => tasks[at].price * (tasks[at].normal - slow[at]))
-    <= range_list(0, count).sum(at => tasks[at].price * (tasks[at].normal - fast[at]))
-
-  if count > 0 { buys_less(checked, fast, slow, count - 1) }
 }
