@@ -65,19 +65,49 @@ starts [0, 4, 5], and takes 14 days
 durations [6, 6, 6] cost 1150
 ```
 
-Each task runs unbroken, and starts as early as its dependencies allow, but not before 0. So a task that's held by its finish starts later when it's hurried, and delays whatever follows its start. Here, hurrying everything would take 10 days, and the fastest finish is 9.
+Each task runs unbroken, and starts as early as its date and its dependencies allow, but not before 0. So a task that's held by its finish starts later when it's hurried, and delays whatever follows its start. Here, hurrying everything would take 10 days, and the fastest finish is 9.
 
 An impossible deadline comes back with a longest `Chain`, which has:
 - `tasks`, and the positions of the `dependencies` that join them, in order. It enters its first task by the start, leaves its last by the finish, and otherwise uses the points that those dependencies name.
-- `length`, which is the fastest finish. It's the sum of the lags, plus the shortest duration of each task that's crossed from start to finish, less the normal duration of each that's crossed from finish to start.
+- `not_before`, which is its first task's date, or 0 if that has already come.
+- `length`, which is the fastest finish. It's the sum of `not_before` and the lags, plus the shortest duration of each task that's crossed from start to finish, less the normal duration of each that's crossed from finish to start.
 - `backward_tasks`, which are those that are crossed from finish to start. The message names them, as in "can't finish by 8: tasks [0, 1, 2] take at least 9, and hurrying task 1 wouldn't help".
+
+## Waiting for a date
+A task can't start before its `not_before` date, which is on the same clock as a plan's starts, and can't be bought down. It reaches other tasks only through their dependencies. Left unsaid, it's 0, and a date of 0 or less holds nothing up. Time counts from 0, even if every task has a later date.
+
+```stet
+import planning/crashing { Dependency, Task }
+
+fn main() {
+  tasks = [
+    Task { normal: 10, shortest: 6, price: 100 },  // 0: foundations
+    Task { normal: 8, shortest: 5, price: 300, not_before: 8 },  // 1: frame, once the steel arrives
+  ]
+
+  curve = crashing.cost_curve(tasks, [Dependency { first: 0, then: 1 }])
+  for step in curve.steps { Console.print("{step.from} to {step.to} days: {step.price} a day") }
+
+  plan = curve.plan_for_deadline(14)
+  Console.print("durations {plan.durations} starts {plan.starts} cost {plan.cost}")
+  _ = curve.plan_for_deadline(12) catch refusal { Console.print("{refusal}") }
+}
+```
+```text
+18 to 16 days: 100 a day
+16 to 13 days: 300 a day
+durations [8, 6] starts [0, 8] cost 800
+can't finish by 12: task 1 can't start before 8, and then tasks [1] take 5 even at full speed
+```
+
+The foundations could take 6 days, but no plan takes them below 8, since the crew would only wait for the steel.
 
 ## Calls
 Tasks are named by their positions, and may be listed in any order. Times and prices are whole numbers, in units of your choice. Only `cost_curve` solves anything, so keep the curve and ask it as often as you like.
 
 | Call | What it gives |
 |-|-|
-| `cost_curve(tasks, dependencies)` | The project's `Curve`. It fails with `InvalidProject` for a negative duration or price, a shortest duration above the normal one, an unknown task, or a cycle of any kinds and lags. It also fails if the sum of all normal durations and lags, without their signs, or the cost of hurrying everything, doesn't fit in an Int, or if there are more than 2^28 tasks or 2^30 dependencies. |
+| `cost_curve(tasks, dependencies)` | The project's `Curve`. It fails with `InvalidProject` for a negative duration or price, a shortest duration above the normal one, an unknown task, or a cycle of any kinds and lags. It also fails if the sum of the latest date above 0 and all normal durations and lags, without their signs, or the cost of hurrying everything, doesn't fit in an Int, or if there are more than 2^28 tasks or 2^30 dependencies. |
 | `curve.normal_finish`, `curve.fastest_finish()` | The two ends of the curve: the finish with nothing hurried, and the soonest that any durations give. |
 | `curve.steps` | Its straight pieces. Finishing at a step's `from` costs its `cost`, and each unit sooner, down to `to`, costs `price` more. |
 | `curve.changes(step)` | The tasks that a step hurries (`by` is negative) or relaxes again (`by` is positive). |
@@ -86,22 +116,22 @@ Tasks are named by their positions, and may be listed in any order. Times and pr
 | `curve.plan_for_budget(budget)` | The plan that finishes soonest for that money. It fails with `NegativeBudget` below 0. |
 
 ## How it works
-It finds the cheapest cut across all the longest chains as a maximum flow, buys that cut until its price changes, and repeats. A round's work doesn't depend on how much time it buys. On bench/main.stet's random projects, the whole curve takes about 40 ms for 1,000 tasks, and up to 10 s for 10,000. One with 100,000 tasks took over a minute. Mixed kinds take about as long. A plan then takes a few milliseconds at most, and `changes` takes as long as two plans.
+It finds the cheapest cut across all the longest chains as a maximum flow, buys that cut until its price changes, and repeats. A round's work doesn't depend on how much time it buys. On bench/main.stet's random projects, the whole curve takes about 40 ms for 1,000 tasks, and up to 10 s for 10,000. One with 100,000 tasks took over a minute. Mixed kinds take about as long, and so do dates. A plan then takes a few milliseconds at most, and `changes` takes as long as two plans.
 
 Some projects take far longer than their size suggests:
-- Time can grow with the square of the number of tasks, even if the curve has one step. 20,000 free tasks side by side, all of different lengths, take about 15 s. 8,000 equal tasks that each start with the one before take about a second.
+- Time can grow with the square of the number of tasks, even if the curve has one step. 20,000 free tasks side by side, all of different lengths or with different dates, take about 15 s. 8,000 equal tasks that each start with the one before take about a second.
 - In a contrived project, the number of steps doubles with every four tasks. One of 81 tasks has 2 million steps, which take 12 s and 290 MB.
 
 `cost_curve` has no limit on its work. If a project comes from someone you don't trust, call it inside `tasks.isolated`, with limits on time and memory.
 
 ## What's proved, checked and tested
-rules.stet spells out the terms that the claims use. All of this covers every kind and lag. Where a plan is said to be the best, it's compared with all that keep the dependencies, with any durations within the limits and any starts from 0 on.
+rules.stet spells out the terms that the claims use. All of this covers every kind, lag and date. Where a plan is said to be the best, it's compared with all that keep the dates and the dependencies, with any durations within the limits and any starts from 0 on.
 
 These are **proved** outright:
-- A project is refused only for a reason that's true of it, and one with a fault is never accepted. One that's over a limit on size is refused for that.
+- A project is refused only for a reason that's true of it, and one with a fault is never accepted. One that's over a limit on size is refused for that. A date is only blamed if the durations and lags would fit without it.
 - `normal_finish` is the finish with nothing hurried. Some plan meets `fastest_finish()`, and none beats it.
-- A deadline is refused only if no plan meets it. The refusal names that deadline. Its chain's dependencies join its tasks, its length adds up as above and is the fastest finish, and `backward_tasks` lists just those whose durations were subtracted.
-- Every plan keeps every dependency, with its kind and lag, and no task starts before 0. Given its durations, each task starts as early as that allows, `finish` is when the last task ends, and `cost` is exactly the sum of the time bought times its price.
+- A deadline is refused only if no plan meets it. The refusal names that deadline. Its chain's dependencies join its tasks, its `not_before` and its length are as above, that length is the fastest finish, and `backward_tasks` lists just those whose durations were subtracted.
+- Every plan keeps every dependency, with its kind and lag, and no task starts before 0 or before its date. Given its durations, each task starts as early as that allows, `finish` is when the last task ends, and `cost` is exactly the sum of the time bought times its price.
 - `cost_for_deadline` never panics. It quotes what the steps say, and 0 from the normal finish on.
 - Every loop in this package ends, and no index or sum goes out of range. It can only panic by running out of memory, or at one of the checks below. That doesn't cover the inside of Stet's `graph` library, and it says nothing of how long a call takes.
 
@@ -112,9 +142,10 @@ The search for the cheapest cuts isn't proved to find them. Its answers are **ch
 - `changes` lists exactly the tasks whose durations differ between the cheapest plans that you'd get for a step's two ends, and by how much.
 - A budget's plan is within the budget. No plan within it finishes sooner, and none that finishes as soon is cheaper.
 - Of the cheapest plans, the one returned buys the least time.
+- No plan buys time that's only spent waiting, for a date or for anything else. Giving back any of the time that it buys would make it finish later.
 
 It's also checked that a cycle which `graph` reports is a real one, and that the search's flows and times stay in range. `stet add` counts all these checks as calls of `panic`.
 
-It's **only tested** that no check ever fails, so that every project gets its answers. The tests compare them with a model that tries every choice of durations, for up to 7 tasks, and with a second model for up to 50, on projects where speedups are often undone. Each of those is tried both with plain dependencies and with mixed kinds and lags, where hurrying often does harm. They also try extreme numbers, and projects of 20,000 tasks. The wording of messages is only tested too.
+It's **only tested** that no check ever fails, so that every project gets its answers. The tests compare them with a model that tries every choice of durations, for up to 7 tasks, and with a second model for up to 50, on projects where speedups are often undone. Each of those is tried both with plain dependencies and with mixed kinds and lags, where hurrying often does harm, and both with and without dates. They also try extreme numbers, and projects of 20,000 tasks. The wording of messages is only tested too.
 
 slow/limits.stet, which is run by hand, tests that a project just over each limit on size is refused without using memory. Its case for dependencies has to reserve 32 GB, and hasn't been run since they got kinds and lags. A project just under a limit has never been tried, as it would take over 100 GB.
