@@ -125,26 +125,28 @@ Some projects take far longer than their size suggests:
 `cost_curve` has no limit on its work. If a project comes from someone you don't trust, call it inside `tasks.isolated`, with limits on time and memory.
 
 ## What's proved, checked and tested
-rules.stet spells out the terms that the claims use. All of this covers every kind, lag and date. Where a plan is said to be the best, it's compared with all that keep the dates and the dependencies, with any durations within the limits and any starts from 0 on.
+All of this covers every kind, lag and date. A *schedule* here is any choice of durations within the limits, and of starts from 0 on, that keeps the dates and the dependencies. A *plan* is the schedule that a call gives you. rules.stet spells out the terms that the claims use.
 
 These are **proved** outright:
-- A project is refused only for a reason that's true of it, and one with a fault is never accepted. One that's over a limit on size is refused for that. A date is only blamed if the durations and lags would fit without it.
-- `normal_finish` is the finish with nothing hurried. Some plan meets `fastest_finish()`, and none beats it.
-- A deadline is refused only if no plan meets it. The refusal names that deadline. Its chain's dependencies join its tasks, its `not_before` and its length are as above, that length is the fastest finish, and `backward_tasks` lists just those whose durations were subtracted.
-- Every plan keeps every dependency, with its kind and lag, and no task starts before 0 or before its date. Given its durations, each task starts as early as that allows, `finish` is when the last task ends, and `cost` is exactly the sum of the time bought times its price.
+- A project with a fault is never accepted, and a refusal's reason is true of the project. For a cycle, that last part is checked on every call, as below.
+- A project with more than 2^28 tasks or 2^30 dependencies is refused for that, whatever else is wrong with it. A date is only blamed if the durations and lags would fit without it.
+- `normal_finish` is the finish with nothing hurried. Some schedule meets `fastest_finish()`, and none beats it.
+- A deadline is refused only if no schedule meets it. The refusal names that deadline, and its `Chain` is as "Overlaps and waits" describes, with a length that's exactly the fastest finish.
+- Every plan keeps every dependency, and starts no task before 0 or before its date. Each task starts as early as the plan's durations allow.
+- A plan's `finish` is when its last task ends, and its `cost` is exactly the time bought from each task times that task's price, added up.
 - `cost_for_deadline` never panics. It quotes what the steps say, and 0 from the normal finish on.
-- Every loop in this package ends, and no index or sum goes out of range. It can only panic by running out of memory, or at one of the checks below. That doesn't cover the inside of Stet's `graph` library, and it says nothing of how long a call takes.
+- Every loop in this package ends, though it may take long, and no index or sum goes out of range. It can only panic by running out of memory, or at one of the checks below. That doesn't cover the inside of Stet's `graph` library.
 
-The search for the cheapest cuts isn't proved to find them. Its answers are **checked on every call**, and a bug in it would panic. It's proved that an answer which passes those checks keeps these rules:
+The search for the cheapest cuts isn't proved to find them. Its answers are **checked on every call**, so a bug in it would cause a panic and not a wrong answer. That could happen in `cost_curve`, or later, when you ask for a plan or for `changes`. It's proved that an answer which passes the checks keeps these rules:
 - Every duration is within its task's limits, and a deadline's plan ends by the deadline.
 - The steps start at the normal finish at no cost, and end at exactly the fastest finish. Each starts at the finish and the cost where the last one ended, at a higher price.
-- A quote is the least cost of its deadline: some plan meets it for just that, and none does for less. That holds whether or not you ask for the plan, and the one that you get costs what was quoted.
-- `changes` lists exactly the tasks whose durations differ between the cheapest plans that you'd get for a step's two ends, and by how much.
-- A budget's plan is within the budget. No plan within it finishes sooner, and none that finishes as soon is cheaper.
-- Of the cheapest plans, the one returned buys the least time.
+- A quote is the least cost of its deadline: some schedule meets it for just that, and none does for less. The plan for that deadline costs what was quoted.
+- `changes` lists exactly the tasks whose durations differ between the plans for a step's two ends, and by how much.
+- A budget's plan is within the budget. No schedule within it finishes sooner, and none that finishes as soon is cheaper.
+- Where several schedules are cheapest, the plan is one that buys the least time.
 - No plan buys time that's only spent waiting, for a date or for anything else. Giving back any of the time that it buys would make it finish later.
 
-It's also checked that a cycle which `graph` reports is a real one, and that the search's flows and times stay in range. `stet add` counts all these checks as calls of `panic`.
+The other checks are that a cycle named in a refusal is a real one, and that the search's flows and times stay in range. `stet add` counts all these checks as calls of `panic`.
 
 It's **only tested** that no check ever fails, so that every project gets its answers. The tests compare them with a model that tries every choice of durations, for up to 7 tasks, and with a second model for up to 50, on projects where speedups are often undone. Each of those is tried both with plain dependencies and with mixed kinds and lags, where hurrying often does harm, and both with and without dates. They also try extreme numbers, and projects of 20,000 tasks. The wording of messages is only tested too.
 
