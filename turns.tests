@@ -1,7 +1,11 @@
 // Projects whose prices take turns along the curve, so that many tasks are hurried on and off.
 
-import ./crashing { Change, Curve, Dependency }
+import random
+import runtime
+import tasks as running
+import ./crashing { Change, Curve, Dependency, Task }
 import ./examples { steps_of }
+import ./model { nested_bridges }
 import ./test/shapes { Shape, in_a_row, phase, with_side_tasks }
 
 fn curve_of(given: Shape) -> Curve { crashing.cost_curve(given.tasks, given.dependencies) }
@@ -38,4 +42,81 @@ test "a milestone changes no cost" {
   expect curve.steps.map(step => (step.from, step.to)) == List.filled_by(9, at => (9 - at, 8 - at))
   expect curve.steps.map(step => step.price) == [10, 11, 12, 20, 22, 24, 30, 33, 36]
   expect curve.cost_for_deadline(4) == 75
+}
+
+type Family = phases | side_tasks | spanning_tasks | bridges
+
+// A project of about this size, with its tasks in no particular order. One of bridges is always
+// small, and has far more steps than tasks.
+fn drawn(family: Family, size: Size, seed: Int) -> Shape {
+  var rng = random.new(u64.wrap(seed))
+  var given = match family {
+    :phases => {
+      count = 2 + rng.below(3)
+      in_a_row(List.filled_by(count, _ => List.filled_by(size / count, _ => Task {
+        normal: 1 + rng.below(1_000_000),
+        shortest: 0,
+        price: rng.below(1000),
+      })))
+    }
+    :side_tasks | :spanning_tasks =>
+      with_side_tasks(List.filled_by(size / 2, _ => rng.below(100_000)))
+    :bridges => {
+      nested = nested_bridges(12)
+      Shape { tasks: nested.tasks, dependencies: nested.dependencies }
+    }
+  }
+
+  // Each side task rejoins the chain, and just fills the time until it does.
+  if family is :spanning_tasks {
+    count = size / 2
+    for at in 0..count - 1 {
+      then = at + 1 + rng.below(count - 1 - at)
+      given.tasks[count + at].normal = 10 * (then - 1 - at)
+      given.dependencies.push(Dependency { first: count + at, then })
+    }
+  }
+
+  var places = List.filled_by(given.tasks.size, task => task), tasks = copy given.tasks
+  rng.shuffle(edit places)
+  for at, task in given.tasks { tasks[places[at]] = task }
+  dependencies = given.dependencies.map(link => {
+    Dependency { ..link, first: places[link.first], then: places[link.then] }
+  })
+
+  Shape { tasks, dependencies }
+}
+
+// Counts the runtime's steps, which are the same on every machine.
+fn work_in<E>(call: fn() fails E) -> Int {
+  before = runtime.read(:test_steps) else panic("steps aren't counted")
+  call()
+  (runtime.read(:test_steps) else panic("steps aren't counted")) - before
+}
+
+// A project's curve, and the bytes that it holds.
+fn weighed_curve(given: Shape) -> (Curve, Int) {
+  running.isolated(limits: running.Limits { memory: 1 << 30 }, () => {
+    before = runtime.read(:memory_left) else panic("memory isn't counted")
+    curve = curve_of(given)
+    (curve, before - (runtime.read(:memory_left) else panic("memory isn't counted")))
+  })
+}
+
+// The yardstick is the same project with nothing to hurry, whose curve has no steps.
+test "a curve's memory and a plan's work go with the project's size, however prices take turns" {
+  set_time_limit(120s)
+  given = drawn(each(Family.all), 1200, each(0..4))
+  fixed = Shape { ..given, tasks: given.tasks.map(task => Task { ..task, shortest: task.normal }) }
+  (curve, bytes) = weighed_curve(given)
+  (plain, plain_bytes) = weighed_curve(fixed)
+  allowed = 4 * work_in(() => _ = plain.plan_for_budget(0))
+  for at in 0..curve.steps.size by curve.steps.size / 20 {
+    step = curve.steps[at]
+    expect work_in(() => _ = curve.plan_for_deadline(step.to)) <= allowed
+    expect work_in(() => _ = curve.plan_for_budget(step.cost)) <= allowed
+    expect work_in(() => _ = curve.changes(step)) <= 2 * allowed
+  }
+
+  expect plain_bytes > 0 and bytes <= 10 * plain_bytes + 200 * curve.steps.size
 }
