@@ -9,7 +9,7 @@ must only panic explicitly
 must terminate
 
 import ./certificate { Cut }
-import ./history { History }
+import ./history { History, Recorder }
 import ./plans
 import ./project { Project }
 import ./rules {
@@ -105,7 +105,7 @@ pub fn cost_curve(tasks: [Task], dependencies: [Dependency]) -> Curve fails Inva
   normal = plans.at_normal_speed(checked)
   bottleneck = plans.longest_chain(checked)
 
-  var solver = Solver(checked, normal), history = History(tasks.size)
+  var solver = Solver(checked, normal), recorder = Recorder(tasks.size, normal.finish)
   var steps = List<Step>(), cuts = List<Cut>(), finish = normal.finish, cost = 0
   while finish > bottleneck.length {
     invariant lead_down(steps, normal.finish, finish)
@@ -114,7 +114,7 @@ pub fn cost_curve(tasks: [Task], dependencies: [Dependency]) -> Curve fails Inva
     invariant can_be_met(checked, finish, cost)
     invariant every done in steps { can_all_be_met(checked, done) }
 
-    certificate = solver.buy_cheapest_time(edit history)
+    certificate = solver.buy_cheapest_time(edit recorder)
     cut = certificate.cut_to(checked, solver.finish()) else panic("a step isn't the cheapest")
     step = cut.step
     last_price = steps.last()?.price else 0
@@ -143,6 +143,7 @@ pub fn cost_curve(tasks: [Task], dependencies: [Dependency]) -> Curve fails Inva
     }
   }
 
+  history = recorder.into_history(finish)
   Curve { normal_finish: normal.finish, steps, bottleneck, project: checked, history, cuts }
 }
 

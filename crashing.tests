@@ -40,9 +40,9 @@ test "a step that isn't the curve's own covers only the part of the curve that i
 }
 
 test "a history that has lost a move gives no wrong plan, and no wrong changes" {
-  var forgetful = History(5)
-  forgetful.add(Move { task: 2, direction: :hurry, from: 12, to: 11 })
-  curve = Curve { ..curve_of(bridge()), history: forgetful }
+  var forgetful = Recorder(5, 12)
+  forgetful.add(2, Move { direction: :hurry, from: 12, to: 11 })
+  curve = Curve { ..curve_of(bridge()), history: forgetful.into_history(7) }
   expect curve.changes(curve.steps[0]) == [Change { task: 2, by: -1 }]
 
   sim.allow_panics(2)

@@ -2,7 +2,7 @@
 // longest chains again and again. This is the method of Fulkerson and Kelley.
 
 import ./certificate { Certificate }
-import ./history { History, Move }
+import ./history { Move, Recorder }
 import ./network { Arc, Network, are_valid, sink, source, unlimited }
 import ./plans { Plan }
 import ./project { Dependency, Point, Project, max_tasks }
@@ -92,14 +92,15 @@ pub fn Solver.durations(self) -> List<Int> {
 
 // Buys all the time that's on offer at the lowest weight for a unit, and returns the evidence that
 // it was the lowest. The project mustn't be at its fastest finish yet.
-pub fn Solver.buy_cheapest_time(edit self, edit history: History) -> Certificate {
-  proved require history.task_count() == @project.tasks.size and history.has_reached(@finish())
-  claim history.task_count() == @project.tasks.size and history.has_reached(@finish())
+pub fn Solver.buy_cheapest_time(edit self, edit recorder: Recorder) -> Certificate {
+  proved require recorder.task_count() == @project.tasks.size and recorder.has_reached(@finish())
+  claim recorder.task_count() == @project.tasks.size and recorder.has_reached(@finish())
 
   @network.fill_cheapest_cut()
   certificate = @certificate()
   moved = @network.shorten()
-  @record_moves(certificate.finish, moved, edit history)
+  @record_moves(certificate.finish, moved, edit recorder)
+  recorder.reach(@finish())
   certificate
 }
 
@@ -132,19 +133,18 @@ fn Solver.span(self, task: Int) -> Int {
 // A task's nodes move together until one of them stops. If its start stops first, it's hurried
 // until its end stops too. If its end stops first, it's relaxed until it's back to normal or its
 // start stops.
-fn Solver.record_moves(self, old_finish: Int, moved: [Int], edit history: History) {
+fn Solver.record_moves(self, old_finish: Int, moved: [Int], edit recorder: Recorder) {
   proved require moved.size == @network.times.size and old_finish == @finish() + moved[sink]
   proved require every node, time in @network.times {
     0 <= moved[node] <= moved[sink] and time + moved[node] <= Int.max_value()
   }
 
-  proved require history.task_count() == @project.tasks.size and history.has_reached(old_finish)
-  claim history.task_count() == @project.tasks.size and history.has_reached(@finish())
+  proved require recorder.task_count() == @project.tasks.size and recorder.has_reached(old_finish)
+  claim recorder.task_count() == @project.tasks.size and recorder.has_reached(@finish())
 
   for task in 0..@project.tasks.size {
     invariant every each in 0..@project.tasks.size {
-      history.time_moving(each)
-        <= Int.max_value() - if each < task { @finish() } else { old_finish }
+      recorder.has_task_reached(each, if each < task { @finish() } else { old_finish })
     }
 
     (start_moved, end_moved) = (moved[start_node(task)], moved[end_node(task)])
@@ -155,9 +155,9 @@ fn Solver.record_moves(self, old_finish: Int, moved: [Int], edit history: Histor
     change = min(@span(task), normal) - min(old_span, normal)
     end_stopped = old_finish - end_moved
     if change < 0 {
-      history.add(Move { task, direction: :hurry, from: end_stopped - change, to: end_stopped })
+      recorder.add(task, Move { direction: :hurry, from: end_stopped - change, to: end_stopped })
     } else if change > 0 {
-      history.add(Move { task, direction: :relax, from: end_stopped, to: end_stopped - change })
+      recorder.add(task, Move { direction: :relax, from: end_stopped, to: end_stopped - change })
     }
   }
 }
