@@ -6,6 +6,10 @@
 // stretch, the tasks that move alike share one *track*. A plan only reads the stretches that its
 // finish is in, and none of those has more tracks than there are tasks.
 
+part proofs/history
+
+import ./project { max_tasks }
+
 // As the finish comes down from `from` to `to`, a task's duration changes by one for each unit.
 pub data Move { direction: Direction, from: Int, to: Int }
 
@@ -25,8 +29,14 @@ spec fn are_in_order(moves: [Move], from: Int, to: Int) -> Bool {
 }
 
 fn total_change(moves: [Move], finish: Int) -> Int {
+  proved require are_in_order(moves, Int.max_value(), 0)
+  claim result == moves.sum(move => move.change_at(finish))
+
   var change = 0
-  for move in moves {
+  for at, move in moves {
+    invariant change == moves[..at].sum(done => done.change_at(finish))
+
+    proof stays_within(moves[..at + 1], Int.max_value(), 0, finish)
     if move.from > finish {
       change += move.direction.change * (move.from - max(finish, move.to))
     }
@@ -37,6 +47,11 @@ fn total_change(moves: [Move], finish: Int) -> Int {
 
 // The part of the curve from one finish down to another.
 type Stretch { from: Int, to: Int, tracks: Tracks }
+  claim 0 <= @to <= @from
+  claim match @tracks {
+    :listed(tracks) => every moves in tracks { are_in_order(moves, @from, @to) }
+    :halved(halves) => halves.slower.from == @from and halves.faster.to == @to
+  }
 
 type Tracks = listed(List<List<Move>>) | halved(Box<Halves>)
 
@@ -45,6 +60,22 @@ type Halves {
   faster: Stretch,
   pairs: List<(u32, u32)>,  // Each track is one of the slower half's, and then one of the faster's.
   changes_at_middle: List<Int>,  // For each of the slower half's tracks.
+}
+  claim @slower.to == @faster.from and @slower.has_changes(@slower.to, @changes_at_middle)
+  claim every pair in @pairs {
+    pair.0 < @slower.track_count() and pair.1 < @faster.track_count()
+  }
+
+spec fn Stretch.track_count(self) -> Int {
+  match @tracks {
+    :listed(tracks) => tracks.size
+    :halved(halves) => halves.pairs.size
+  }
+}
+
+spec fn Stretch.has_changes(self, finish: Int, changes: [Int]) -> Bool {
+  changes.size == @track_count()
+    and every track, change in changes { change == @change_at(finish, track) }
 }
 
 spec fn Stretch.change_at(self, finish: Int, track: Int) -> Int {
@@ -62,19 +93,62 @@ spec fn Stretch.change_at(self, finish: Int, track: Int) -> Int {
 
 // How much each track changes a duration, from the start of the stretch to a finish.
 fn Stretch.changes_at(self, finish: Int) -> List<Int> {
-  match @tracks {
-    :listed(tracks) => tracks.map(moves => total_change(moves, finish))
-    :halved(halves) => if finish >= halves.slower.to {
-      changes = halves.slower.changes_at(finish)
-      halves.pairs.map(((first, _)) => changes[first])
+  claim @has_changes(finish, result)
+
+  // This is a loop because a recursion can't be proved to have enough stack.
+  var path = List<read Halves>(), stretch: read Stretch = self
+  while stretch.tracks is :halved(halves) {
+    invariant leads_down(self, path, stretch, finish)
+
+    path.push(halves.value)
+    stretch = halves.half_with(finish)
+  }
+
+  :listed(tracks) = stretch.tracks else never
+  var changes = tracks.map(moves => total_change(moves, finish))
+  for at, halves in reverse path {
+    invariant (if at == 0 { self } else { path[at - 1].half_with(finish) }).has_changes(
+      finish, changes,
+    )
+
+    changes = halves.changes_at(finish, changes)
+  }
+
+  changes
+}
+
+spec fn leads_down(top: Stretch, path: [read Halves], bottom: Stretch, finish: Int) -> Bool {
+  every at in 0..=path.size {
+    stretch = if at == 0 { top } else { path[at - 1].half_with(finish) }
+    if at == path.size {
+      stretch == bottom
     } else {
-      changes = halves.faster.changes_at(finish)
-      halves.pairs.map(((first, second)) => halves.changes_at_middle[first] + changes[second])
+      stretch.tracks is :halved(halves) and halves.value == path[at]
     }
   }
 }
 
+fn Halves.half_with(self, finish: Int) -> read Stretch {
+  if finish >= @slower.to { @slower } else { @faster }
+}
+
+// The changes of the whole stretch's tracks, from those of the half that the finish is in.
+fn Halves.changes_at(self, finish: Int, in_half: [Int]) -> List<Int> {
+  proved require @half_with(finish).has_changes(finish, in_half)
+  claim result.size == @pairs.size
+  claim every track, pair in @pairs {
+    result[track] == @slower.change_at(finish, pair.0) + @faster.change_at(finish, pair.1)
+  }
+
+  proof only_changes_inside(@slower, finish)
+  proof only_changes_inside(@faster, finish)
+  if finish >= @slower.to { return @pairs.map(((first, _)) => in_half[first]) }
+  @pairs.map(((first, second)) => @changes_at_middle[first] + in_half[second])
+}
+
 pub type History { stretch: Stretch, track_of_task: List<u32> }
+  claim @track_of_task.size <= max_tasks
+  claim every track in @track_of_task { track < @stretch.track_count() }
 
 pub spec fn History.task_count(self) -> Int { @track_of_task.size }
 
@@ -85,11 +159,33 @@ pub spec fn History.change_at(self, finish: Int, task: Int) -> Int {
 }
 
 fn History.listed(moves_of_task: [List<Move>], from: Int, to: Int) -> History {
+  proved require moves_of_task.size <= max_tasks and 0 <= to <= from
+  proved require every moves in moves_of_task { are_in_order(moves, from, to) }
+  claim result.task_count() == moves_of_task.size
+  claim result.stretch.from == from and result.stretch.to == to
+  claim every finish: Int {
+    every task, moves in moves_of_task {
+      result.change_at(finish, task) == moves.sum(move => move.change_at(finish))
+    }
+  }
+
   (tracks, track_of_task) = distinct(moves_of_task)
   History { stretch: Stretch { from, to, tracks: :listed(tracks) }, track_of_task }
 }
 
 fn History.joined(take slower: History, take faster: History) -> History {
+  proved require slower.task_count() == faster.task_count()
+  proved require slower.stretch.to == faster.stretch.from
+  claim result.task_count() == (old slower).task_count()
+  claim result.stretch.from == (old slower).stretch.from
+    and result.stretch.to == (old faster).stretch.to
+  claim every finish: Int {
+    every task in 0..result.task_count() {
+      result.change_at(finish, task)
+        == (old slower).change_at(finish, task) + (old faster).change_at(finish, task)
+    }
+  }
+
   (pairs, track_of_task) = distinct(List.filled_by(slower.track_of_task.size, task => {
     (slower.track_of_task[task], faster.track_of_task[task])
   }))
@@ -108,13 +204,34 @@ fn History.joined(take slower: History, take faster: History) -> History {
 
 // One of each different item, and where each of the items is among those.
 fn distinct<T: Key + Copy>(items: [T]) -> (List<T>, List<u32>) {
+  proved require items.size <= max_tasks
+  claim result.1.size == items.size
+  claim every at, position in result.1 {
+    position < result.0.size and result.0[position] == items[at]
+  }
+
+  claim every item in result.0 { items.has(item) }
+
   var seen = Map<T, ()>(), positions = List<u32>()
-  for item in items { positions.push(u32(seen.position_or_insert(item, ()))) }
+  for at, item in items {
+    invariant positions.size == at and seen.size <= at
+    invariant every done, position in positions {
+      position < seen.size and seen.keys()[position] == items[done]
+    }
+
+    invariant every key in seen.keys() { items.has(key) }
+
+    positions.push(u32(seen.position_or_insert(item, ())))
+  }
+
   (seen.keys(), positions)
 }
 
 // How far each task's duration is from normal, at a finish.
 pub fn History.changes_at(self, finish: Int) -> List<Int> {
+  claim result.size == @task_count()
+  claim every task, change in result { change == @change_at(finish, task) }
+
   changes = @stretch.changes_at(finish)
   @track_of_task.map(track => changes[track])
 }
@@ -126,11 +243,20 @@ pub type Recorder {
 
   // Each task's moves since then, which was at the finish `from`.
   recent: List<List<Move>>,
-  recent_count: Int,
   from: Int,
+  room: Size,  // How many more it takes to end the stretch.
+}
+  claim @recent.size <= max_tasks and lead_to(@past, @recent.size, @from)
+
+// Whether each history is of this many tasks, and ends where the next starts, or else at `end`.
+spec fn lead_to(past: [(History, Int)], task_count: Int, end: Int) -> Bool {
+  every at, each in past {
+    each.0.task_count() == task_count
+      and each.0.stretch.to == if at + 1 < past.size { past[at + 1].0.stretch.from } else { end }
+  }
 }
 
-// A stretch ends once it has more moves than this for each task. That bounds the moves that a plan
+// A stretch ends once it has this many moves for each task. That bounds the moves that a plan
 // reads, and pays for the pass over every task that it takes to end one.
 const moves_per_task = 4
 
@@ -146,39 +272,70 @@ pub spec fn Recorder.has_reached(self, finish: Int) -> Bool {
 }
 
 pub fn Recorder.new(task_count: Size, finish: Int) -> Recorder {
-  Recorder { past: [], recent: List.filled(task_count, []), recent_count: 0, from: finish }
+  proved require task_count <= max_tasks and finish >= 0
+  claim result.task_count() == task_count and result.has_reached(finish)
+
+  Recorder {
+    past: [],
+    recent: List.filled(task_count, []),
+    from: finish,
+    room: moves_per_task * task_count,
+  }
 }
 
 // A task tends to stay in the cut for many steps, so a move that carries on from its last one is
 // joined to that. Otherwise n tasks side by side would need n * n / 2 moves.
 pub fn Recorder.add(edit self, task: Int, move: Move) {
+  proved require 0 <= task < @task_count()
+    and move.to < move.from
+    and @has_task_reached(task, move.from)
+  claim @task_count() == old @task_count() and @has_task_reached(task, move.to)
+  claim @from == old @from
+    and every other, moves in @recent { other == task or moves == (old @recent)[other] }
+
   edit moves = @recent[task]
   if edit moves.last() is some(last) and last.direction == move.direction and last.to == move.from {
     last.to = move.to
   } else {
     moves.push(move)
-    @recent_count += 1
+    if @room > 0 { @room -= 1 }
   }
 }
 
 // Notes that every move down to this finish has been added.
 pub fn Recorder.reach(edit self, finish: Int) {
-  if @recent_count <= moves_per_task * @recent.size { return }
+  proved require @has_reached(finish)
+  claim @task_count() == old @task_count() and @has_reached(finish)
+
+  if @room > 0 { return }
 
   // Only stretches of the same depth are joined, which keeps the whole history shallow.
   var latest = History.listed(@recent, @from, finish), depth = 0
   while @past.last() is some((_, last_depth)) and last_depth == depth {
+    invariant lead_to(@past, @recent.size, latest.stretch.from)
+    invariant latest.task_count() == @recent.size and latest.stretch.to == finish
+    decreases @past.size
+
     (slower, _) = @past.pop() else never
     (latest, depth) = (History.joined(slower, latest), depth + 1)
   }
 
   @past.push((latest, depth))
   for edit moves in @recent { moves.clear() }
-  (@recent_count, @from) = (0, finish)
+  (@from, @room) = (finish, moves_per_task * @recent.size)
 }
 
 pub fn Recorder.into_history(take self, finish: Int) -> History {
+  proved require @has_reached(finish)
+  claim result.task_count() == (old self).task_count()
+
   var history = History.listed(@recent, @from, finish)
-  while @past.pop() is some((slower, _)) { history = History.joined(slower, history) }
+  while @past.pop() is some((slower, _)) {
+    invariant lead_to(@past, @recent.size, history.stretch.from)
+      and history.task_count() == @recent.size
+
+    history = History.joined(slower, history)
+  }
+
   history
 }

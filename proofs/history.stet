@@ -1,0 +1,44 @@
+// Why a plan needn't read the stretches that its finish isn't in, and why its sums fit in an Int.
+
+part of history
+
+// A duration changes by at most one for each unit of the finish.
+proof fn stays_within(moves: [Move], from: Int, to: Int, finish: Int) {
+  require to <= from, are_in_order(moves, from, to)
+  claim to - from <= moves.sum(move => move.change_at(finish)) <= from - to
+
+  if moves.last() is some(last) {
+    stays_within(moves[..moves.size - 1], from, last.from, finish)
+  }
+}
+
+proof fn only_changes_inside(stretch: Stretch, finish: Int) {
+  claim every track: Int {
+    stretch.to - stretch.from <= stretch.change_at(finish, track) <= stretch.from - stretch.to
+  }
+
+  claim if finish >= stretch.from {
+    every track: Int { stretch.change_at(finish, track) == 0 }
+  }
+
+  claim if finish <= stretch.to {
+    every track: Int {
+      stretch.change_at(finish, track) == stretch.change_at(stretch.to, track)
+    }
+  }
+
+  match stretch.tracks {
+    :listed(tracks) => prove every moves in tracks {
+      stretch.to - stretch.from
+        <= moves.sum(move => move.change_at(finish))
+        <= stretch.from - stretch.to
+    } by {
+      stays_within(moves, stretch.from, stretch.to, finish)
+    }
+    :halved(halves) => {
+      only_changes_inside(halves.slower, finish)
+      only_changes_inside(halves.slower, stretch.to)
+      only_changes_inside(halves.faster, finish)
+    }
+  }
+}
