@@ -262,6 +262,16 @@ const moves_per_task = 4
 
 pub spec fn Recorder.task_count(self) -> Int { @recent.size }
 
+// How far the moves so far take a task's duration from normal, at a finish.
+spec fn Recorder.change_at(self, finish: Int, task: Int) -> Int {
+  moves = @recent.get(task) else return 0
+  change_in(@past, finish, task) + moves.sum(move => move.change_at(finish))
+}
+
+spec fn change_in(past: [(History, Int)], finish: Int, task: Int) -> Int {
+  past.sum(each => each.0.change_at(finish, task))
+}
+
 // Whether a task has no move below this finish.
 pub spec fn Recorder.has_task_reached(self, task: Int, finish: Int) -> Bool {
   finish <= @from and @recent.get(task) is some(moves) and are_in_order(moves, @from, finish)
@@ -274,6 +284,9 @@ pub spec fn Recorder.has_reached(self, finish: Int) -> Bool {
 pub fn Recorder.new(task_count: Size, finish: Int) -> Recorder {
   proved require task_count <= max_tasks and finish >= 0
   claim result.task_count() == task_count and result.has_reached(finish)
+  claim every at: Int {
+    every task in 0..task_count { result.change_at(at, task) == 0 }
+  }
 
   Recorder {
     past: [],
@@ -293,6 +306,14 @@ pub fn Recorder.add(edit self, task: Int, move: Move) {
   claim @from == old @from
     and every other, moves in @recent { other == task or moves == (old @recent)[other] }
 
+  claim every finish: Int {
+    every each in 0..@task_count() {
+      @change_at(finish, each)
+        == (old self).change_at(finish, each)
+          + if each == task { move.change_at(finish) } else { 0 }
+    }
+  }
+
   edit moves = @recent[task]
   if edit moves.last() is some(last) and last.direction == move.direction and last.to == move.from {
     last.to = move.to
@@ -306,6 +327,9 @@ pub fn Recorder.add(edit self, task: Int, move: Move) {
 pub fn Recorder.reach(edit self, finish: Int) {
   proved require @has_reached(finish)
   claim @task_count() == old @task_count() and @has_reached(finish)
+  claim every at: Int {
+    every task in 0..@task_count() { @change_at(at, task) == (old self).change_at(at, task) }
+  }
 
   if @room > 0 { return }
 
@@ -314,6 +338,7 @@ pub fn Recorder.reach(edit self, finish: Int) {
   while @past.last() is some((_, last_depth)) and last_depth == depth {
     invariant lead_to(@past, @recent.size, latest.stretch.from)
     invariant latest.task_count() == @recent.size and latest.stretch.to == finish
+    invariant (old self).is_kept_by(@past, latest)
     decreases @past.size
 
     (slower, _) = @past.pop() else never
@@ -328,11 +353,17 @@ pub fn Recorder.reach(edit self, finish: Int) {
 pub fn Recorder.into_history(take self, finish: Int) -> History {
   proved require @has_reached(finish)
   claim result.task_count() == (old self).task_count()
+  claim every at: Int {
+    every task in 0..result.task_count() {
+      result.change_at(at, task) == (old self).change_at(at, task)
+    }
+  }
 
   var history = History.listed(@recent, @from, finish)
   while @past.pop() is some((slower, _)) {
     invariant lead_to(@past, @recent.size, history.stretch.from)
       and history.task_count() == @recent.size
+    invariant (old self).is_kept_by(@past, history)
 
     history = History.joined(slower, history)
   }

@@ -42,3 +42,12 @@ proof fn only_changes_inside(stretch: Stretch, finish: Int) {
     }
   }
 }
+
+// Whether these histories together have every task's changes, just as the recorder does.
+spec fn Recorder.is_kept_by(self, past: [(History, Int)], latest: History) -> Bool {
+  every finish: Int {
+    every task in 0..@task_count() {
+      change_in(past, finish, task) + latest.change_at(finish, task) == @change_at(finish, task)
+    }
+  }
+}
