@@ -61,7 +61,8 @@ type Halves {
   pairs: List<(u32, u32)>,  // Each track is one of the slower half's, and then one of the faster's.
   changes_at_middle: List<Int>,  // For each of the slower half's tracks.
 }
-  claim @slower.to == @faster.from and @slower.has_changes(@slower.to, @changes_at_middle)
+  claim @faster.to < @faster.from and @faster.from == @slower.to and @slower.to < @slower.from
+  claim @slower.has_changes(@slower.to, @changes_at_middle)
   claim every pair in @pairs {
     pair.0 < @slower.track_count() and pair.1 < @faster.track_count()
   }
@@ -95,13 +96,17 @@ spec fn Stretch.change_at(self, finish: Int, track: Int) -> Int {
 fn Stretch.changes_at(self, finish: Int) -> List<Int> {
   claim @has_changes(finish, result)
 
-  // This is a loop because a recursion can't be proved to have enough stack.
+  // A recursion could run out of stack, as far as the prover knows. The `never` is there for
+  // `stet add`, as in network.stet.
   var path = List<read Halves>(), stretch: read Stretch = self
   while stretch.tracks is :halved(halves) {
     invariant leads_down(self, path, stretch, finish)
+    decreases i128(stretch.from) - stretch.to
 
+    half = halves.half_with(finish)
+    if not (0 < i128(half.from) - half.to < i128(stretch.from) - stretch.to) { never }
     path.push(halves.value)
-    stretch = halves.half_with(finish)
+    stretch = half
   }
 
   :listed(tracks) = stretch.tracks else never
@@ -185,6 +190,11 @@ fn History.joined(take slower: History, take faster: History) -> History {
         == (old slower).change_at(finish, task) + (old faster).change_at(finish, task)
     }
   }
+
+  proof empty_changes_nothing(slower.stretch)
+  proof empty_changes_nothing(faster.stretch)
+  if slower.stretch.from == slower.stretch.to { return faster }
+  if faster.stretch.from == faster.stretch.to { return slower }
 
   (pairs, track_of_task) = distinct(List.filled_by(slower.track_of_task.size, task => {
     (slower.track_of_task[task], faster.track_of_task[task])

@@ -51,3 +51,11 @@ spec fn Recorder.is_kept_by(self, past: [(History, Int)], latest: History) -> Bo
     }
   }
 }
+
+proof fn empty_changes_nothing(stretch: Stretch) {
+  claim if stretch.from == stretch.to {
+    every finish: Int {
+      every track: Int { stretch.change_at(finish, track) == 0 }
+    }
+  }
+}
