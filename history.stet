@@ -6,7 +6,7 @@
 // stretch, the tasks that move alike share one *track*. A plan only reads the stretches that its
 // finish is in, and none of those has more tracks than there are tasks.
 
-part proofs/history
+part recorder, proofs/history
 
 import ./project { max_tasks }
 
@@ -53,6 +53,7 @@ type Stretch { from: Int, to: Int, tracks: Tracks }
     :halved(halves) => halves.slower.from == @from and halves.faster.to == @to
   }
 
+// A short stretch lists each track's moves.
 type Tracks = listed(List<List<Move>>) | halved(Box<Halves>)
 
 type Halves {
@@ -79,6 +80,7 @@ spec fn Stretch.has_changes(self, finish: Int, changes: [Int]) -> Bool {
     and every track, change in changes { change == @change_at(finish, track) }
 }
 
+// The sum of all of a track's moves down to a finish, in both halves.
 spec fn Stretch.change_at(self, finish: Int, track: Int) -> Int {
   match @tracks {
     :listed(tracks) => {
@@ -100,7 +102,7 @@ fn Stretch.changes_at(self, finish: Int) -> List<Int> {
   // `stet add`, as in network.stet.
   var path = List<read Halves>(), stretch: read Stretch = self
   while stretch.tracks is :halved(halves) {
-    invariant leads_down(self, path, stretch, finish)
+    invariant @leads_through(path, finish) and stretch == @half_after(path, finish)
     decreases i128(stretch.from) - stretch.to
 
     half = halves.half_with(finish)
@@ -112,25 +114,12 @@ fn Stretch.changes_at(self, finish: Int) -> List<Int> {
   :listed(tracks) = stretch.tracks else never
   var changes = tracks.map(moves => total_change(moves, finish))
   for at, halves in reverse path {
-    invariant (if at == 0 { self } else { path[at - 1].half_with(finish) }).has_changes(
-      finish, changes,
-    )
+    invariant @half_after(path[..at], finish).has_changes(finish, changes)
 
     changes = halves.changes_at(finish, changes)
   }
 
   changes
-}
-
-spec fn leads_down(top: Stretch, path: [read Halves], bottom: Stretch, finish: Int) -> Bool {
-  every at in 0..=path.size {
-    stretch = if at == 0 { top } else { path[at - 1].half_with(finish) }
-    if at == path.size {
-      stretch == bottom
-    } else {
-      stretch.tracks is :halved(halves) and halves.value == path[at]
-    }
-  }
 }
 
 fn Halves.half_with(self, finish: Int) -> read Stretch {
@@ -244,139 +233,4 @@ pub fn History.changes_at(self, finish: Int) -> List<Int> {
 
   changes = @stretch.changes_at(finish)
   @track_of_task.map(track => changes[track])
-}
-
-// Builds a history as the finish comes down, and shares its tracks as it goes.
-pub type Recorder {
-  // The stretches that have ended, in order, each with the number of times that it's halved.
-  past: List<(History, Int)>,
-
-  // Each task's moves since then, which was at the finish `from`.
-  recent: List<List<Move>>,
-  from: Int,
-  room: Size,  // How many more it takes to end the stretch.
-}
-  claim @recent.size <= max_tasks and lead_to(@past, @recent.size, @from)
-
-// Whether each history is of this many tasks, and ends where the next starts, or else at `end`.
-spec fn lead_to(past: [(History, Int)], task_count: Int, end: Int) -> Bool {
-  every at, each in past {
-    each.0.task_count() == task_count
-      and each.0.stretch.to == if at + 1 < past.size { past[at + 1].0.stretch.from } else { end }
-  }
-}
-
-// A stretch ends once it has this many moves for each task. That bounds the moves that a plan
-// reads, and pays for the pass over every task that it takes to end one.
-const moves_per_task = 4
-
-pub spec fn Recorder.task_count(self) -> Int { @recent.size }
-
-// How far the moves so far take a task's duration from normal, at a finish.
-spec fn Recorder.change_at(self, finish: Int, task: Int) -> Int {
-  moves = @recent.get(task) else return 0
-  change_in(@past, finish, task) + moves.sum(move => move.change_at(finish))
-}
-
-spec fn change_in(past: [(History, Int)], finish: Int, task: Int) -> Int {
-  past.sum(each => each.0.change_at(finish, task))
-}
-
-// Whether a task has no move below this finish.
-pub spec fn Recorder.has_task_reached(self, task: Int, finish: Int) -> Bool {
-  finish <= @from and @recent.get(task) is some(moves) and are_in_order(moves, @from, finish)
-}
-
-pub spec fn Recorder.has_reached(self, finish: Int) -> Bool {
-  0 <= finish <= @from and every task in 0..@task_count() { @has_task_reached(task, finish) }
-}
-
-pub fn Recorder.new(task_count: Size, finish: Int) -> Recorder {
-  proved require task_count <= max_tasks and finish >= 0
-  claim result.task_count() == task_count and result.has_reached(finish)
-  claim every at: Int {
-    every task in 0..task_count { result.change_at(at, task) == 0 }
-  }
-
-  Recorder {
-    past: [],
-    recent: List.filled(task_count, []),
-    from: finish,
-    room: moves_per_task * task_count,
-  }
-}
-
-// A task tends to stay in the cut for many steps, so a move that carries on from its last one is
-// joined to that. Otherwise n tasks side by side would need n * n / 2 moves.
-pub fn Recorder.add(edit self, task: Int, move: Move) {
-  proved require 0 <= task < @task_count()
-    and move.to < move.from
-    and @has_task_reached(task, move.from)
-  claim @task_count() == old @task_count() and @has_task_reached(task, move.to)
-  claim @from == old @from
-    and every other, moves in @recent { other == task or moves == (old @recent)[other] }
-
-  claim every finish: Int {
-    every each in 0..@task_count() {
-      @change_at(finish, each)
-        == (old self).change_at(finish, each)
-          + if each == task { move.change_at(finish) } else { 0 }
-    }
-  }
-
-  edit moves = @recent[task]
-  if edit moves.last() is some(last) and last.direction == move.direction and last.to == move.from {
-    last.to = move.to
-  } else {
-    moves.push(move)
-    if @room > 0 { @room -= 1 }
-  }
-}
-
-// Notes that every move down to this finish has been added.
-pub fn Recorder.reach(edit self, finish: Int) {
-  proved require @has_reached(finish)
-  claim @task_count() == old @task_count() and @has_reached(finish)
-  claim every at: Int {
-    every task in 0..@task_count() { @change_at(at, task) == (old self).change_at(at, task) }
-  }
-
-  if @room > 0 { return }
-
-  // Only stretches of the same depth are joined, which keeps the whole history shallow.
-  var latest = History.listed(@recent, @from, finish), depth = 0
-  while @past.last() is some((_, last_depth)) and last_depth == depth {
-    invariant lead_to(@past, @recent.size, latest.stretch.from)
-    invariant latest.task_count() == @recent.size and latest.stretch.to == finish
-    invariant (old self).is_kept_by(@past, latest)
-    decreases @past.size
-
-    (slower, _) = @past.pop() else never
-    (latest, depth) = (History.joined(slower, latest), depth + 1)
-  }
-
-  @past.push((latest, depth))
-  for edit moves in @recent { moves.clear() }
-  (@from, @room) = (finish, moves_per_task * @recent.size)
-}
-
-pub fn Recorder.into_history(take self, finish: Int) -> History {
-  proved require @has_reached(finish)
-  claim result.task_count() == (old self).task_count()
-  claim every at: Int {
-    every task in 0..result.task_count() {
-      result.change_at(at, task) == (old self).change_at(at, task)
-    }
-  }
-
-  var history = History.listed(@recent, @from, finish)
-  while @past.pop() is some((slower, _)) {
-    invariant lead_to(@past, @recent.size, history.stretch.from)
-      and history.task_count() == @recent.size
-    invariant (old self).is_kept_by(@past, history)
-
-    history = History.joined(slower, history)
-  }
-
-  history
 }

@@ -1,4 +1,5 @@
-// Why a plan needn't read the stretches that its finish isn't in, and why its sums fit in an Int.
+// Why a plan needn't read the stretches that its finish isn't in, why its sums fit in an Int,
+// and why sharing tracks loses no move.
 
 part of history
 
@@ -43,19 +44,30 @@ proof fn only_changes_inside(stretch: Stretch, finish: Int) {
   }
 }
 
+proof fn empty_changes_nothing(stretch: Stretch) {
+  claim if stretch.from == stretch.to {
+    every finish: Int {
+      every track: Int { stretch.change_at(finish, track) == 0 }
+    }
+  }
+}
+
+// Whether a path goes down from the stretch, through each half that the finish is in.
+spec fn Stretch.leads_through(self, path: [read Halves], finish: Int) -> Bool {
+  every at, passed in path {
+    @half_after(path[..at], finish).tracks is :halved(halves) and halves.value == passed
+  }
+}
+
+spec fn Stretch.half_after(self, path: [read Halves], finish: Int) -> Stretch {
+  if path.last() is some(halves) { halves.half_with(finish) } else { self }
+}
+
 // Whether these histories together have every task's changes, just as the recorder does.
 spec fn Recorder.is_kept_by(self, past: [(History, Int)], latest: History) -> Bool {
   every finish: Int {
     every task in 0..@task_count() {
       change_in(past, finish, task) + latest.change_at(finish, task) == @change_at(finish, task)
-    }
-  }
-}
-
-proof fn empty_changes_nothing(stretch: Stretch) {
-  claim if stretch.from == stretch.to {
-    every finish: Int {
-      every track: Int { stretch.change_at(finish, track) == 0 }
     }
   }
 }
