@@ -5,7 +5,8 @@ import runtime
 import tasks as running
 import ./crashing { Change, Curve, Dependency, Task }
 import ./examples { steps_of }
-import ./model { nested_bridges }
+import ./flow_model { FlowModel }
+import ./model { Sample, nested_bridges }
 import ./test/shapes { Shape, in_a_row, phase, with_side_tasks }
 
 fn curve_of(given: Shape) -> Curve { crashing.cost_curve(given.tasks, given.dependencies) }
@@ -85,6 +86,20 @@ fn drawn(family: Family, size: Size, seed: Int) -> Shape {
   })
 
   Shape { tasks, dependencies }
+}
+
+test "where prices take turns, plans are the cheapest, and changes lead between them" (seed: Int) {
+  shape = drawn(each(Family.phases, :side_tasks, :spanning_tasks), 48, seed)
+  plain = Sample { tasks: shape.tasks, dependencies: shape.dependencies }
+  given = each(plain, plain.dated(seed), plain.mixed(seed))
+  (curve, flows) = (crashing.cost_curve(given.tasks, given.dependencies), FlowModel(given))
+  var durations = given.tasks.map(task => task.normal)
+  for step in curve.steps {
+    middle = (step.from + step.to) / 2
+    expect given.outcome(curve.plan_for_deadline(middle).durations) == flows.best_at(middle)
+    for change in curve.changes(step) { durations[change.task] += change.by }
+    expect given.outcome(durations) == flows.best_at(step.to)
+  }
 }
 
 // Counts the runtime's steps, which are the same on every machine.
