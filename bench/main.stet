@@ -2,6 +2,7 @@
 
 import crashing { Curve, Dependency, DependencyKind, Task }
 import random
+import ../test/shapes { in_a_row, phase, scattered_prices, with_side_tasks }
 
 // Each task waits for `links` others, picked from the `reach` tasks before it.
 fn measure(name: Str, task_count: Size, links: Size, reach: Size, longest: Size) {
@@ -38,8 +39,9 @@ fn time(name: Str, tasks: [Task], dependencies: [Dependency]) -> Curve {
   solved = Clock.monotonic()
   plan = curve.plan_for_deadline(curve.fastest_finish())
   planned = Clock.monotonic()
-  size = "{tasks.size} tasks, {curve.steps.size} steps, up to a cost of {plan.cost}"
-  Console.print("{name}: {size}. Curve in {solved - start}, plan in {planned - solved}")
+  size = "{tasks.size} tasks, {dependencies.size} dependencies, {curve.steps.size} steps"
+  times = "Curve in {solved - start}, plan in {planned - solved}"
+  Console.print("{name}: {size}, up to a cost of {plan.cost}. {times}")
   _ = Stdout.flush()
   curve
 }
@@ -51,4 +53,11 @@ fn main() {
   measure("long and narrow", 10_000, links: 3, reach: 20, longest: 30)
   measure("one chain", 10_000, links: 1, reach: 1, longest: 30)
   measure("side by side", 10_000, links: 0, reach: 0, longest: 1_000_000)
+  for (name, given) in [
+    ("two phases", in_a_row([phase(10_000, 2), phase(10_000, 2)])),
+    ("ten phases", in_a_row(List.filled_by(10, at => phase(500, 10 + at)))),
+    ("side tasks", with_side_tasks(scattered_prices(10_000))),
+  ] {
+    _ = time(name, given.tasks, given.dependencies)
+  }
 }
