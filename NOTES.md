@@ -1,7 +1,7 @@
 # Notes
 
 ## Open questions about the spec
-- What should a refusal show when a date makes the deadline impossible? The ticket on dates doesn't say, and the chain's tasks alone may then be short enough. To keep rule 5, the chain's length includes the wait for its first task's date, and the message names that date.
+None.
 
 ## Rules that must always hold
 1. No task is planned to take less than its shortest duration, or more than its normal one.
@@ -13,6 +13,7 @@
 7. My project is only refused for a reason that's true of it.
 8. The steps show the same costs that I'm quoted, from the normal finish to exactly the fastest, and their changes lead from one plan to the next.
 9. I never pay for time that's only spent waiting for a date.
+10. Asking for a plan or for a step's changes takes time that goes with the size of my project, however its prices take turns along the curve.
 
 ## Other rules that a user would notice
 - A dependency's kind names a point of its first task and one of its second, each a start or a finish. The second point comes at least the lag after the first. A lag may be negative, and can't be bought down. Left unsaid, they're finish-to-start and 0.
@@ -31,7 +32,6 @@
 - If a chain's first task has a date above 0, the message names the task and the date, and then the time that the chain takes from that date on. Where a date and a dependency hold a task up equally, the chain follows the dependency.
 - A project is refused if its normal durations and lags, without their signs, add up to more than an Int holds, even for tasks side by side. If the durations do so alone, the reason names just them.
 - If those fit, but not once the latest date above 0 is added, the project is refused for a reason that names the date too.
-- A project is refused if hurrying every task would cost more than an Int holds, even where no plan would hurry the dear one. So a task that mustn't be hurried needs equal durations, and not a huge price.
 - A project with several faults is refused for one of them, and for its size before any other.
 - `changes` reads only a step's `from` and `to`, so it takes any step. It leaves out the part that's beyond the curve's ends, and a step that doesn't lead to a sooner finish changes nothing.
 - A project can have at most 2^28 tasks and 2^30 dependencies, since the solver numbers its edges with 32 bits.

@@ -32,6 +32,8 @@ a budget of 250 finishes in 8 days
 can't finish by 5: tasks [0, 1] take 6 even at full speed
 ```
 
+A task that mustn't be hurried needs equal `normal` and `shortest` durations, and not a huge price. A project is refused if hurrying every task would cost more than an Int holds, even where no plan would hurry the dear one.
+
 demo/main.stet is a longer program, with named tasks and a speedup that's undone.
 
 ## Overlaps and waits
@@ -102,6 +104,35 @@ can't finish by 12: task 1 can't start before 8, and then tasks [1] take 5 even 
 
 The foundations could take 6 days, but no plan takes them below 8, since the crew would only wait for the steel.
 
+## Joining phases with a milestone
+If every task of one phase waits for every task of another, add a *milestone*, which is a task that takes no time. It waits for the first phase, and the second phase waits for it. The steps and costs are the same, but two phases of 500 tasks then need 1,000 dependencies in place of 250,000, and the curve is [far quicker](#time-and-memory) to work out.
+
+```stet
+import planning/crashing { Dependency, Task }
+
+fn main() {
+  tasks = [
+    Task { normal: 4, shortest: 2, price: 100 },  // 0: wiring
+    Task { normal: 5, shortest: 3, price: 150 },  // 1: plumbing
+    Task { normal: 0, shortest: 0, price: 0 },  // 2: the milestone
+    Task { normal: 3, shortest: 2, price: 80 },  // 3: painting
+    Task { normal: 3, shortest: 2, price: 120 },  // 4: tiling
+  ]
+
+  var dependencies = List<Dependency>()
+  for first in [0, 1] { dependencies.push(Dependency { first, then: 2 }) }
+  for then in [3, 4] { dependencies.push(Dependency { first: 2, then }) }
+
+  curve = crashing.cost_curve(tasks, dependencies)
+  for step in curve.steps { Console.print("{step.from} to {step.to} days: {step.price} a day") }
+}
+```
+```text
+8 to 7 days: 150 a day
+7 to 6 days: 200 a day
+6 to 5 days: 250 a day
+```
+
 ## Calls
 Tasks are named by their positions, and may be listed in any order. Times and prices are whole numbers, in units of your choice. Only `cost_curve` solves anything, so keep the curve and ask it as often as you like.
 
@@ -115,12 +146,27 @@ Tasks are named by their positions, and may be listed in any order. Times and pr
 | `curve.plan_for_deadline(deadline)` | The cheapest `Plan`, with its `durations`, `starts`, `finish` and `cost`. It fails in the same way. |
 | `curve.plan_for_budget(budget)` | The plan that finishes soonest for that money. It fails with `NegativeBudget` below 0. |
 
-## How it works
-It finds the cheapest cut across all the longest chains as a maximum flow, buys that cut until its price changes, and repeats. A round's work doesn't depend on how much time it buys. On bench/main.stet's random projects, the whole curve takes about 40 ms for 1,000 tasks, and up to 10 s for 10,000. One with 100,000 tasks took over a minute. Mixed kinds take about as long, and so do dates. A plan then takes a few milliseconds at most, and `changes` takes as long as two plans.
+## Time and memory
+`cost_curve` finds the cheapest cut across all the longest chains as a maximum flow, buys that cut until its price changes, and repeats. Each of those rounds goes over all the tasks and all the dependencies, at least once and often many times, however much time it buys. So **the curve's time grows with the number of rounds, times the number of tasks and dependencies together.** There's a round for each step, and sometimes more. A project often has about as many steps as tasks, and then its time grows with the square.
+
+| Project | Tasks | Dependencies | Steps | Curve | One plan | Peak memory |
+|-|-:|-:|-:|-:|-:|-:|
+| Random, in days | 1,000 | 3,000 | 200 | 20 ms | 0.01 ms | 1 MB |
+| Random, long and narrow | 10,000 | 30,000 | 2,300 | 6 s | 0.1 ms | 9 MB |
+| Ten phases of 500, with milestones | 5,009 | 9,000 | 3,495 | 2 s | 0.05 ms | 8 MB |
+| The same, joined task by task | 5,000 | 2,250,000 | 3,495 | 4 to 6 minutes | 3 ms | 400 MB |
+| Two phases of 10,000, with a milestone | 20,001 | 20,000 | 10,000 | 14 s | 0.2 ms | 30 MB |
+| A chain of 10,000, each with a side task | 20,000 | 19,999 | 7,500 | 19 s | 0.2 ms | 27 MB |
+
+bench/main.stet times all but the fourth. Mixed kinds take about as long, and so do dates. A random project of 100,000 tasks took over a minute.
+
+**A plan's time goes with the number of tasks and dependencies,** however the prices take turns along the curve. At worst, each doubling of the number of rounds adds one quick pass over the tasks. `changes` takes as long as two plans, even for a step that changes one task. So listing every step's changes takes 3 or 4 s for either of the last two projects.
+
+**A curve's memory** has three parts: a copy of the tasks and dependencies, about 100 bytes for each round, and a record of when each task is hurried and relaxed. Over any stretch of the curve, tasks that move alike share one record, as those of a phase do. So that part depends on how many *different* ways the tasks move. If the chain's side tasks each rejoin it at a random place, the peak is 80 MB. At worst, if no two tasks move alike and all keep stopping and starting, it grows with the number of tasks times the number of rounds. While it runs, `cost_curve` needs several hundred bytes more for each task, and over a hundred for each dependency.
 
 Some projects take far longer than their size suggests:
 - Time can grow with the square of the number of tasks, even if the curve has one step. 20,000 free tasks side by side, all of different lengths or with different dates, take about 15 s. 8,000 equal tasks that each start with the one before take about a second.
-- In a contrived project, the number of steps doubles with every four tasks. One of 81 tasks has 2 million steps, which take 12 s and 290 MB.
+- In a contrived project, the number of steps doubles with every four tasks. One of 81 tasks has 2 million steps, which take 13 s and 300 MB.
 
 `cost_curve` has no limit on its work. If a project comes from someone you don't trust, call it inside `tasks.isolated`, with limits on time and memory.
 
@@ -149,5 +195,7 @@ The search for the cheapest cuts isn't proved to find them. Its answers are **ch
 The other checks are that a cycle named in a refusal is a real one, and that the search's flows and times stay in range. `stet add` counts all these checks as calls of `panic`.
 
 It's **only tested** that no check ever fails, so that every project gets its answers. The tests compare them with a model that tries every choice of durations, for up to 7 tasks, and with a second model for up to 50, on projects where speedups are often undone. Each of those is tried both with plain dependencies and with mixed kinds and lags, where hurrying often does harm, and both with and without dates. They also try extreme numbers, and projects of 20,000 tasks. The wording of messages is only tested too.
+
+Time and memory are **only tested**. On drawn projects whose prices take turns, a plan's work and a curve's bytes are held to a multiple of those for the same project with nothing to hurry. The scripts in test/ put limits on both for projects of up to 20,001 tasks.
 
 slow/limits.stet, which is run by hand, tests that a project just over each limit on size is refused without using memory. Its case for dependencies has to reserve 32 GB, and hasn't been run since they got kinds and lags. A project just under a limit has never been tried, as it would take over 100 GB.
