@@ -1,4 +1,4 @@
-import ./model { sample }
+import ./tests/helpers/model { sample }
 import ./project { Dependency }
 
 // Task 1 waits for task 0, which is the cheaper to hurry. Task 2 runs beside them, with time to

@@ -1,8 +1,10 @@
 import sim
 import tasks as running
-import ./flow_model { FlowModel }
+import ./tests/helpers/flow_model { FlowModel }
 import ./history { Move }
-import ./model { Sample, best_by, nested_bridges, random_bridges, random_sample, sample }
+import ./tests/helpers/model {
+  Sample, best_by, nested_bridges, random_bridges, random_sample, sample,
+}
 
 fn curve_of(given: Sample) -> Curve { cost_curve(given.tasks, given.dependencies) }
 

@@ -1,7 +1,7 @@
 // A short way to write the worked examples.
 
 import ./crashing { Curve, Dependency, DependencyKind, ImpossibleDeadline }
-import ./model { sample }
+import ./tests/helpers/model { sample }
 
 pub const fs = DependencyKind.finish_to_start
 pub const ss = DependencyKind.start_to_start

@@ -5,9 +5,9 @@ import runtime
 import tasks as running
 import ./crashing { Change, Curve, Dependency, Task }
 import ./examples { steps_of }
-import ./flow_model { FlowModel }
-import ./model { Sample, nested_bridges }
-import ./test/shapes { Shape, in_a_row, phase, with_side_tasks }
+import ./tests/helpers/flow_model { FlowModel }
+import ./tests/helpers/model { Sample, nested_bridges }
+import ./tests/helpers/generators { Shape, in_a_row, phase, with_side_tasks }
 
 fn curve_of(given: Shape) -> Curve { crashing.cost_curve(given.tasks, given.dependencies) }
 

@@ -2,7 +2,7 @@
 
 import crashing { Curve, Dependency, DependencyKind, Task }
 import random
-import ../test/shapes { in_a_row, phase, scattered_prices, with_side_tasks }
+import ../tests/helpers/generators { in_a_row, phase, scattered_prices, with_side_tasks }
 
 // Each task waits for `links` others, picked from the `reach` tasks before it.
 fn measure(name: Str, task_count: Size, links: Size, reach: Size, longest: Size) {

@@ -2,7 +2,7 @@
 
 import crashing { Curve }
 import tasks
-import ./shapes { Shape }
+import ../tests/helpers/generators { Shape }
 
 pub fn ensure(is_true: Bool, what: Str) {
   if not is_true { panic("expected {what}") }

@@ -1,7 +1,7 @@
 // Keeps the curve of two phases of 10,000 tasks.
 
 import ./checks { check_curve, ensure }
-import ./shapes { in_a_row, phase }
+import ../tests/helpers/generators { in_a_row, phase }
 
 fn main() {
   given = in_a_row([phase(10_000, 2), phase(10_000, 2)])

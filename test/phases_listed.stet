@@ -2,7 +2,7 @@
 
 import crashing { Change, Step }
 import ./checks { check_curve, count_changes, ensure }
-import ./shapes { in_a_row, phase }
+import ../tests/helpers/generators { in_a_row, phase }
 
 fn main() {
   check_curve(in_a_row([phase(4000, 2), phase(4000, 2)]), megabytes: 100, curve => {

@@ -1,7 +1,7 @@
 // Lists the changes of a chain of 10,000 tasks, each with a side task.
 
 import ./checks { check_curve, count_changes, ensure }
-import ./shapes { scattered_prices, with_side_tasks }
+import ../tests/helpers/generators { scattered_prices, with_side_tasks }
 
 fn main() {
   check_curve(with_side_tasks(scattered_prices(10_000)), megabytes: 100, curve => {

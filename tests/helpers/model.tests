@@ -2,8 +2,8 @@
 // small enough for it. It calls none of the package's code.
 
 import random
-import ./plans { Chain }
-import ./project { Dependency, DependencyKind, InvalidProject, Task }
+import ../../plans { Chain }
+import ../../project { Dependency, DependencyKind, InvalidProject, Task }
 
 pub data Sample { tasks: List<Task>, dependencies: List<Dependency> }
 
