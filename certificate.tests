@@ -1,5 +1,4 @@
-import ./tests/helpers/model { sample }
-import ./project { Dependency }
+import ./tests/helpers/samples { ff, linked, sample, ss }
 
 // Task 1 waits for task 0, which is the cheaper to hurry. Task 2 runs beside them, with time to
 // spare. The date is task 1's.
@@ -50,9 +49,8 @@ test "a certificate is refused for any one fault" {
 // Task 1 ends 1 after task 0 does, and task 2 starts with it. So the longest chain crosses task 1
 // backward.
 fn overlapping_tasks() -> Project {
-  tasks = sample([(9, 5, 2), (4, 1, 0), (6, 6, 0)], []).tasks
-  held = Dependency { first: 0, then: 1, kind: :finish_to_finish, lag: 1 }
-  Project(tasks, [held, Dependency { first: 1, then: 2, kind: :start_to_start }])
+  given = linked([(9, 5, 2), (4, 1, 0), (6, 6, 0)], [(0, ff, 1, 1), (1, ss, 0, 2)])
+  Project(given.tasks, given.dependencies)
 }
 
 test "flow can cross a task backward, but only at its normal duration and with no slack" {

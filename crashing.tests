@@ -3,10 +3,10 @@ import tasks as running
 import ./tests/helpers/flow_model { FlowModel }
 import ./history { Move }
 import ./tests/helpers/model {
-  Sample, best_by, nested_bridges, random_bridges, random_sample, sample,
+  all_outcomes, best_by, chain_of, dated, faults_of, mixed, nested_bridges, outcome_of,
+  random_bridges, random_sample, starts_of,
 }
-
-fn curve_of(given: Sample) -> Curve { cost_curve(given.tasks, given.dependencies) }
+import ./tests/helpers/samples { Sample, curve_of, sample }
 
 // The chains are 0-3, 1-4 and 0-2-4. The last is the longest, and 2 is its cheapest task. Once all
 // three are equal, 0 and 4 are hurried together, which shortens that chain twice over.
@@ -34,7 +34,7 @@ test "a step says which tasks it hurries and which it relaxes" {
 }
 
 test "a step that isn't the curve's own covers only the part of the curve that it leads down" {
-  curve = curve_of(sample([(6, 3, 1)], []))
+  curve = curve_of(sample([(6, 3, 1)]))
   (least, most) = (Int.min_value(), Int.max_value())
   spans = [(least, 0), (0, most), (least, most), (4, 5), (5, 4), (4, least), (most, least)]
   changes = spans.map(((from, to)) => curve.changes(Step { from, to, cost: 0, price: 0 }))
@@ -69,7 +69,7 @@ test "a budget buys whole units, and what's left over isn't spent" {
 
 test "the longest and the dearest projects don't overflow" {
   most = Int.max_value()
-  long = curve_of(sample([(most, 0, 1)], []))
+  long = curve_of(sample([(most, 0, 1)]))
   expect long.steps == [Step { from: most, to: 0, cost: 0, price: 1 }]
   expect long.plan_for_budget(most).finish == 0 and long.plan_for_budget(0).finish == most
 
@@ -98,7 +98,7 @@ fn expect_solved(given: Sample) {
   }
 
   expect curve.plan_for_deadline(-1) fails ImpossibleDeadline { chain, .. }
-    and given.chain_of(chain.tasks, chain.dependencies) == chain
+    and chain_of(given, chain.tasks, chain.dependencies) == chain
 }
 
 test "a project whose date, durations and lags only just fit is solved, wherever the date is" {
@@ -114,21 +114,21 @@ test "a project whose date, durations and lags only just fit is solved, wherever
 }
 
 test "a free task is only hurried when that helps" {
-  curve = curve_of(sample([(10, 2, 3), (7, 1, 0)], []))
+  curve = curve_of(sample([(10, 2, 3), (7, 1, 0)]))
   expect curve.steps == [Step { from: 10, to: 2, cost: 0, price: 3 }]
   expect curve.plan_for_deadline(8).durations == [8, 7]
   expect curve.plan_for_deadline(5).durations == [5, 5]
 }
 
 test "a plan that hurries a free task for nothing doesn't pass the check" {
-  curve = curve_of(sample([(10, 2, 3), (7, 1, 0)], []))
+  curve = curve_of(sample([(10, 2, 3), (7, 1, 0)]))
   expect curve.buys_least_time(8, plans.with_durations(curve.project, [8, 7]))
   expect not curve.buys_least_time(8, plans.with_durations(curve.project, [8, 6]))
   expect not curve.buys_least_time(11, plans.with_durations(curve.project, [10, 6]))
 }
 
 test "a parallel chain is paid for once it's as long" {
-  curve = curve_of(sample([(10, 2, 3), (7, 4, 5)], []))
+  curve = curve_of(sample([(10, 2, 3), (7, 4, 5)]))
   expect [11, 10, 8, 7, 6, 4].map(deadline => curve.cost_for_deadline(deadline))
     == [0, 0, 6, 9, 17, 33]
 }
@@ -146,7 +146,7 @@ test "an impossible deadline comes back with a chain" {
 }
 
 test "a project that can't be hurried has no steps" {
-  curve = curve_of(each(sample([], []), sample([(3, 3, 9)], [])))
+  curve = curve_of(each(sample([]), sample([(3, 3, 9)])))
   expect curve.steps.is_empty() and curve.fastest_finish() == curve.normal_finish
   expect curve.cost_for_deadline(curve.normal_finish) == 0
   expect curve.cost_for_deadline(curve.normal_finish - 1) fails ImpossibleDeadline { .. }
@@ -158,8 +158,8 @@ test "an invalid project has no curve" {
 
 // The project with plain or mixed dependencies, and with or without dates.
 fn each_variety(given: Sample, seed: Int) -> Sample {
-  linked = if each(false, true) { given.mixed(seed) } else { given }
-  if each(false, true) { linked.dated(seed) } else { linked }
+  undated = if each(false, true) { mixed(given, seed) } else { given }
+  if each(false, true) { dated(undated, seed) } else { undated }
 }
 
 type FewTasks = Int where 0 <= it <= 7
@@ -167,20 +167,20 @@ type FewTasks = Int where 0 <= it <= 7
 test "every deadline costs what trying all durations finds" (seed: Int, task_count: FewTasks) {
   given = each_variety(random_sample(seed, task_count, 3), seed)
   curve = curve_of(given)
-  outcomes = given.all_outcomes()
-  expect given.outcome(given.tasks.map(task => task.normal)).finish == curve.normal_finish
+  outcomes = all_outcomes(given)
+  expect outcome_of(given, given.tasks.map(task => task.normal)).finish == curve.normal_finish
   expect outcomes.map(outcome => outcome.finish).min() == curve.fastest_finish()
   for deadline in -1..=curve.normal_finish + 1 {
     if best_by(outcomes, deadline) is some(best) {
       plan = curve.plan_for_deadline(deadline)
       expect_sound(given, plan)
       expect plan.finish == min(deadline, curve.normal_finish) and plan.cost == best.cost
-      expect given.outcome(plan.durations).time_bought == best.time_bought
+      expect outcome_of(given, plan.durations).time_bought == best.time_bought
       expect curve.cost_for_deadline(deadline) == best.cost
     } else {
       expect curve.cost_for_deadline(deadline) fails ImpossibleDeadline { .. }
       expect curve.plan_for_deadline(deadline) fails ImpossibleDeadline { chain, .. }
-        and given.chain_of(chain.tasks, chain.dependencies) == chain
+        and chain_of(given, chain.tasks, chain.dependencies) == chain
         and chain.length == curve.fastest_finish()
         and chain.length > deadline
     }
@@ -190,7 +190,7 @@ test "every deadline costs what trying all durations finds" (seed: Int, task_cou
 test "every budget buys what trying all durations finds" (seed: Int, task_count: FewTasks) {
   given = each_variety(random_sample(seed, task_count, 3), seed)
   curve = curve_of(given)
-  outcomes = given.all_outcomes()
+  outcomes = all_outcomes(given)
   for budget in 0..=curve.cost_for_deadline(curve.fastest_finish()) + 1 {
     plan = curve.plan_for_budget(budget)
     expect_sound(given, plan)
@@ -203,9 +203,9 @@ test "every budget buys what trying all durations finds" (seed: Int, task_count:
 test "the two models agree" (seed: Int, task_count: FewTasks) {
   shape = each(random_sample(seed, task_count, 3), random_bridges(seed, 1))
   given = each_variety(shape, seed)
-  (outcomes, flows) = (given.all_outcomes(), FlowModel(given))
+  (outcomes, flows) = (all_outcomes(given), FlowModel(given))
   expect outcomes.map(outcome => outcome.finish).min() == flows.fastest
-  for finish in flows.fastest..=given.outcome(given.tasks.map(task => task.normal)).finish {
+  for finish in flows.fastest..=outcome_of(given, given.tasks.map(task => task.normal)).finish {
     expect best_by(outcomes, finish) == flows.best_at(finish)
   }
 }
@@ -216,9 +216,9 @@ test "a larger project's plans are the cheapest, and of those they buy the least
   (curve, flows) = (curve_of(given), FlowModel(given))
   for deadline in curve.fastest_finish()..=curve.normal_finish {
     plan = curve.plan_for_deadline(deadline)
-    expect given.outcome(plan.durations) == flows.best_at(deadline)
+    expect outcome_of(given, plan.durations) == flows.best_at(deadline)
     afforded = curve.plan_for_budget(plan.cost)
-    expect given.outcome(afforded.durations) == flows.best_at(afforded.finish)
+    expect outcome_of(given, afforded.durations) == flows.best_at(afforded.finish)
   }
 }
 
@@ -235,8 +235,8 @@ test "most projects of bridges undo a speedup" {
 test "many mixed projects finish sooner than if everything were hurried" {
   var harmed = 0
   for seed in 0..50 {
-    given = random_sample(seed, 40, 9).mixed(seed)
-    at_full_speed = given.outcome(given.tasks.map(task => task.shortest))
+    given = mixed(random_sample(seed, 40, 9), seed)
+    at_full_speed = outcome_of(given, given.tasks.map(task => task.shortest))
     if curve_of(given).fastest_finish() < at_full_speed.finish { harmed += 1 }
   }
 
@@ -247,8 +247,8 @@ test "in many dated projects, a date holds up the fastest finish and not the nor
   var held = 0
   for seed in 0..50 {
     given = random_sample(seed, 40, 9)
-    (plain, dated) = (curve_of(given), curve_of(given.dated(seed)))
-    if dated.normal_finish == plain.normal_finish and dated.bottleneck.not_before > 0 { held += 1 }
+    (plain, late) = (curve_of(given), curve_of(dated(given, seed)))
+    if late.normal_finish == plain.normal_finish and late.bottleneck.not_before > 0 { held += 1 }
   }
 
   expect held > 10
@@ -265,7 +265,7 @@ test "a plan keeps every date, and each unit that it buys is needed for its dead
 
       var relaxed = copy plan.durations
       relaxed[at] += 1
-      expect given.outcome(relaxed).finish > deadline
+      expect outcome_of(given, relaxed).finish > deadline
     }
   }
 }
@@ -275,14 +275,14 @@ test "41 tasks can have 2,047 steps, and each leads to the cheapest plan" {
   (curve, flows) = (curve_of(given), FlowModel(given))
   expect given.tasks.size == 41 and curve.steps.size == 2047
   for step in curve.steps {
-    expect given.outcome(curve.plan_for_deadline(step.to).durations) == flows.best_at(step.to)
+    expect outcome_of(given, curve.plan_for_deadline(step.to).durations) == flows.best_at(step.to)
   }
 }
 
 fn expect_sound(given: Sample, plan: Plan) {
-  outcome = given.outcome(plan.durations)
+  outcome = outcome_of(given, plan.durations)
   expect plan.finish == outcome.finish and plan.cost == outcome.cost
-  expect plan.starts == given.starts(plan.durations)
+  expect plan.starts == starts_of(given, plan.durations)
   for at, task in given.tasks { expect task.shortest <= plan.durations[at] <= task.normal }
 }
 
@@ -362,11 +362,11 @@ test "any numbers at all are planned, unless they're refused for a true reason" 
   }
 
   curve = curve_of(given) catch reason {
-    expect given.faults().has(reason)
+    expect faults_of(given).has(reason)
     return
   }
 
-  expect given.faults().is_empty()
+  expect faults_of(given).is_empty()
   expect_sound(given, curve.plan_for_deadline(curve.fastest_finish()))
   expect_sound(given, curve.plan_for_budget(budget))
 }
@@ -381,7 +381,7 @@ test "a very long chain and a very wide project are solved" {
   ]
 
   expect chain.plan_for_budget(20_003).finish == 39_999
-  expect curve_of(sample(tasks, [])).steps == [Step { from: 3, to: 1, cost: 0, price: 30_000 }]
+  expect curve_of(sample(tasks)).steps == [Step { from: 3, to: 1, cost: 0, price: 30_000 }]
 }
 
 test "a very long chain is solved, with a date on every task" {

@@ -1,10 +1,11 @@
 // Worked examples of dependencies with kinds and lags.
 
 import ./crashing { Chain, Change, Plan }
-import ./examples { curve_of, ff, fs, refusal_of, sf, ss, steps_of }
+import ./examples { refusal_of, steps_of }
+import ./tests/helpers/samples { curve_of, ff, fs, linked, sf, ss }
 
 test "concrete cures" {
-  curve = curve_of([(5, 3, 100), (4, 2, 300)], [(0, fs, 7, 1)])
+  curve = curve_of(linked([(5, 3, 100), (4, 2, 300)], [(0, fs, 7, 1)]))
   expect steps_of(curve) == [(16, 14, 0, 100), (14, 12, 200, 300)]
   expect curve.plan_for_deadline(13)
     == Plan { durations: [3, 3], starts: [0, 10], finish: 13, cost: 500 }
@@ -15,7 +16,7 @@ test "concrete cures" {
 }
 
 test "a lead stops at time 0" {
-  curve = curve_of([(6, 2, 10), (5, 4, 50)], [(0, fs, -4, 1)])
+  curve = curve_of(linked([(6, 2, 10), (5, 4, 50)], [(0, fs, -4, 1)]))
   expect steps_of(curve) == [(7, 5, 0, 10), (5, 4, 20, 50)]
   expect curve.plan_for_deadline(4)
     == Plan { durations: [4, 4], starts: [0, 0], finish: 4, cost: 70 }
@@ -24,7 +25,7 @@ test "a lead stops at time 0" {
 
 test "the pipeline" {
   links = [(0, ss, 2, 1), (0, ff, 2, 1), (1, ss, 1, 2), (1, ff, 1, 2)]
-  curve = curve_of([(10, 6, 100), (8, 5, 300), (9, 6, 50)], links)
+  curve = curve_of(linked([(10, 6, 100), (8, 5, 300), (9, 6, 50)], links))
   expect curve.plan_for_budget(0).starts == [0, 4, 5]
   expect steps_of(curve) == [(14, 13, 0, 50), (13, 11, 50, 100), (11, 9, 250, 450)]
   expect curve.plan_for_budget(699)
@@ -35,7 +36,7 @@ test "the pipeline" {
 }
 
 test "hurrying does harm, even for free" {
-  curve = curve_of([(10, 8, 100), (4, 1, 0), (6, 5, 200)], [(0, ff, 0, 1), (1, ss, 0, 2)])
+  curve = curve_of(linked([(10, 8, 100), (4, 1, 0), (6, 5, 200)], [(0, ff, 0, 1), (1, ss, 0, 2)]))
   expect steps_of(curve) == [(12, 10, 0, 100), (10, 9, 200, 200)]
   expect curve.plan_for_deadline(9)
     == Plan { durations: [8, 4, 5], starts: [0, 4, 4], finish: 9, cost: 400 }
@@ -49,7 +50,7 @@ test "hurrying does harm, even for free" {
 
 test "a refusal names each task whose duration was subtracted, even if that was 0" {
   tasks = [(9, 9, 0), (4, 1, 5), (7, 7, 0), (0, 0, 0), (3, 2, 1)]
-  curve = curve_of(tasks, [(0, ff, 0, 1), (1, ss, 0, 2), (2, ff, 0, 3), (3, ss, 0, 4)])
+  curve = curve_of(linked(tasks, [(0, ff, 0, 1), (1, ss, 0, 2), (2, ff, 0, 3), (3, ss, 0, 4)]))
   expect "{refusal_of(curve, 13)}"
     == "can't finish by 13: tasks [0, 1, 2, 3, 4] take at least 14, "
       + "and hurrying task 1 or task 3 wouldn't help"
@@ -57,7 +58,7 @@ test "a refusal names each task whose duration was subtracted, even if that was 
 
 test "a speedup is undone" {
   tasks = [(4, 2, 30), (7, 7, 0), (4, 3, 10), (7, 7, 0), (4, 2, 30)]
-  curve = curve_of(tasks, [(0, fs, 0, 2), (1, ff, 0, 2), (2, ss, 0, 3), (2, fs, 0, 4)])
+  curve = curve_of(linked(tasks, [(0, fs, 0, 2), (1, ff, 0, 2), (2, ss, 0, 3), (2, fs, 0, 4)]))
   expect steps_of(curve) == [(12, 11, 0, 10), (11, 10, 10, 50)]
   expect curve.changes(curve.steps[0]) == [Change { task: 2, by: -1 }]
   expect curve.changes(curve.steps[1])
@@ -67,7 +68,7 @@ test "a speedup is undone" {
 }
 
 test "start-to-finish, and an earlier task that ends last" {
-  curve = curve_of([(4, 2, 10), (3, 1, 7), (5, 3, 30)], [(0, fs, 0, 1), (1, sf, 2, 2)])
+  curve = curve_of(linked([(4, 2, 10), (3, 1, 7), (5, 3, 30)], [(0, fs, 0, 1), (1, sf, 2, 2)]))
   expect curve.plan_for_budget(0)
     == Plan { durations: [4, 3, 5], starts: [0, 4, 1], finish: 7, cost: 0 }
   expect steps_of(curve) == [(7, 6, 0, 7), (6, 5, 7, 10), (5, 4, 17, 40)]
@@ -77,21 +78,21 @@ test "start-to-finish, and an earlier task that ends last" {
 }
 
 test "a cycle is refused, though starting both tasks at 0 would keep it" {
-  expect curve_of([(5, 5, 0); 2], [(0, ss, 0, 1), (1, ff, -3, 0)]) fails :cycle([0, 1])
+  expect curve_of(linked([(5, 5, 0); 2], [(0, ss, 0, 1), (1, ff, -3, 0)])) fails :cycle([0, 1])
 }
 
 test "the largest lags" {
   (tasks, most) = ([(1, 1, 0); 2], Int.max_value())
-  expect curve_of(tasks, [(0, fs, most - 2, 1)]).normal_finish == most
-  expect curve_of(tasks, [
-    (0, fs, each(most - 1, Int.min_value()), 1),
-  ]) fails :durations_and_lags_too_large
+  expect curve_of(linked(tasks, [(0, fs, most - 2, 1)])).normal_finish == most
+
+  lag = each(most - 1, Int.min_value())
+  expect curve_of(linked(tasks, [(0, fs, lag, 1)])) fails :durations_and_lags_too_large
 }
 
 test "the dearest cut can run backward through a task at any price" {
   most = Int.max_value()
   tasks = [(3, 2, most - 1), (1, 1, most), (2, 2, 0)]
-  curve = curve_of(tasks, [(0, ff, 0, 1), (1, ss, 0, 2)])
+  curve = curve_of(linked(tasks, [(0, ff, 0, 1), (1, ss, 0, 2)]))
   expect steps_of(curve) == [(4, 3, 0, most - 1)]
   expect curve.plan_for_budget(most).starts == [0, 1, 1]
 }
@@ -100,14 +101,14 @@ test "a pipeline of thousands of tasks is solved" {
   count = 2000
   tasks = List.filled_by(count, task => (10, 6, 1 + task % 2))
   links = List.filled_by(2 * (count - 1), at => (at / 2, [ss, ff][at % 2], 2, at / 2 + 1))
-  expect steps_of(curve_of(tasks, links)) == [(4008, 4004, 0, 3000)]
+  expect steps_of(curve_of(linked(tasks, links))) == [(4008, 4004, 0, 3000)]
 }
 
 test "a chain can cross thousands of tasks backward" {
   count = 20_001
   tasks = List.filled_by(count, task => if task % 2 == 0 { (5, 4, 1) } else { (2, 0, 0) })
   links = List.filled_by(count - 1, task => (task, [ff, ss][task % 2], 0, task + 1))
-  curve = curve_of(tasks, links)
+  curve = curve_of(linked(tasks, links))
   expect steps_of(curve) == [(30_005, 20_004, 0, 1)]
   expect refusal_of(curve, 20_003).chain.backward_tasks.size == 10_000
 }

@@ -1,17 +1,11 @@
-import ./project { Dependency, Task }
+import ./tests/helpers/samples { sample }
 
 // Task 3 comes first, then 1 and 2 side by side, and then 0. Task 1 is the longer of the two at
 // normal speed, and the shorter at full speed.
 fn diamond() -> Project {
-  tasks = [
-    Task { normal: 2, shortest: 2, price: 0 },
-    Task { normal: 9, shortest: 1, price: 10 },
-    Task { normal: 5, shortest: 4, price: 7 },
-    Task { normal: 3, shortest: 0, price: 1 },
-  ]
-
-  pairs = [(3, 1), (3, 2), (1, 0), (2, 0)]
-  Project(tasks, pairs.map(((first, then)) => Dependency { first, then }))
+  tasks = [(2, 2, 0), (9, 1, 10), (5, 4, 7), (3, 0, 1)]
+  given = sample(tasks, [(3, 1), (3, 2), (1, 0), (2, 0)])
+  Project(given.tasks, given.dependencies)
 }
 
 test "a task starts when the last of those that it waits for has ended" {

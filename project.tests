@@ -1,7 +1,9 @@
+import ./tests/helpers/samples { dependencies_of }
+
 const ordinary = Task { normal: 5, shortest: 3, price: 10 }
 
 test "tasks can be listed in any order, and a dependency can be repeated" {
-  dependencies = [(2, 0), (1, 2), (2, 0)].map(((first, then)) => Dependency { first, then })
+  dependencies = dependencies_of([(2, 0), (1, 2), (2, 0)])
   expect Project([ordinary; 3], dependencies).order == [1, 2, 0]
 }
 
@@ -19,12 +21,12 @@ test "a task with senseless numbers is named" {
 
 test "a dependency on a task that doesn't exist is named" {
   (first, then) = each((-1, 0), (0, -1), (2, 0), (0, 2))
-  dependencies = [Dependency { first: 0, then: 1 }, Dependency { first, then }]
+  dependencies = dependencies_of([(0, 1), (first, then)])
   expect Project([ordinary; 2], dependencies) fails :unknown_task_in_dependency(1)
 }
 
 test "a cycle is reported without the tasks that only wait for it" {
-  dependencies = [(1, 0), (2, 1), (3, 2), (1, 3)].map(((first, then)) => Dependency { first, then })
+  dependencies = dependencies_of([(1, 0), (2, 1), (3, 2), (1, 3)])
   expect Project([ordinary; 4], dependencies) fails :cycle([1, 2, 3])
   expect Project([ordinary], [Dependency { first: 0, then: 0 }]) fails :cycle([0])
 }
@@ -82,7 +84,7 @@ test "a refusal says what's wrong, and where" {
 }
 
 test "a cycle has to follow the dependencies all the way round" {
-  dependencies = [(1, 0), (2, 1), (0, 2)].map(((first, then)) => Dependency { first, then })
+  dependencies = dependencies_of([(1, 0), (2, 1), (0, 2)])
   expect wait_in_a_cycle([1, 2, 0], dependencies)
   faulty: List<List<Int>> = [[], [0], [0, 1], [0, 2, 1]]
   expect not faulty.any(tasks => wait_in_a_cycle(tasks, dependencies))

@@ -6,10 +6,9 @@ import tasks as running
 import ./crashing { Change, Curve, Dependency, Task }
 import ./examples { steps_of }
 import ./tests/helpers/flow_model { FlowModel }
-import ./tests/helpers/model { Sample, nested_bridges }
-import ./tests/helpers/generators { Shape, in_a_row, phase, with_side_tasks }
-
-fn curve_of(given: Shape) -> Curve { crashing.cost_curve(given.tasks, given.dependencies) }
+import ./tests/helpers/model { dated, mixed, nested_bridges, outcome_of }
+import ./tests/helpers/generators { in_a_row, phase, with_side_tasks }
+import ./tests/helpers/samples { Sample, curve_of }
 
 test "two phases take turns" {
   curve = curve_of(in_a_row([phase(3, 2), phase(3, 3)]))
@@ -37,7 +36,7 @@ test "a milestone changes no cost" {
     }
   }
 
-  task_by_task = curve_of(Shape { tasks: phases.flat_map(members => members), dependencies })
+  task_by_task = curve_of(Sample { tasks: phases.flat_map(members => members), dependencies })
   curve = curve_of(in_a_row(phases))
   expect curve.steps == task_by_task.steps
   expect curve.steps.map(step => (step.from, step.to)) == List.filled_by(9, at => (9 - at, 8 - at))
@@ -49,7 +48,7 @@ type Family = phases | side_tasks | spanning_tasks | bridges
 
 // A project of about this size, with its tasks in no particular order. One of bridges is always
 // small, and has far more steps than tasks.
-fn drawn(family: Family, size: Size, seed: Int) -> Shape {
+fn drawn(family: Family, size: Size, seed: Int) -> Sample {
   var rng = random.new(u64.wrap(seed))
   var given = match family {
     :phases => {
@@ -62,10 +61,7 @@ fn drawn(family: Family, size: Size, seed: Int) -> Shape {
     }
     :side_tasks | :spanning_tasks =>
       with_side_tasks(List.filled_by(size / 2, _ => rng.below(100_000)))
-    :bridges => {
-      nested = nested_bridges(12)
-      Shape { tasks: nested.tasks, dependencies: nested.dependencies }
-    }
+    :bridges => nested_bridges(12)
   }
 
   // Each side task rejoins the chain, and just fills the time until it does.
@@ -85,20 +81,19 @@ fn drawn(family: Family, size: Size, seed: Int) -> Shape {
     Dependency { ..link, first: places[link.first], then: places[link.then] }
   })
 
-  Shape { tasks, dependencies }
+  Sample { tasks, dependencies }
 }
 
 test "where prices take turns, plans are the cheapest, and changes lead between them" (seed: Int) {
-  shape = drawn(each(Family.phases, :side_tasks, :spanning_tasks), 48, seed)
-  plain = Sample { tasks: shape.tasks, dependencies: shape.dependencies }
-  given = each(plain, plain.dated(seed), plain.mixed(seed))
-  (curve, flows) = (crashing.cost_curve(given.tasks, given.dependencies), FlowModel(given))
+  plain = drawn(each(Family.phases, :side_tasks, :spanning_tasks), 48, seed)
+  given = each(plain, dated(plain, seed), mixed(plain, seed))
+  (curve, flows) = (curve_of(given), FlowModel(given))
   var durations = given.tasks.map(task => task.normal)
   for step in curve.steps {
     middle = (step.from + step.to) / 2
-    expect given.outcome(curve.plan_for_deadline(middle).durations) == flows.best_at(middle)
+    expect outcome_of(given, curve.plan_for_deadline(middle).durations) == flows.best_at(middle)
     for change in curve.changes(step) { durations[change.task] += change.by }
-    expect given.outcome(durations) == flows.best_at(step.to)
+    expect outcome_of(given, durations) == flows.best_at(step.to)
   }
 }
 
@@ -110,7 +105,7 @@ fn work_in<E>(call: fn() fails E) -> Int {
 }
 
 // A project's curve, and the bytes that it holds.
-fn weighed_curve(given: Shape) -> (Curve, Int) {
+fn weighed_curve(given: Sample) -> (Curve, Int) {
   running.isolated(limits: running.Limits { memory: 1 << 30 }, () => {
     before = runtime.read(:memory_left) else panic("memory isn't counted")
     curve = curve_of(given)
@@ -122,7 +117,7 @@ fn weighed_curve(given: Shape) -> (Curve, Int) {
 test "a curve's memory and a plan's work go with the project's size, however prices take turns" {
   set_time_limit(120s)
   given = drawn(each(Family.all), 1200, each(0..4))
-  fixed = Shape { ..given, tasks: given.tasks.map(task => Task { ..task, shortest: task.normal }) }
+  fixed = Sample { ..given, tasks: given.tasks.map(task => Task { ..task, shortest: task.normal }) }
   (curve, bytes) = weighed_curve(given)
   (plain, plain_bytes) = weighed_curve(fixed)
   allowed = 4 * work_in(() => _ = plain.plan_for_budget(0))

@@ -5,7 +5,8 @@
 // earned by sending flow through the project, where each unit earns the time by which its path
 // overruns. So it sends flow along the longest path that has room, again and again.
 
-import ./model { Outcome, Sample, enters_by_finish, leaves_by_finish }
+import ./model { Outcome, enters_by_finish, leaves_by_finish }
+import ./samples { Sample }
 
 // An arc's twin, which takes its flow back, is beside it in the list.
 data Arc { from: Int, to: Int, length: Int, room: Int }

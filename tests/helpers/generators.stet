@@ -1,8 +1,7 @@
 // Projects whose prices take turns along the curve, for the tests and the scripts.
 
 import crashing { Dependency, Task }
-
-pub data Shape { tasks: List<Task>, dependencies: List<Dependency> }
+import ./samples { Sample }
 
 // Tasks side by side that take from 1 to `count`, and can be hurried to nothing.
 pub fn phase(count: Size, price: Int) -> List<Task> {
@@ -10,7 +9,7 @@ pub fn phase(count: Size, price: Int) -> List<Task> {
 }
 
 // One phase after another, with a milestone between each and the next.
-pub fn in_a_row(phases: [List<Task>]) -> Shape {
+pub fn in_a_row(phases: [List<Task>]) -> Sample {
   var tasks = List<Task>(), dependencies = List<Dependency>()
   for at, members in phases {
     (start, end, is_last) = (tasks.size, tasks.size + members.size, at == phases.size - 1)
@@ -25,11 +24,11 @@ pub fn in_a_row(phases: [List<Task>]) -> Shape {
     }
   }
 
-  Shape { tasks, dependencies }
+  Sample { tasks, dependencies }
 }
 
 // A chain at these prices, and then a side task for each, which runs from its end to the project's.
-pub fn with_side_tasks(prices: [Int]) -> Shape {
+pub fn with_side_tasks(prices: [Int]) -> Sample {
   count = prices.size
   var tasks = prices.map(price => Task { normal: 10, shortest: 5, price })
   var dependencies = List<Dependency>()
@@ -39,7 +38,7 @@ pub fn with_side_tasks(prices: [Int]) -> Shape {
     dependencies.push(Dependency { first: at, then: count + at })
   }
 
-  Shape { tasks, dependencies }
+  Sample { tasks, dependencies }
 }
 
 pub fn scattered_prices(count: Size) -> List<Int> {

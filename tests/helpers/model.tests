@@ -1,27 +1,9 @@
 // A slow, plain model of the spec, which tries every choice of durations, and projects that are
 // small enough for it. It calls none of the package's code.
 
+import crashing { Chain, Dependency, DependencyKind, InvalidProject, Task }
 import random
-import ../../plans { Chain }
-import ../../project { Dependency, DependencyKind, InvalidProject, Task }
-
-pub data Sample { tasks: List<Task>, dependencies: List<Dependency> }
-
-// Makes a project from each task's (normal, shortest, price), and (first, then) pairs.
-pub fn sample(tasks: [(Int, Int, Int)], pairs: [(Int, Int)]) -> Sample {
-  Sample {
-    tasks: tasks.map(((normal, shortest, price)) => Task { normal, shortest, price }),
-    dependencies: pairs.map(((first, then)) => Dependency { first, then }),
-  }
-}
-
-// The same project, with a date for each task.
-pub fn Sample.with_dates(self, dates: [Int]) -> Sample {
-  Sample {
-    ..self,
-    tasks: List.filled_by(@tasks.size, at => Task { ..@tasks[at], not_before: dates[at] }),
-  }
-}
+import ./samples { Sample, dependencies_of }
 
 // Its numbers are small, so that ties, free tasks and instant ones are common. The tasks are in no
 // particular order, and a dependency may be repeated.
@@ -44,27 +26,27 @@ pub fn random_sample(seed: Int, task_count: Size, max_saving: Size) -> Sample {
 }
 
 // The same project, with dependencies of every kind, and a small lag on most.
-pub fn Sample.mixed(self, seed: Int) -> Sample {
+pub fn mixed(given: Sample, seed: Int) -> Sample {
   var rng = random.new(~u64.wrap(seed)), dependencies = List<Dependency>()
-  for link in @dependencies {
+  for link in given.dependencies {
     kind = DependencyKind.all[rng.below(4)]
     dependencies.push(Dependency { ..link, kind, lag: rng.below(7) - 3 })
   }
 
-  Sample { ..self, dependencies }
+  Sample { ..given, dependencies }
 }
 
 // The same project, with a date on about half of its tasks. Each is near the task's start at full
 // speed or at normal speed, or between them, so it tends to hold for just part of the curve.
-pub fn Sample.dated(self, seed: Int) -> Sample {
+pub fn dated(given: Sample, seed: Int) -> Sample {
   var rng = random.new(u64.wrap(seed) ^ 1), dates = List<Int>()
-  fast = @starts(@tasks.map(task => task.shortest))
-  for at, slow in @starts(@tasks.map(task => task.normal)) {
+  fast = starts_of(given, given.tasks.map(task => task.shortest))
+  for at, slow in starts_of(given, given.tasks.map(task => task.normal)) {
     date = min(fast[at], slow) - 2 + rng.below((slow - fast[at]).abs() + 5)
     dates.push(if rng.below(2) == 0 { date } else { 0 })
   }
 
-  @with_dates(dates)
+  given.with_dates(dates)
 }
 
 // Bridges of five tasks each, most of which wait for another. A bridge's middle task is cheap and
@@ -91,7 +73,7 @@ pub fn random_bridges(seed: Int, bridge_count: Size) -> Sample {
     }
   }
 
-  Sample { tasks, dependencies: sample([], pairs).dependencies }
+  Sample { tasks, dependencies: dependencies_of(pairs) }
 }
 
 // Bridges within bridges, after Zadeh's worst case for flows. Each level adds four tasks, and
@@ -128,15 +110,15 @@ pub fn enters_by_finish(link: Dependency) -> Bool {
 }
 
 // Every task starts at 0, and is put off for as long as that breaks its date or a dependency.
-pub fn Sample.starts(self, durations: [Int]) -> List<Int> {
-  var starts = List.filled(@tasks.size, 0), is_settled = false
+pub fn starts_of(given: Sample, durations: [Int]) -> List<Int> {
+  var starts = List.filled(given.tasks.size, 0), is_settled = false
   while not is_settled {
     is_settled = true
-    for at, task in @tasks {
+    for at, task in given.tasks {
       if starts[at] < task.not_before { starts[at] = task.not_before }
     }
 
-    for link in @dependencies {
+    for link in given.dependencies {
       from = starts[link.first] + if leaves_by_finish(link) { durations[link.first] } else { 0 }
       to = starts[link.then] + if enters_by_finish(link) { durations[link.then] } else { 0 }
       if to < from + link.lag {
@@ -149,11 +131,11 @@ pub fn Sample.starts(self, durations: [Int]) -> List<Int> {
   starts
 }
 
-pub fn Sample.outcome(self, durations: [Int]) -> Outcome {
-  starts = @starts(durations)
+pub fn outcome_of(given: Sample, durations: [Int]) -> Outcome {
+  starts = starts_of(given, durations)
   ends = List.filled_by(starts.size, at => starts[at] + durations[at])
   var cost = 0, time_bought = 0
-  for at, task in @tasks {
+  for at, task in given.tasks {
     cost += task.price * (task.normal - durations[at])
     time_bought += task.normal - durations[at]
   }
@@ -161,19 +143,19 @@ pub fn Sample.outcome(self, durations: [Int]) -> Outcome {
   Outcome { finish: ends.max() else 0, cost, time_bought }
 }
 
-pub fn Sample.all_outcomes(self) -> List<Outcome> {
-  var durations = @tasks.map(task => task.shortest), outcomes = List<Outcome>()
+pub fn all_outcomes(given: Sample) -> List<Outcome> {
+  var durations = given.tasks.map(task => task.shortest), outcomes = List<Outcome>()
   loop {
-    outcomes.push(@outcome(durations))
+    outcomes.push(outcome_of(given, durations))
 
     // The durations count upward like the digits of a number.
     var at = 0
-    while at < @tasks.size and durations[at] == @tasks[at].normal {
-      durations[at] = @tasks[at].shortest
+    while at < given.tasks.size and durations[at] == given.tasks[at].normal {
+      durations[at] = given.tasks[at].shortest
       at += 1
     }
 
-    if at == @tasks.size { return outcomes }
+    if at == given.tasks.size { return outcomes }
     durations[at] += 1
   }
 }
@@ -183,23 +165,23 @@ pub fn best_by(outcomes: [Outcome], deadline: Int) -> Outcome? {
 }
 
 // The chain of these tasks and dependencies, or none if they aren't joined.
-pub fn Sample.chain_of(self, tasks: [Int], dependencies: [Int]) -> Chain? {
+pub fn chain_of(given: Sample, tasks: [Int], dependencies: [Int]) -> Chain? {
   if dependencies.size != max(tasks.size - 1, 0) { return none }
   for place, at in dependencies {
-    link = @dependencies[at]
+    link = given.dependencies[at]
     if (link.first, link.then) != (tasks[place], tasks[place + 1]) { return none }
   }
 
-  not_before = if tasks.is_empty() { 0 } else { max(@tasks[tasks[0]].not_before, 0) }
-  var length = not_before + dependencies.sum(at => @dependencies[at].lag)
+  not_before = if tasks.is_empty() { 0 } else { max(given.tasks[tasks[0]].not_before, 0) }
+  var length = not_before + dependencies.sum(at => given.dependencies[at].lag)
   var backward_tasks = List<Int>()
   for place, task in tasks {
-    is_in_by_finish = place > 0 and enters_by_finish(@dependencies[dependencies[place - 1]])
+    is_in_by_finish = place > 0 and enters_by_finish(given.dependencies[dependencies[place - 1]])
     is_out_by_finish =
-      place == tasks.size - 1 or leaves_by_finish(@dependencies[dependencies[place]])
-    if is_out_by_finish and not is_in_by_finish { length += @tasks[task].shortest }
+      place == tasks.size - 1 or leaves_by_finish(given.dependencies[dependencies[place]])
+    if is_out_by_finish and not is_in_by_finish { length += given.tasks[task].shortest }
     if is_in_by_finish and not is_out_by_finish {
-      length -= @tasks[task].normal
+      length -= given.tasks[task].normal
       backward_tasks.push(task)
     }
   }
@@ -208,9 +190,9 @@ pub fn Sample.chain_of(self, tasks: [Int], dependencies: [Int]) -> Chain? {
 }
 
 // Every reason that a project could truly be refused for.
-pub fn Sample.faults(self) -> List<InvalidProject> {
+pub fn faults_of(given: Sample) -> List<InvalidProject> {
   var faults = List<InvalidProject>(), duration = i128(0), cost = i128(0)
-  for at, task in @tasks {
+  for at, task in given.tasks {
     if min(task.normal, task.shortest) < 0 { faults.push(:negative_duration(at)) }
     if task.shortest > task.normal { faults.push(:shortest_above_normal(at)) }
     if task.price < 0 { faults.push(:negative_price(at)) }
@@ -224,32 +206,32 @@ pub fn Sample.faults(self) -> List<InvalidProject> {
     }
   }
 
-  var time = @tasks.sum(task => i128(task.normal).abs())
-  for at, link in @dependencies {
+  var time = given.tasks.sum(task => i128(task.normal).abs())
+  for at, link in given.dependencies {
     time += i128(link.lag).abs()
-    if min(link.first, link.then) < 0 or max(link.first, link.then) >= @tasks.size {
+    if min(link.first, link.then) < 0 or max(link.first, link.then) >= given.tasks.size {
       faults.push(:unknown_task_in_dependency(at))
     }
   }
 
-  latest_date = @tasks.map(task => task.not_before).filter(date => date > 0).max() else 0
+  latest_date = given.tasks.map(task => task.not_before).filter(date => date > 0).max() else 0
   if time > Int.max_value() {
     faults.push(:durations_and_lags_too_large)
   } else if latest_date + time > Int.max_value() {
     faults.push(:date_durations_and_lags_too_large)
   }
 
-  for task in 0..@tasks.size { @find_cycles([task], edit faults) }
+  for task in 0..given.tasks.size { find_cycles(given, [task], edit faults) }
   faults
 }
 
 // Follows each way on from a list of tasks that each wait for the next.
-fn Sample.find_cycles(self, waiting: [Int], edit faults: List<InvalidProject>) {
-  for earlier in 0..@tasks.size {
+fn find_cycles(given: Sample, waiting: [Int], edit faults: List<InvalidProject>) {
+  for earlier in 0..given.tasks.size {
     last = waiting[waiting.size - 1]
-    if not @dependencies.any(link => link.first == earlier and link.then == last) { continue }
+    if not given.dependencies.any(link => link.first == earlier and link.then == last) { continue }
 
     if earlier == waiting[0] { faults.push(:cycle(waiting)) }
-    if not waiting.has(earlier) { @find_cycles(waiting + [earlier], edit faults) }
+    if not waiting.has(earlier) { find_cycles(given, waiting + [earlier], edit faults) }
   }
 }
