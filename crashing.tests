@@ -2,18 +2,10 @@ import sim
 import tasks as running
 import ./tests/helpers/flow_model { FlowModel }
 import ./history { Move }
-import ./tests/helpers/model {
-  all_outcomes, best_by, chain_of, dated, faults_of, mixed, nested_bridges, outcome_of,
-  random_bridges, random_sample, starts_of,
-}
+import ./tests/helpers/generators { bridge, nested_bridges, random_bridges, random_sample }
+import ./tests/helpers/model { all_outcomes, best_by, chain_of, faults_of, outcome_of, starts_of }
+import ./tests/helpers/varieties { dated, each_variety, mixed }
 import ./tests/helpers/samples { Sample, curve_of, sample }
-
-// The chains are 0-3, 1-4 and 0-2-4. The last is the longest, and 2 is its cheapest task. Once all
-// three are equal, 0 and 4 are hurried together, which shortens that chain twice over.
-fn bridge() -> Sample {
-  tasks = [(4, 1, 3), (7, 6, 10), (4, 2, 1), (7, 6, 10), (4, 1, 3)]
-  sample(tasks, [(0, 3), (1, 4), (0, 2), (2, 4)])
-}
 
 test "a speedup that's no longer needed is refunded" {
   expect curve_of(bridge()).steps == [
@@ -154,12 +146,6 @@ test "a project that can't be hurried has no steps" {
 
 test "an invalid project has no curve" {
   expect curve_of(sample([(1, 1, 1)], [(0, 0)])) fails :cycle([0])
-}
-
-// The project with plain or mixed dependencies, and with or without dates.
-fn each_variety(given: Sample, seed: Int) -> Sample {
-  undated = if each(false, true) { mixed(given, seed) } else { given }
-  if each(false, true) { dated(undated, seed) } else { undated }
 }
 
 type FewTasks = Int where 0 <= it <= 7

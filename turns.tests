@@ -1,14 +1,14 @@
 // Projects whose prices take turns along the curve, so that many tasks are hurried on and off.
 
-import random
 import runtime
 import tasks as running
 import ./crashing { Change, Curve, Dependency, Task }
 import ./examples { steps_of }
 import ./tests/helpers/flow_model { FlowModel }
-import ./tests/helpers/model { dated, mixed, nested_bridges, outcome_of }
-import ./tests/helpers/generators { in_a_row, phase, with_side_tasks }
+import ./tests/helpers/model { outcome_of }
+import ./tests/helpers/generators { Family, in_a_row, phase, random_turns, with_side_tasks }
 import ./tests/helpers/samples { Sample, curve_of }
+import ./tests/helpers/varieties { dated, mixed }
 
 test "two phases take turns" {
   curve = curve_of(in_a_row([phase(3, 2), phase(3, 3)]))
@@ -44,48 +44,8 @@ test "a milestone changes no cost" {
   expect curve.cost_for_deadline(4) == 75
 }
 
-type Family = phases | side_tasks | spanning_tasks | bridges
-
-// A project of about this size, with its tasks in no particular order. One of bridges is always
-// small, and has far more steps than tasks.
-fn drawn(family: Family, size: Size, seed: Int) -> Sample {
-  var rng = random.new(u64.wrap(seed))
-  var given = match family {
-    :phases => {
-      count = 2 + rng.below(3)
-      in_a_row(List.filled_by(count, _ => List.filled_by(size / count, _ => Task {
-        normal: 1 + rng.below(1_000_000),
-        shortest: 0,
-        price: rng.below(1000),
-      })))
-    }
-    :side_tasks | :spanning_tasks =>
-      with_side_tasks(List.filled_by(size / 2, _ => rng.below(100_000)))
-    :bridges => nested_bridges(12)
-  }
-
-  // Each side task rejoins the chain, and just fills the time until it does.
-  if family is :spanning_tasks {
-    count = size / 2
-    for at in 0..count - 1 {
-      then = at + 1 + rng.below(count - 1 - at)
-      given.tasks[count + at].normal = 10 * (then - 1 - at)
-      given.dependencies.push(Dependency { first: count + at, then })
-    }
-  }
-
-  var places = List.filled_by(given.tasks.size, task => task), tasks = copy given.tasks
-  rng.shuffle(edit places)
-  for at, task in given.tasks { tasks[places[at]] = task }
-  dependencies = given.dependencies.map(link => {
-    Dependency { ..link, first: places[link.first], then: places[link.then] }
-  })
-
-  Sample { tasks, dependencies }
-}
-
 test "where prices take turns, plans are the cheapest, and changes lead between them" (seed: Int) {
-  plain = drawn(each(Family.phases, :side_tasks, :spanning_tasks), 48, seed)
+  plain = random_turns(each(Family.phases, :side_tasks, :spanning_tasks), 48, seed)
   given = each(plain, dated(plain, seed), mixed(plain, seed))
   (curve, flows) = (curve_of(given), FlowModel(given))
   var durations = given.tasks.map(task => task.normal)
@@ -116,7 +76,7 @@ fn weighed_curve(given: Sample) -> (Curve, Int) {
 // The yardstick is the same project with nothing to hurry, whose curve has no steps.
 test "a curve's memory and a plan's work go with the project's size, however prices take turns" {
   set_time_limit(120s)
-  given = drawn(each(Family.all), 1200, each(0..4))
+  given = random_turns(each(Family.all), 1200, each(0..4))
   fixed = Sample { ..given, tasks: given.tasks.map(task => Task { ..task, shortest: task.normal }) }
   (curve, bytes) = weighed_curve(given)
   (plain, plain_bytes) = weighed_curve(fixed)

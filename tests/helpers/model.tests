@@ -1,102 +1,8 @@
-// A slow, plain model of the spec, which tries every choice of durations, and projects that are
-// small enough for it. It calls none of the package's code.
+// A slow, plain model of the spec, which tries every choice of durations. It calls none of the
+// package's code.
 
-import crashing { Chain, Dependency, DependencyKind, InvalidProject, Task }
-import random
-import ./samples { Sample, dependencies_of }
-
-// Its numbers are small, so that ties, free tasks and instant ones are common. The tasks are in no
-// particular order, and a dependency may be repeated.
-pub fn random_sample(seed: Int, task_count: Size, max_saving: Size) -> Sample {
-  var rng = random.new(u64.wrap(seed)), tasks = List<Task>(), dependencies = List<Dependency>()
-  for _ in 0..task_count {
-    shortest = rng.below(3)
-    tasks.push(Task { normal: shortest + rng.below(max_saving + 1), shortest, price: rng.below(6) })
-  }
-
-  var order = List.filled_by(task_count, task => task)
-  rng.shuffle(edit order)
-  for at in 1..task_count {
-    for _ in 0..rng.below(4) {
-      dependencies.push(Dependency { first: order[rng.below(at)], then: order[at] })
-    }
-  }
-
-  Sample { tasks, dependencies }
-}
-
-// The same project, with dependencies of every kind, and a small lag on most.
-pub fn mixed(given: Sample, seed: Int) -> Sample {
-  var rng = random.new(~u64.wrap(seed)), dependencies = List<Dependency>()
-  for link in given.dependencies {
-    kind = DependencyKind.all[rng.below(4)]
-    dependencies.push(Dependency { ..link, kind, lag: rng.below(7) - 3 })
-  }
-
-  Sample { ..given, dependencies }
-}
-
-// The same project, with a date on about half of its tasks. Each is near the task's start at full
-// speed or at normal speed, or between them, so it tends to hold for just part of the curve.
-pub fn dated(given: Sample, seed: Int) -> Sample {
-  var rng = random.new(u64.wrap(seed) ^ 1), dates = List<Int>()
-  fast = starts_of(given, given.tasks.map(task => task.shortest))
-  for at, slow in starts_of(given, given.tasks.map(task => task.normal)) {
-    date = min(fast[at], slow) - 2 + rng.below((slow - fast[at]).abs() + 5)
-    dates.push(if rng.below(2) == 0 { date } else { 0 })
-  }
-
-  given.with_dates(dates)
-}
-
-// Bridges of five tasks each, most of which wait for another. A bridge's middle task is cheap and
-// on its longest chain, so it tends to be hurried first and relaxed later. Prices are small, so
-// that many plans tie.
-pub fn random_bridges(seed: Int, bridge_count: Size) -> Sample {
-  var rng = random.new(u64.wrap(seed)), tasks = List<Task>(), pairs = List<(Int, Int)>()
-  for bridge in 0..bridge_count {
-    for (normal, price) in [(4, 1), (6, 2), (4, 0), (6, 2), (4, 1)] {
-      longer = normal + rng.below(2)
-      tasks.push(Task {
-        normal: longer,
-        shortest: longer - 1 - rng.below(3),
-        price: price + rng.below(2),
-      })
-    }
-
-    at = 5 * bridge
-    pairs.extend([(at, at + 3), (at + 1, at + 4), (at, at + 2), (at + 2, at + 4)])
-    if bridge == 0 { continue }
-    before = 5 * rng.below(bridge)
-    for pair in [(before + 3, at), (before + 3, at + 1), (before + 4, at), (before + 4, at + 1)] {
-      if rng.below(4) > 0 { pairs.push(pair) }
-    }
-  }
-
-  Sample { tasks, dependencies: dependencies_of(pairs) }
-}
-
-// Bridges within bridges, after Zadeh's worst case for flows. Each level adds four tasks, and
-// doubles the number of steps.
-pub fn nested_bridges(levels: Size) -> Sample {
-  // Each task runs between two numbered moments, as (start, end, time to spare, price).
-  var spans: List<(Int, Int, Int, Int)> = [(0, 1, 0, 1)]
-  for level in 1..=levels {
-    (spare, price) = ((1 << level) - 1, 1 << (level - 1))
-    spans.extend([(-level, 1 - level, 0, price), (level, level + 1, 0, price)])
-    spans.extend([(-level, level, spare, price), (1 - level, level + 1, spare, price)])
-  }
-
-  var tasks = List<Task>(), dependencies = List<Dependency>()
-  for first, (start, end, spare, price) in spans {
-    tasks.push(Task { normal: (end - start) * (2 << levels) - spare, shortest: 0, price })
-    for then, next in spans {
-      if next.0 == end { dependencies.push(Dependency { first, then }) }
-    }
-  }
-
-  Sample { tasks, dependencies }
-}
+import crashing { Chain, Dependency, InvalidProject }
+import ./samples { Sample }
 
 // What comes of one choice of durations.
 pub data Outcome { finish: Int, cost: Int, time_bought: Int }
