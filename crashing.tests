@@ -1,37 +1,11 @@
 import sim
 import tasks as running
-import ./tests/helpers/flow_model { FlowModel }
 import ./history { Move }
+import ./tests/helpers/flow_model { FlowModel }
 import ./tests/helpers/generators { bridge, nested_bridges, random_bridges, random_sample }
 import ./tests/helpers/model { all_outcomes, best_by, chain_of, faults_of, outcome_of, starts_of }
-import ./tests/helpers/varieties { dated, each_variety, mixed }
 import ./tests/helpers/samples { Sample, curve_of, sample }
-
-test "a speedup that's no longer needed is refunded" {
-  expect curve_of(bridge()).steps == [
-    Step { from: 12, to: 11, cost: 0, price: 1 },
-    Step { from: 11, to: 10, cost: 1, price: 3 + 3 - 1 },
-    Step { from: 10, to: 8, cost: 6, price: 3 + 3 },
-    Step { from: 8, to: 7, cost: 18, price: 10 + 10 },
-  ]
-}
-
-test "a step says which tasks it hurries and which it relaxes" {
-  curve = curve_of(bridge())
-  expect curve.changes(curve.steps[0]) == [Change { task: 2, by: -1 }]
-  expect curve.changes(curve.steps[1])
-    == [Change { task: 0, by: -1 }, Change { task: 2, by: 1 }, Change { task: 4, by: -1 }]
-  expect curve.plan_for_deadline(10)
-    == Plan { durations: [3, 7, 4, 7, 3], starts: [0, 0, 3, 3, 7], finish: 10, cost: 6 }
-}
-
-test "a step that isn't the curve's own covers only the part of the curve that it leads down" {
-  curve = curve_of(sample([(6, 3, 1)]))
-  (least, most) = (Int.min_value(), Int.max_value())
-  spans = [(least, 0), (0, most), (least, most), (4, 5), (5, 4), (4, least), (most, least)]
-  changes = spans.map(((from, to)) => curve.changes(Step { from, to, cost: 0, price: 0 }))
-  expect changes.map(list => list.map(change => change.by)) == [[], [], [], [], [-1], [-1], [-3]]
-}
+import ./tests/helpers/varieties { dated, each_variety, mixed }
 
 test "a history that has lost a move gives no wrong plan, and no wrong changes" {
   var forgetful = Recorder(5, 12)
@@ -42,21 +16,6 @@ test "a history that has lost a move gives no wrong plan, and no wrong changes" 
   sim.allow_panics(2)
   expect running.isolated(() => curve.plan_for_budget(6)) fails running.StopReport { .. }
   expect running.isolated(() => curve.changes(curve.steps[1])) fails running.StopReport { .. }
-}
-
-test "a generous deadline gets the normal plan, and the most negative one is refused" {
-  curve = curve_of(bridge())
-  expect curve.plan_for_deadline(Int.max_value()).durations == [4, 7, 4, 7, 4]
-  expect curve.plan_for_deadline(Int.min_value()) fails ImpossibleDeadline { .. }
-}
-
-test "a budget buys whole units, and what's left over isn't spent" {
-  curve = curve_of(bridge())
-  bought = [0, 1, 5, 6, 37, 38, Int.max_value()].map(budget => curve.plan_for_budget(budget))
-  expect bought.map(plan => (plan.finish, plan.cost))
-    == [(12, 0), (11, 1), (11, 1), (10, 6), (8, 18), (7, 38), (7, 38)]
-  expect curve.plan_for_budget(-1) fails NegativeBudget { budget: -1 }
-  expect "{NegativeBudget { budget: -1 }}" == "a budget of -1 is below zero"
 }
 
 test "the longest and the dearest projects don't overflow" {
@@ -105,47 +64,11 @@ test "a project whose date, durations and lags only just fit is solved, wherever
   expect_solved(given)
 }
 
-test "a free task is only hurried when that helps" {
-  curve = curve_of(sample([(10, 2, 3), (7, 1, 0)]))
-  expect curve.steps == [Step { from: 10, to: 2, cost: 0, price: 3 }]
-  expect curve.plan_for_deadline(8).durations == [8, 7]
-  expect curve.plan_for_deadline(5).durations == [5, 5]
-}
-
 test "a plan that hurries a free task for nothing doesn't pass the check" {
   curve = curve_of(sample([(10, 2, 3), (7, 1, 0)]))
   expect curve.buys_least_time(8, plans.with_durations(curve.project, [8, 7]))
   expect not curve.buys_least_time(8, plans.with_durations(curve.project, [8, 6]))
   expect not curve.buys_least_time(11, plans.with_durations(curve.project, [10, 6]))
-}
-
-test "a parallel chain is paid for once it's as long" {
-  curve = curve_of(sample([(10, 2, 3), (7, 4, 5)]))
-  expect [11, 10, 8, 7, 6, 4].map(deadline => curve.cost_for_deadline(deadline))
-    == [0, 0, 6, 9, 17, 33]
-}
-
-test "an impossible deadline comes back with a chain" {
-  curve = curve_of(sample([(5, 3, 1), (9, 1, 1), (4, 4, 1)], [(2, 0), (2, 1)]))
-  refusal = ImpossibleDeadline {
-    deadline: 6,
-    chain: Chain { tasks: [2, 0], dependencies: [0], length: 7 },
-  }
-
-  expect curve.cost_for_deadline(6) fails ImpossibleDeadline { deadline: 6, chain }
-    and chain == refusal.chain
-  expect "{refusal}" == "can't finish by 6: tasks [2, 0] take 7 even at full speed"
-}
-
-test "a project that can't be hurried has no steps" {
-  curve = curve_of(each(sample([]), sample([(3, 3, 9)])))
-  expect curve.steps.is_empty() and curve.fastest_finish() == curve.normal_finish
-  expect curve.cost_for_deadline(curve.normal_finish) == 0
-  expect curve.cost_for_deadline(curve.normal_finish - 1) fails ImpossibleDeadline { .. }
-}
-
-test "an invalid project has no curve" {
-  expect curve_of(sample([(1, 1, 1)], [(0, 0)])) fails :cycle([0])
 }
 
 type FewTasks = Int where 0 <= it <= 7

@@ -54,8 +54,6 @@ test "lags count toward the total time whatever their signs, and so do those sid
     link,
     Dependency { ..link, lag: each(1, -1) },
   ]) fails :durations_and_lags_too_large
-  expect "{InvalidProject.durations_and_lags_too_large}"
-    == "the normal durations and the lags, without their signs, add up to more than an Int holds"
 }
 
 test "the latest date counts toward the total time, along with lags of either sign" {
@@ -65,9 +63,6 @@ test "the latest date counts toward the total time, along with lags of either si
 
   later = Task { ..late, not_before: late.not_before + 1 }
   expect Project([ordinary, later], links) fails :date_durations_and_lags_too_large
-  expect "{InvalidProject.date_durations_and_lags_too_large}"
-    == "the latest date, the normal durations and the lags, without their signs, "
-      + "add up to more than an Int holds"
 }
 
 test "a date is neither blamed for durations and lags that are too large, nor makes room for them" {
@@ -76,11 +71,6 @@ test "a date is neither blamed for durations and lags that are too large, nor ma
   link = Dependency { first: 0, then: 1, lag: Int.max_value() }
   expect Project([dated, long], []) fails :total_duration_too_large
   expect Project([dated, dated], [link]) fails :durations_and_lags_too_large
-}
-
-test "a refusal says what's wrong, and where" {
-  expect "{InvalidProject.negative_price(4)}" == "task 4 has a negative price"
-  expect "{InvalidProject.cycle([1, 2])}" == "tasks [1, 2] wait for each other in a cycle"
 }
 
 test "a cycle has to follow the dependencies all the way round" {

@@ -1,8 +1,8 @@
 // Worked examples of dependencies with kinds and lags.
 
-import ./crashing { Chain, Change, Plan }
-import ./examples { refusal_of, steps_of }
-import ./tests/helpers/samples { curve_of, ff, fs, linked, sf, ss }
+import crashing { Chain, Change, Plan }
+import ./helpers/answers { refusal_of, steps_of }
+import ./helpers/samples { curve_of, ff, fs, linked, sf, ss }
 
 test "concrete cures" {
   curve = curve_of(linked([(5, 3, 100), (4, 2, 300)], [(0, fs, 7, 1)]))

@@ -1,8 +1,8 @@
 // Worked examples of tasks that wait for a date.
 
-import ./crashing { Chain, Change, Plan }
-import ./examples { refusal_of, steps_of }
-import ./tests/helpers/samples { curve_of, ff, fs, linked, sample, ss }
+import crashing { Chain, Change, Plan }
+import ./helpers/answers { refusal_of, steps_of }
+import ./helpers/samples { curve_of, ff, fs, linked, sample, ss }
 
 test "the steel" {
   curve = curve_of(linked([(10, 6, 100), (8, 5, 300)], [(0, fs, 0, 1)]).with_dates([0, 8]))

@@ -1,6 +1,6 @@
-// A short way to write the worked examples.
+// Short ways to read a curve's answers, and the checks of them that several tests share.
 
-import ./crashing { Curve, ImpossibleDeadline }
+import crashing { Curve, ImpossibleDeadline }
 
 pub fn steps_of(curve: Curve) -> List<(Int, Int, Int, Int)> {
   curve.steps.map(step => (step.from, step.to, step.cost, step.price))
