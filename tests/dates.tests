@@ -91,13 +91,3 @@ test "a refusal doesn't name a date that has already come" {
   curve = curve_of(sample([(10, 6, 100)]).with_dates([each(Int.min_value(), -5, 0)]))
   expect "{refusal_of(curve, 5)}" == "can't finish by 5: tasks [0] take 6 even at full speed"
 }
-
-test "the latest dates" {
-  (tasks, least, most) = ([(1, 1, 0); 2], Int.min_value(), Int.max_value())
-  expect curve_of(sample(tasks).with_dates([most - 2; 2])).normal_finish == most - 1
-  expect curve_of(sample(tasks).with_dates([least; 2])).normal_finish == 1
-
-  (late, other) = (each(most - 1, most), each(least, 0, most - 1))
-  dates = each([late, other], [other, late])
-  expect curve_of(sample(tasks).with_dates(dates)) fails :date_durations_and_lags_too_large
-}

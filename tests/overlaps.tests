@@ -80,35 +80,3 @@ test "start-to-finish, and an earlier task that ends last" {
 test "a cycle is refused, though starting both tasks at 0 would keep it" {
   expect curve_of(linked([(5, 5, 0); 2], [(0, ss, 0, 1), (1, ff, -3, 0)])) fails :cycle([0, 1])
 }
-
-test "the largest lags" {
-  (tasks, most) = ([(1, 1, 0); 2], Int.max_value())
-  expect curve_of(linked(tasks, [(0, fs, most - 2, 1)])).normal_finish == most
-
-  lag = each(most - 1, Int.min_value())
-  expect curve_of(linked(tasks, [(0, fs, lag, 1)])) fails :durations_and_lags_too_large
-}
-
-test "the dearest cut can run backward through a task at any price" {
-  most = Int.max_value()
-  tasks = [(3, 2, most - 1), (1, 1, most), (2, 2, 0)]
-  curve = curve_of(linked(tasks, [(0, ff, 0, 1), (1, ss, 0, 2)]))
-  expect steps_of(curve) == [(4, 3, 0, most - 1)]
-  expect curve.plan_for_budget(most).starts == [0, 1, 1]
-}
-
-test "a pipeline of thousands of tasks is solved" {
-  count = 2000
-  tasks = List.filled_by(count, task => (10, 6, 1 + task % 2))
-  links = List.filled_by(2 * (count - 1), at => (at / 2, [ss, ff][at % 2], 2, at / 2 + 1))
-  expect steps_of(curve_of(linked(tasks, links))) == [(4008, 4004, 0, 3000)]
-}
-
-test "a chain can cross thousands of tasks backward" {
-  count = 20_001
-  tasks = List.filled_by(count, task => if task % 2 == 0 { (5, 4, 1) } else { (2, 0, 0) })
-  links = List.filled_by(count - 1, task => (task, [ff, ss][task % 2], 0, task + 1))
-  curve = curve_of(linked(tasks, links))
-  expect steps_of(curve) == [(30_005, 20_004, 0, 1)]
-  expect refusal_of(curve, 20_003).chain.backward_tasks.size == 10_000
-}

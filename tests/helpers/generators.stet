@@ -5,6 +5,9 @@ import crashing { Dependency, Task }
 import random
 import ./samples { Sample, dependencies_of, sample }
 
+// As many tasks as the model can try every choice of durations for.
+pub type FewTasks = Int where 0 <= it <= 7
+
 // Its numbers are small, so that ties, free tasks and instant ones are common. The tasks are in no
 // particular order, and a dependency may be repeated.
 pub fn random_sample(seed: Int, task_count: Size, max_saving: Size) -> Sample {
