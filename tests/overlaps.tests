@@ -80,3 +80,11 @@ test "start-to-finish, and an earlier task that ends last" {
 test "a cycle is refused, though starting both tasks at 0 would keep it" {
   expect curve_of(linked([(5, 5, 0); 2], [(0, ss, 0, 1), (1, ff, -3, 0)])) fails :cycle([0, 1])
 }
+
+test "of several dependencies, the one that binds changes" {
+  curve = curve_of(linked([(5, 3, 10), (4, 2, 20)], [(0, fs, 1, 1), (0, fs, 3, 1), (0, ss, 7, 1)]))
+  expect steps_of(curve) == [(12, 11, 0, 10), (11, 9, 10, 20)]
+  expect curve.plan_for_deadline(9)
+    == Plan { durations: [4, 2], starts: [0, 7], finish: 9, cost: 50 }
+  expect refusal_of(curve, 8).chain == Chain { tasks: [0, 1], dependencies: [2], length: 9 }
+}

@@ -54,3 +54,8 @@ test "a step that isn't the curve's own covers only the part of the curve that i
   changes = spans.map(((from, to)) => curve.changes(Step { from, to, cost: 0, price: 0 }))
   expect changes.map(list => list.map(change => change.by)) == [[], [], [], [], [-1], [-1], [-3]]
 }
+
+test "a speedup that's undone within a span isn't listed" {
+  expect curve_of(bridge()).changes(Step { from: 12, to: 10, cost: 0, price: 0 })
+    == [Change { task: 0, by: -1 }, Change { task: 4, by: -1 }]
+}

@@ -13,6 +13,11 @@ pub fn refusal_of(curve: Curve, deadline: Int) -> ImpossibleDeadline {
   panic("the deadline was met")
 }
 
+pub fn why_refused(given: Sample) -> Text {
+  _ = curve_of(given) catch reason { return "{reason}" }
+  panic("the project was accepted")
+}
+
 // Expects a plan to be within its limits, and to have the starts, finish and cost that the model
 // gives its durations.
 pub fn expect_sound(given: Sample, plan: Plan) {
