@@ -13,8 +13,8 @@ import ./plans { Plan }
 import ./project { Point, Project }
 import ./rules {
   are_within_limits, cost_on, first_point, is_feasible, is_in_range, is_kept, nothing_buys_less,
-  nothing_is_below, nothing_is_cheaper, second_point, time_at, true_cost, true_time_bought,
-  wait_for,
+  nothing_is_below, nothing_is_cheaper, second_point, time_at, time_until_date, true_cost,
+  true_time_bought,
 }
 import ./step { Step }
 import ./weights { money_weight, price_in, weight_of }
@@ -34,13 +34,13 @@ pub data Certificate {
 // and that changes by `time_per_unit` for each unit sooner.
 pub data Cut { step: Step, time_bought: Int, time_per_unit: Int }
 
-spec fn Cut.time_at(self, finish: Int) -> Int {
+spec fn Cut.time_bought_at(self, finish: Int) -> Int {
   @time_bought + @time_per_unit * (@step.from - finish)
 }
 
 pub spec fn Cut.bounds_time(self, project: Project) -> Bool {
   is_in_range(@step) and every deadline in @step.to..=@step.from {
-    nothing_buys_less(project, deadline, cost_on(@step, deadline), @time_at(deadline))
+    nothing_buys_less(project, deadline, cost_on(@step, deadline), @time_bought_at(deadline))
   }
 }
 
@@ -50,7 +50,7 @@ pub fn Cut.needs(self, deadline: Int, cost: Int, time: Int) -> Bool {
   claim result
     == (@step.to <= deadline <= @step.from
       and cost == cost_on(@step, deadline)
-      and time == @time_at(deadline))
+      and time == @time_bought_at(deadline))
   claim never panics  // `must only panic explicitly` takes the sum for a counter, and lets it off.
 
   @step.to <= deadline <= @step.from

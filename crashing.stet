@@ -128,7 +128,7 @@ pub fn cost_curve(tasks: [Task], dependencies: [Dependency]) -> Curve fails Inva
     (finish, cost) = (step.to, step.cost_at(step.to))
 
     // The certificate only shows that nothing is cheaper, and not that the price lasts this far.
-    if not plans.come_to(checked, solver.durations(), finish, cost) {
+    if not plans.has_finish_and_cost(checked, solver.durations(), finish, cost) {
       panic("a step goes further than its price does")
     }
 

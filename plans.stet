@@ -6,7 +6,7 @@ import ./project { Dependency, Point, Project, Task }
 import ./rules {
   are_within_limits, backward_among, can_be_met, can_finish_by, entry_at, exit_at, first_point,
   is_chain, is_earliest, is_feasible, is_kept, is_linked, least_time, nothing_finishes_before,
-  second_point, time_at, time_in_task, total_time, true_cost, true_time_bought, wait_for,
+  second_point, time_at, time_in_task, time_until_date, total_time, true_cost, true_time_bought,
 }
 
 // How long each task takes and when it starts, by its position in the project. Time starts at 0,
@@ -87,7 +87,7 @@ fn earliest_plan(project: Project, shortest: [Int], longest: [Int]) -> Plan {
 }
 
 // Whether these durations are within their limits, and give exactly this finish and cost.
-pub fn come_to(project: Project, durations: [Int], finish: Int, cost: Int) -> Bool {
+pub fn has_finish_and_cost(project: Project, durations: [Int], finish: Int, cost: Int) -> Bool {
   claim if result { can_be_met(project, finish, cost) }
 
   if not project.allows(durations) { return false }
@@ -118,7 +118,7 @@ fn earliest_times(project: Project, starts: [Int], durations: [Int], task: Int) 
         <= if second_point(project.dependencies[done]) is :start { start } else { end }
     }
 
-    invariant start >= wait_for(project.tasks[task])
+    invariant start >= time_until_date(project.tasks[task])
       and is_asked_for(project, starts, durations, task, :start, start)
 
     // The date holds only the start, so the end is 0 until a dependency asks for more.

@@ -27,9 +27,9 @@ test "an empty project takes no time" {
   expect longest_chain(Project([], [])) == Chain { tasks: [], length: 0 }
 }
 
-test "durations only come to their own finish and cost, and only within their limits" {
-  expect come_to(diamond(), [2, 3, 4, 1], 7, 69)
+test "durations only have their own finish and cost, and only within their limits" {
+  expect has_finish_and_cost(diamond(), [2, 3, 4, 1], 7, 69)
   (finish, cost) = each((6, 69), (8, 69), (7, 68), (7, 70))
-  expect not come_to(diamond(), [2, 3, 4, 1], finish, cost)
-  expect not come_to(diamond(), [1, 3, 4, 1], 6, 69)
+  expect not has_finish_and_cost(diamond(), [2, 3, 4, 1], finish, cost)
+  expect not has_finish_and_cost(diamond(), [1, 3, 4, 1], 6, 69)
 }

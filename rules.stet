@@ -126,7 +126,7 @@ pub spec fn true_time_bought(project: Project, durations: [Int]) -> Int {
 pub spec fn is_chain(project: Project, chain: Chain) -> Bool {
   is_linked(project, chain)
     and chain.not_before
-      == (if chain.tasks.is_empty() { 0 } else { wait_for(project.tasks[chain.tasks[0]]) })
+      == (if chain.tasks.is_empty() { 0 } else { time_until_date(project.tasks[chain.tasks[0]]) })
     and chain.length
       == chain.not_before
         + chain.dependencies.sum(at => project.dependencies[at].lag)
@@ -135,7 +135,7 @@ pub spec fn is_chain(project: Project, chain: Chain) -> Bool {
 }
 
 // The time from 0 until a task's date has come.
-pub spec fn wait_for(task: Task) -> Int {
+pub spec fn time_until_date(task: Task) -> Int {
   if task.not_before > 0 { task.not_before } else { 0 }
 }
 

@@ -66,21 +66,21 @@ fn arcs_of(project: Project) -> List<Arc> {
     invariant are_valid(arcs, 2 + 2 * count) and arcs.size == 2 * count + at
 
     Dependency { first, then, kind, lag } = dependency
-    arcs.push(in_order(node_at(first, kind.from), node_at(then, kind.to), lag))
+    arcs.push(unlimited_arc(node_at(first, kind.from), node_at(then, kind.to), lag))
     if lag >= 0 and kind.from is :finish { is_last[first] = false }
     if lag >= 0 and kind.to is :start { is_first[then] = false }
   }
 
   for task in 0..project.tasks.size {
     wait = project.tasks[task].ready_time()
-    if is_first[task] or wait > 0 { arcs.push(in_order(source, start_node(task), wait)) }
-    if is_last[task] { arcs.push(in_order(end_node(task), sink)) }
+    if is_first[task] or wait > 0 { arcs.push(unlimited_arc(source, start_node(task), wait)) }
+    if is_last[task] { arcs.push(unlimited_arc(end_node(task), sink)) }
   }
 
   arcs
 }
 
-fn in_order(from: Int, to: Int, lag: Int = 0) -> Arc {
+fn unlimited_arc(from: Int, to: Int, lag: Int = 0) -> Arc {
   Arc { from, to, length: lag, capacity: unlimited }
 }
 

@@ -64,7 +64,7 @@ spec fn Certificate.suits_task(self, project: Project, at: Int) -> Bool {
 
   (task, flow) = (project.tasks[at], @task_flows[at])
   (inflow, outflow) = (@inflow(project, at), @outflow(project, at))
-  (flow == inflow or (flow > inflow and @starts[at] == wait_for(task)))
+  (flow == inflow or (flow > inflow and @starts[at] == time_until_date(task)))
     and (flow == outflow or (flow > outflow and @starts[at] + @durations[at] == @finish))
     and (flow >= money_weight * task.price + 1 or @durations[at] == task.normal)
     and (flow <= money_weight * task.price + 1 or @durations[at] == task.shortest)
@@ -151,7 +151,7 @@ proof fn bounds_cut(project: Project, ours: Certificate, total: i128, cut: Cut) 
     step.cost == true_cost(project, ours.durations)
   require cut.time_bought == true_time_bought(project, ours.durations)
   require cut.time_per_unit == total - money_weight * step.price
-  require cut.time_bought >= 0, cut.time_at(step.to) >= 0
+  require cut.time_bought >= 0, cut.time_bought_at(step.to) >= 0
 
   claim nothing_is_below(project, step) and cut.bounds_time(project)
 
@@ -163,9 +163,16 @@ proof fn bounds_cut(project: Project, ours: Certificate, total: i128, cut: Cut) 
   }
 
   prove every deadline in step.to..=step.from {
-    nothing_buys_less(project, deadline, cost_on(step, deadline), cut.time_at(deadline))
+    nothing_buys_less(project, deadline, cost_on(step, deadline), cut.time_bought_at(deadline))
   } by {
-    bounds_time(project, ours, total, deadline, cost_on(step, deadline), cut.time_at(deadline))
+    bounds_time(
+      project,
+      ours,
+      total,
+      deadline,
+      cost_on(step, deadline),
+      cut.time_bought_at(deadline),
+    )
   }
 }
 

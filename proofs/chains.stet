@@ -52,7 +52,7 @@ spec fn is_free(project: Project, plan: Plan, task: Int, point: Point) -> Bool {
   has_sizes(project, plan.starts, plan.durations)
     and 0 <= task < project.tasks.size
     and time_at(plan.starts, plan.durations, task, point)
-      == wait_for(project.tasks[task])
+      == time_until_date(project.tasks[task])
         + if point is :start { 0 } else { project.tasks[task].shortest }
 }
 
@@ -107,7 +107,7 @@ spec fn backward_between(project: Project, links: [Int], count: Int) -> [Int] {
 spec fn length_up_to(project: Project, chain: Chain, count: Int) -> Int {
   require is_linked(project, chain), 1 <= count <= chain.tasks.size
 
-  wait_for(project.tasks[chain.tasks[0]])
+  time_until_date(project.tasks[chain.tasks[0]])
     + chain.dependencies[..count - 1].sum(at => project.dependencies[at].lag)
     + range_list(0, count).sum(place => time_in_task(project, chain, place))
 }
@@ -127,7 +127,7 @@ proof fn adds_up(project: Project, plan: Plan, chain: Chain, last: Int) {
     task == task_left(project, chain.dependencies.get(place), last)
   }
 
-  require chain.not_before == wait_for(project.tasks[chain.tasks[0]])
+  require chain.not_before == time_until_date(project.tasks[chain.tasks[0]])
   require chain.length == plan.starts[last] + plan.durations[last]
   require chain.backward_tasks
     == backward_between(project, chain.dependencies, chain.dependencies.size)

@@ -36,7 +36,7 @@ proof fn one_more_task(project: Project, rank: Int) {
     if link.then == task { link.lag <= room }
   }
 
-  claim wait_for(project.tasks[task]) <= time_before(project, rank)
+  claim time_until_date(project.tasks[task]) <= time_before(project, rank)
   claim time_before(project, rank + 1) <= Int.max_value()
 
   one_more_duration(project, rank)
@@ -92,7 +92,7 @@ spec fn has_sizes(project: Project, starts: [Int], durations: [Int]) -> Bool {
 
 // The earliest time for a point of a task, leaving out its dependencies and its duration.
 spec fn floor_of(task: Task, point: Point) -> Int {
-  if point is :start { wait_for(task) } else { 0 }
+  if point is :start { time_until_date(task) } else { 0 }
 }
 
 // Whether a time is that floor, or is just when a dependency allows this point of a task.
@@ -142,7 +142,7 @@ spec fn is_held_up(
   require has_sizes(project, starts, durations), 0 <= task < starts.size
 
   time = time_at(starts, durations, task, point)
-  wait = wait_for(project.tasks[task])
+  wait = time_until_date(project.tasks[task])
   time == wait + least_time(shortest, longest, :start, point) or any link in project.dependencies {
     link.then == task
       and due(link, starts, durations) + least_time(shortest, longest, second_point(link), point)
