@@ -13,10 +13,10 @@ import ./history { History, Recorder }
 import ./plans
 import ./project { Project }
 import ./rules {
-  can_all_be_met, can_be_met, can_finish_by, cost_on, is_cycle, is_earliest, is_fault, is_feasible,
-  is_chain, is_normal_finish, keeps_dates, lead_down, meets, needs_all_it_buys, nothing_buys_less,
-  nothing_finishes_before, nothing_is_below, nothing_is_cheaper, true_cost, true_time_bought,
-  wins_ties,
+  are_within_limits, can_all_be_met, can_be_met, can_finish_by, cost_on, is_cycle, is_earliest,
+  is_fault, is_feasible, is_chain, is_normal_finish, keeps_dates, lead_down, meets,
+  needs_all_it_buys, nothing_buys_less, nothing_finishes_before, nothing_is_below,
+  nothing_is_cheaper, true_cost, true_time_bought, wins_ties,
 }
 import ./solver { Solver }
 import ./step as curve_step
@@ -286,21 +286,31 @@ fn Curve.plan_at(self, deadline: Int) -> Plan {
   claim every task, duration in result.durations { duration == @duration_for(deadline, task) }
   claim wins_ties(@project, deadline, result) and needs_all_it_buys(@project, result)
 
-  var durations = @history.changes_at(deadline)
-  for at, task in @project.tasks {
-    if not (task.shortest - task.normal <= durations[at] <= 0) {
-      panic("a duration is out of its limits")
-    }
-
-    durations[at] += task.normal
-  }
-
-  plan = plans.with_durations(@project, durations)
+  plan = plans.with_durations(@project, @durations_at(deadline))
   if plan.finish != min(deadline, @normal_finish) { panic("a plan has the wrong finish") }
   if plan.cost != @cost_at(deadline) { panic("a plan doesn't cost what the curve says") }
   if not @buys_least_time(deadline, plan) { panic("a plan buys more time than it needs") }
   proof wastes_nothing(@project, deadline, plan)
   plan
+}
+
+fn Curve.durations_at(self, deadline: Int) -> List<Int> {
+  claim are_within_limits(@project, result)
+  claim every at, task in @project.tasks {
+    result[at] == task.normal + @history.offset_at(deadline, at)
+  }
+
+  offsets = @history.offsets_at(deadline)
+  var durations = List.filled(offsets.size, 0)
+  for at, task in @project.tasks {
+    if not (task.shortest - task.normal <= offsets[at] <= 0) {
+      panic("a duration is out of its limits")
+    }
+
+    durations[at] = task.normal + offsets[at]
+  }
+
+  durations
 }
 
 fn Curve.buys_least_time(self, deadline: Int, plan: Plan) -> Bool {
@@ -315,7 +325,7 @@ fn Curve.buys_least_time(self, deadline: Int, plan: Plan) -> Bool {
 // How long a task takes in the plan for a deadline, or in the fastest plan if none meets it.
 spec fn Curve.duration_for(self, deadline: Int, task: Int) -> Int {
   (@project.tasks.get(task)?.normal else 0)
-    + @history.change_at(max(deadline, @bottleneck.length), task)
+    + @history.offset_at(max(deadline, @bottleneck.length), task)
 }
 
 // Whether those durations are a real plan's, and no other is cheaper.

@@ -1,5 +1,6 @@
 // Remembers how each task's duration changed along the curve, so that the plan for any finish can
-// be recovered without solving again, and without a list of durations for each step.
+// be recovered without solving again, and without a list of durations for each step. A task's
+// *offset* is how far its duration is from normal, so it's negative if the task is hurried.
 //
 // Where prices take turns, thousands of tasks can stop and start at every step, but over a short
 // stretch of the curve most of them move alike. So the curve is halved again and again, and in each
@@ -13,13 +14,13 @@ import ./project { max_tasks }
 // As the finish comes down from `from` to `to`, a task's duration changes by one for each unit.
 pub data Move { direction: Direction, from: Int, to: Int }
 
-pub table Direction | change: Int {
+pub table Direction | sign: Int {
   hurry             | -1
   relax             | 1
 }
 
-spec fn Move.change_at(self, finish: Int) -> Int {
-  @direction.change * max(@from - max(finish, @to), 0)
+spec fn Move.offset_at(self, finish: Int) -> Int {
+  @direction.sign * max(@from - max(finish, @to), 0)
 }
 
 // Whether the moves come one after another, between these two finishes.
@@ -28,21 +29,21 @@ spec fn are_in_order(moves: [Move], from: Int, to: Int) -> Bool {
     and every at in 1..moves.size { moves[at].from <= moves[at - 1].to }
 }
 
-fn total_change(moves: [Move], finish: Int) -> Int {
+fn total_offset(moves: [Move], finish: Int) -> Int {
   proved require are_in_order(moves, Int.max_value(), 0)
-  claim result == moves.sum(move => move.change_at(finish))
+  claim result == moves.sum(move => move.offset_at(finish))
 
-  var change = 0
+  var offset = 0
   for at, move in moves {
-    invariant change == moves[..at].sum(done => done.change_at(finish))
+    invariant offset == moves[..at].sum(done => done.offset_at(finish))
 
     proof stays_within(moves[..at + 1], Int.max_value(), 0, finish)
     if move.from > finish {
-      change += move.direction.change * (move.from - max(finish, move.to))
+      offset += move.direction.sign * (move.from - max(finish, move.to))
     }
   }
 
-  change
+  offset
 }
 
 // The part of the curve from one finish down to another.
@@ -60,10 +61,10 @@ type Halves {
   slower: Stretch,
   faster: Stretch,
   pairs: List<(u32, u32)>,  // Each track is one of the slower half's, and then one of the faster's.
-  changes_at_middle: List<Int>,  // For each of the slower half's tracks.
+  offsets_at_middle: List<Int>,  // For each of the slower half's tracks.
 }
   claim @faster.to < @faster.from and @faster.from == @slower.to and @slower.to < @slower.from
-  claim @slower.has_changes(@slower.to, @changes_at_middle)
+  claim @slower.has_offsets(@slower.to, @offsets_at_middle)
   claim every pair in @pairs {
     pair.0 < @slower.track_count() and pair.1 < @faster.track_count()
   }
@@ -75,28 +76,28 @@ spec fn Stretch.track_count(self) -> Int {
   }
 }
 
-spec fn Stretch.has_changes(self, finish: Int, changes: [Int]) -> Bool {
-  changes.size == @track_count()
-    and every track, change in changes { change == @change_at(finish, track) }
+spec fn Stretch.has_offsets(self, finish: Int, offsets: [Int]) -> Bool {
+  offsets.size == @track_count()
+    and every track, offset in offsets { offset == @offset_at(finish, track) }
 }
 
 // The sum of all of a track's moves down to a finish, in both halves.
-spec fn Stretch.change_at(self, finish: Int, track: Int) -> Int {
+spec fn Stretch.offset_at(self, finish: Int, track: Int) -> Int {
   match @tracks {
     :listed(tracks) => {
       moves = tracks.get(track) else return 0
-      moves.sum(move => move.change_at(finish))
+      moves.sum(move => move.offset_at(finish))
     }
     :halved(halves) => {
       (first, second) = halves.pairs.get(track) else return 0
-      halves.slower.change_at(finish, first) + halves.faster.change_at(finish, second)
+      halves.slower.offset_at(finish, first) + halves.faster.offset_at(finish, second)
     }
   }
 }
 
-// How much each track changes a duration, from the start of the stretch to a finish.
-fn Stretch.changes_at(self, finish: Int) -> List<Int> {
-  claim @has_changes(finish, result)
+// What each track adds to an offset, from the start of the stretch to a finish.
+fn Stretch.offsets_at(self, finish: Int) -> List<Int> {
+  claim @has_offsets(finish, result)
 
   // A recursion could run out of stack, as far as the prover knows. The `never` is there for
   // `stet add`, as in network.stet.
@@ -112,32 +113,32 @@ fn Stretch.changes_at(self, finish: Int) -> List<Int> {
   }
 
   :listed(tracks) = stretch.tracks else never
-  var changes = tracks.map(moves => total_change(moves, finish))
+  var offsets = tracks.map(moves => total_offset(moves, finish))
   for at, halves in reverse path {
-    invariant @half_after(path[..at], finish).has_changes(finish, changes)
+    invariant @half_after(path[..at], finish).has_offsets(finish, offsets)
 
-    changes = halves.changes_at(finish, changes)
+    offsets = halves.offsets_at(finish, offsets)
   }
 
-  changes
+  offsets
 }
 
 fn Halves.half_with(self, finish: Int) -> read Stretch {
   if finish >= @slower.to { @slower } else { @faster }
 }
 
-// The changes of the whole stretch's tracks, from those of the half that the finish is in.
-fn Halves.changes_at(self, finish: Int, in_half: [Int]) -> List<Int> {
-  proved require @half_with(finish).has_changes(finish, in_half)
+// The offsets of the whole stretch's tracks, from those of the half that the finish is in.
+fn Halves.offsets_at(self, finish: Int, in_half: [Int]) -> List<Int> {
+  proved require @half_with(finish).has_offsets(finish, in_half)
   claim result.size == @pairs.size
   claim every track, pair in @pairs {
-    result[track] == @slower.change_at(finish, pair.0) + @faster.change_at(finish, pair.1)
+    result[track] == @slower.offset_at(finish, pair.0) + @faster.offset_at(finish, pair.1)
   }
 
-  proof only_changes_inside(@slower, finish)
-  proof only_changes_inside(@faster, finish)
+  proof only_moves_inside(@slower, finish)
+  proof only_moves_inside(@faster, finish)
   if finish >= @slower.to { return @pairs.map(((first, _)) => in_half[first]) }
-  @pairs.map(((first, second)) => @changes_at_middle[first] + in_half[second])
+  @pairs.map(((first, second)) => @offsets_at_middle[first] + in_half[second])
 }
 
 pub type History { stretch: Stretch, track_of_task: List<u32> }
@@ -146,10 +147,9 @@ pub type History { stretch: Stretch, track_of_task: List<u32> }
 
 pub spec fn History.task_count(self) -> Int { @track_of_task.size }
 
-// How far a task's duration is from normal, at a finish.
-pub spec fn History.change_at(self, finish: Int, task: Int) -> Int {
+pub spec fn History.offset_at(self, finish: Int, task: Int) -> Int {
   track = @track_of_task.get(task) else return 0
-  @stretch.change_at(finish, track)
+  @stretch.offset_at(finish, track)
 }
 
 fn History.listed(moves_of_task: [List<Move>], from: Int, to: Int) -> History {
@@ -159,7 +159,7 @@ fn History.listed(moves_of_task: [List<Move>], from: Int, to: Int) -> History {
   claim result.stretch.from == from and result.stretch.to == to
   claim every finish: Int {
     every task, moves in moves_of_task {
-      result.change_at(finish, task) == moves.sum(move => move.change_at(finish))
+      result.offset_at(finish, task) == moves.sum(move => move.offset_at(finish))
     }
   }
 
@@ -175,13 +175,13 @@ fn History.joined(take slower: History, take faster: History) -> History {
     and result.stretch.to == (old faster).stretch.to
   claim every finish: Int {
     every task in 0..result.task_count() {
-      result.change_at(finish, task)
-        == (old slower).change_at(finish, task) + (old faster).change_at(finish, task)
+      result.offset_at(finish, task)
+        == (old slower).offset_at(finish, task) + (old faster).offset_at(finish, task)
     }
   }
 
-  proof empty_changes_nothing(slower.stretch)
-  proof empty_changes_nothing(faster.stretch)
+  proof empty_has_no_offsets(slower.stretch)
+  proof empty_has_no_offsets(faster.stretch)
   if slower.stretch.from == slower.stretch.to { return faster }
   if faster.stretch.from == faster.stretch.to { return slower }
 
@@ -190,12 +190,12 @@ fn History.joined(take slower: History, take faster: History) -> History {
   }))
 
   (from, to) = (slower.stretch.from, faster.stretch.to)
-  changes_at_middle = slower.stretch.changes_at(slower.stretch.to)
+  offsets_at_middle = slower.stretch.offsets_at(slower.stretch.to)
   halves = Halves {
     slower: take slower.stretch,
     faster: take faster.stretch,
     pairs,
-    changes_at_middle,
+    offsets_at_middle,
   }
 
   History { stretch: Stretch { from, to, tracks: :halved(Box.of(halves)) }, track_of_task }
@@ -226,11 +226,11 @@ fn distinct<T: Key + Copy>(items: [T]) -> (List<T>, List<u32>) {
   (seen.keys(), positions)
 }
 
-// How far each task's duration is from normal, at a finish.
-pub fn History.changes_at(self, finish: Int) -> List<Int> {
+// Each task's offset, at a finish.
+pub fn History.offsets_at(self, finish: Int) -> List<Int> {
   claim result.size == @task_count()
-  claim every task, change in result { change == @change_at(finish, task) }
+  claim every task, offset in result { offset == @offset_at(finish, task) }
 
-  changes = @stretch.changes_at(finish)
-  @track_of_task.map(track => changes[track])
+  offsets = @stretch.offsets_at(finish)
+  @track_of_task.map(track => offsets[track])
 }

@@ -5,8 +5,8 @@ test "only the part of a move that's above the finish counts" {
   recorder.add(1, Move { direction: :hurry, from: 20, to: 15 })
   recorder.add(1, Move { direction: :relax, from: 15, to: 13 })
   history = recorder.into_history(13)
-  expect [20, 18, 15, 14, 0].map(to => history.changes_at(to)[1]) == [0, -2, -5, -4, -3]
-  expect history.changes_at(16) == [0, -4] and history.changes_at(13) == [0, -3]
+  expect [20, 18, 15, 14, 0].map(to => history.offsets_at(to)[1]) == [0, -2, -5, -4, -3]
+  expect history.offsets_at(16) == [0, -4] and history.offsets_at(13) == [0, -3]
 }
 
 test "moves are joined only if there's no pause between them" {
@@ -15,13 +15,13 @@ test "moves are joined only if there's no pause between them" {
     recorder.add(0, Move { direction: :hurry, from, to })
   }
 
-  expect recorder.recent[0].size == 2 and recorder.into_history(9).changes_at(0) == [-9]
+  expect recorder.recent[0].size == 2 and recorder.into_history(9).offsets_at(0) == [-9]
 }
 
 type FewTasks = Int where 0 <= it <= 12
 
 // In each round, the tasks make one of a few moves or none, so they often move alike for a while.
-test "a history agrees with a list of changes for every finish" (seed: Int, task_count: FewTasks) {
+test "a history agrees with a list of offsets for every finish" (seed: Int, task_count: FewTasks) {
   var rng = random.new(u64.wrap(seed)), finish = rng.below(1000)
   var recorder = Recorder(task_count, finish)
   var model = List.filled(finish + 1, List.filled(task_count, 0))
@@ -38,7 +38,7 @@ test "a history agrees with a list of changes for every finish" (seed: Int, task
       for to in reverse end..finish {
         model[to][task] = model[to + 1][task]
         if move is some(made) and made.to <= to < made.from {
-          model[to][task] += made.direction.change
+          model[to][task] += made.direction.sign
         }
       }
     }
@@ -48,7 +48,7 @@ test "a history agrees with a list of changes for every finish" (seed: Int, task
   }
 
   history = recorder.into_history(finish)
-  for at, changes in model { expect history.changes_at(at) == changes }
-  expect history.changes_at(Int.max_value()) == model[model.size - 1]
-  expect history.changes_at(Int.min_value()) == model[0]
+  for at, offsets in model { expect history.offsets_at(at) == offsets }
+  expect history.offsets_at(Int.max_value()) == model[model.size - 1]
+  expect history.offsets_at(Int.min_value()) == model[0]
 }

@@ -28,14 +28,14 @@ const moves_per_task = 4
 
 pub spec fn Recorder.task_count(self) -> Int { @recent.size }
 
-// How far the moves so far take a task's duration from normal, at a finish.
-spec fn Recorder.change_at(self, finish: Int, task: Int) -> Int {
+// The offset that the moves so far give a task, at a finish.
+spec fn Recorder.offset_at(self, finish: Int, task: Int) -> Int {
   moves = @recent.get(task) else return 0
-  change_in(@past, finish, task) + moves.sum(move => move.change_at(finish))
+  offset_in(@past, finish, task) + moves.sum(move => move.offset_at(finish))
 }
 
-spec fn change_in(past: [(History, Int)], finish: Int, task: Int) -> Int {
-  past.sum(each => each.0.change_at(finish, task))
+spec fn offset_in(past: [(History, Int)], finish: Int, task: Int) -> Int {
+  past.sum(each => each.0.offset_at(finish, task))
 }
 
 // Whether a task has no move below this finish.
@@ -51,7 +51,7 @@ pub fn Recorder.new(task_count: Size, finish: Int) -> Recorder {
   proved require task_count <= max_tasks and finish >= 0
   claim result.task_count() == task_count and result.has_reached(finish)
   claim every at: Int {
-    every task in 0..task_count { result.change_at(at, task) == 0 }
+    every task in 0..task_count { result.offset_at(at, task) == 0 }
   }
 
   Recorder {
@@ -74,9 +74,9 @@ pub fn Recorder.add(edit self, task: Int, move: Move) {
 
   claim every finish: Int {
     every each in 0..@task_count() {
-      @change_at(finish, each)
-        == (old self).change_at(finish, each)
-          + if each == task { move.change_at(finish) } else { 0 }
+      @offset_at(finish, each)
+        == (old self).offset_at(finish, each)
+          + if each == task { move.offset_at(finish) } else { 0 }
     }
   }
 
@@ -94,7 +94,7 @@ pub fn Recorder.reach(edit self, finish: Int) {
   proved require @has_reached(finish)
   claim @task_count() == old @task_count() and @has_reached(finish)
   claim every at: Int {
-    every task in 0..@task_count() { @change_at(at, task) == (old self).change_at(at, task) }
+    every task in 0..@task_count() { @offset_at(at, task) == (old self).offset_at(at, task) }
   }
 
   if @room > 0 { return }
@@ -121,7 +121,7 @@ pub fn Recorder.into_history(take self, finish: Int) -> History {
   claim result.task_count() == (old self).task_count()
   claim every at: Int {
     every task in 0..result.task_count() {
-      result.change_at(at, task) == (old self).change_at(at, task)
+      result.offset_at(at, task) == (old self).offset_at(at, task)
     }
   }
 

@@ -6,48 +6,48 @@ part of history
 // A duration changes by at most one for each unit of the finish.
 proof fn stays_within(moves: [Move], from: Int, to: Int, finish: Int) {
   require to <= from, are_in_order(moves, from, to)
-  claim to - from <= moves.sum(move => move.change_at(finish)) <= from - to
+  claim to - from <= moves.sum(move => move.offset_at(finish)) <= from - to
 
   if moves.last() is some(last) {
     stays_within(moves[..moves.size - 1], from, last.from, finish)
   }
 }
 
-proof fn only_changes_inside(stretch: Stretch, finish: Int) {
+proof fn only_moves_inside(stretch: Stretch, finish: Int) {
   claim every track: Int {
-    stretch.to - stretch.from <= stretch.change_at(finish, track) <= stretch.from - stretch.to
+    stretch.to - stretch.from <= stretch.offset_at(finish, track) <= stretch.from - stretch.to
   }
 
   claim if finish >= stretch.from {
-    every track: Int { stretch.change_at(finish, track) == 0 }
+    every track: Int { stretch.offset_at(finish, track) == 0 }
   }
 
   claim if finish <= stretch.to {
     every track: Int {
-      stretch.change_at(finish, track) == stretch.change_at(stretch.to, track)
+      stretch.offset_at(finish, track) == stretch.offset_at(stretch.to, track)
     }
   }
 
   match stretch.tracks {
     :listed(tracks) => prove every moves in tracks {
       stretch.to - stretch.from
-        <= moves.sum(move => move.change_at(finish))
+        <= moves.sum(move => move.offset_at(finish))
         <= stretch.from - stretch.to
     } by {
       stays_within(moves, stretch.from, stretch.to, finish)
     }
     :halved(halves) => {
-      only_changes_inside(halves.slower, finish)
-      only_changes_inside(halves.slower, stretch.to)
-      only_changes_inside(halves.faster, finish)
+      only_moves_inside(halves.slower, finish)
+      only_moves_inside(halves.slower, stretch.to)
+      only_moves_inside(halves.faster, finish)
     }
   }
 }
 
-proof fn empty_changes_nothing(stretch: Stretch) {
+proof fn empty_has_no_offsets(stretch: Stretch) {
   claim if stretch.from == stretch.to {
     every finish: Int {
-      every track: Int { stretch.change_at(finish, track) == 0 }
+      every track: Int { stretch.offset_at(finish, track) == 0 }
     }
   }
 }
@@ -63,11 +63,11 @@ spec fn Stretch.half_after(self, path: [read Halves], finish: Int) -> Stretch {
   if path.last() is some(halves) { halves.half_with(finish) } else { self }
 }
 
-// Whether these histories together have every task's changes, just as the recorder does.
+// Whether these histories together have every task's offsets, just as the recorder does.
 spec fn Recorder.is_kept_by(self, past: [(History, Int)], latest: History) -> Bool {
   every finish: Int {
     every task in 0..@task_count() {
-      change_in(past, finish, task) + latest.change_at(finish, task) == @change_at(finish, task)
+      offset_in(past, finish, task) + latest.offset_at(finish, task) == @offset_at(finish, task)
     }
   }
 }
