@@ -60,14 +60,17 @@ type Tracks = listed(List<List<Move>>) | halved(Box<Halves>)
 type Halves {
   slower: Stretch,
   faster: Stretch,
-  pairs: List<(u32, u32)>,  // Each track is one of the slower half's, and then one of the faster's.
+  pairs: List<TrackPair>,
   offsets_at_middle: List<Int>,  // For each of the slower half's tracks.
 }
   claim @faster.to < @faster.from and @faster.from == @slower.to and @slower.to < @slower.from
   claim @slower.has_offsets(@slower.to, @offsets_at_middle)
   claim every pair in @pairs {
-    pair.0 < @slower.track_count() and pair.1 < @faster.track_count()
+    pair.slower < @slower.track_count() and pair.faster < @faster.track_count()
   }
+
+// A track of a halved stretch is one of the slower half's, and then one of the faster's.
+data TrackPair { slower: u32, faster: u32 }
 
 spec fn Stretch.track_count(self) -> Int {
   match @tracks {
@@ -89,8 +92,8 @@ spec fn Stretch.offset_at(self, finish: Int, track: Int) -> Int {
       moves.sum(move => move.offset_at(finish))
     }
     :halved(halves) => {
-      (first, second) = halves.pairs.get(track) else return 0
-      halves.slower.offset_at(finish, first) + halves.faster.offset_at(finish, second)
+      pair = halves.pairs.get(track) else return 0
+      halves.slower.offset_at(finish, pair.slower) + halves.faster.offset_at(finish, pair.faster)
     }
   }
 }
@@ -132,13 +135,13 @@ fn Halves.offsets_at(self, finish: Int, in_half: [Int]) -> List<Int> {
   proved require @half_with(finish).has_offsets(finish, in_half)
   claim result.size == @pairs.size
   claim every track, pair in @pairs {
-    result[track] == @slower.offset_at(finish, pair.0) + @faster.offset_at(finish, pair.1)
+    result[track] == @slower.offset_at(finish, pair.slower) + @faster.offset_at(finish, pair.faster)
   }
 
   proof only_moves_inside(@slower, finish)
   proof only_moves_inside(@faster, finish)
-  if finish >= @slower.to { return @pairs.map(((first, _)) => in_half[first]) }
-  @pairs.map(((first, second)) => @offsets_at_middle[first] + in_half[second])
+  if finish >= @slower.to { return @pairs.map(pair => in_half[pair.slower]) }
+  @pairs.map(pair => @offsets_at_middle[pair.slower] + in_half[pair.faster])
 }
 
 pub type History { stretch: Stretch, track_of_task: List<u32> }
@@ -186,7 +189,7 @@ fn History.joined(take slower: History, take faster: History) -> History {
   if faster.stretch.from == faster.stretch.to { return slower }
 
   (pairs, track_of_task) = distinct(List.filled_by(slower.track_of_task.size, task => {
-    (slower.track_of_task[task], faster.track_of_task[task])
+    TrackPair { slower: slower.track_of_task[task], faster: faster.track_of_task[task] }
   }))
 
   (from, to) = (slower.stretch.from, faster.stretch.to)

@@ -4,8 +4,7 @@
 part of history
 
 pub type Recorder {
-  // The stretches that have ended, in order, each with the number of times that it's halved.
-  past: List<(History, Int)>,
+  past: List<PastStretch>,  // These lead from the normal finish down to the current stretch.
 
   // The current stretch: where it starts, each task's moves, and how many more it takes to end it.
   from: Int,
@@ -14,11 +13,15 @@ pub type Recorder {
 }
   claim @recent.size <= max_tasks and lead_to(@past, @recent.size, @from)
 
+// A stretch that has ended. Its depth is the number of times that it's halved.
+data PastStretch { history: History, depth: Int }
+
 // Whether each history is of this many tasks, and ends where the next starts, or else at `end`.
-spec fn lead_to(past: [(History, Int)], task_count: Int, end: Int) -> Bool {
+spec fn lead_to(past: [PastStretch], task_count: Int, end: Int) -> Bool {
   every at, each in past {
-    each.0.task_count() == task_count
-      and each.0.stretch.to == if at + 1 < past.size { past[at + 1].0.stretch.from } else { end }
+    each.history.task_count() == task_count
+      and each.history.stretch.to
+        == if at + 1 < past.size { past[at + 1].history.stretch.from } else { end }
   }
 }
 
@@ -34,8 +37,8 @@ spec fn Recorder.offset_at(self, finish: Int, task: Int) -> Int {
   offset_in(@past, finish, task) + moves.sum(move => move.offset_at(finish))
 }
 
-spec fn offset_in(past: [(History, Int)], finish: Int, task: Int) -> Int {
-  past.sum(each => each.0.offset_at(finish, task))
+spec fn offset_in(past: [PastStretch], finish: Int, task: Int) -> Int {
+  past.sum(each => each.history.offset_at(finish, task))
 }
 
 // Whether a task has no move below this finish.
@@ -101,17 +104,17 @@ pub fn Recorder.reach(edit self, finish: Int) {
 
   // Only stretches of the same depth are joined, which keeps the whole history shallow.
   var latest = History.listed(@recent, @from, finish), depth = 0
-  while @past.last() is some((_, last_depth)) and last_depth == depth {
+  while @past.last() is some(last) and last.depth == depth {
     invariant lead_to(@past, @recent.size, latest.stretch.from)
     invariant latest.task_count() == @recent.size and latest.stretch.to == finish
     invariant (old self).is_kept_by(@past, latest)
     decreases @past.size
 
-    (slower, _) = @past.pop() else never
-    (latest, depth) = (History.joined(slower, latest), depth + 1)
+    slower = @past.pop() else never
+    (latest, depth) = (History.joined(take slower.history, latest), depth + 1)
   }
 
-  @past.push((latest, depth))
+  @past.push(PastStretch { history: latest, depth })
   for edit moves in @recent { moves.clear() }
   (@from, @room) = (finish, moves_per_task * @recent.size)
 }
@@ -126,12 +129,12 @@ pub fn Recorder.into_history(take self, finish: Int) -> History {
   }
 
   var history = History.listed(@recent, @from, finish)
-  while @past.pop() is some((slower, _)) {
+  while @past.pop() is some(slower) {
     invariant lead_to(@past, @recent.size, history.stretch.from)
       and history.task_count() == @recent.size
     invariant (old self).is_kept_by(@past, history)
 
-    history = History.joined(slower, history)
+    history = History.joined(take slower.history, history)
   }
 
   history

@@ -64,7 +64,7 @@ spec fn Stretch.half_after(self, path: [read Halves], finish: Int) -> Stretch {
 }
 
 // Whether these histories together have every task's offsets, just as the recorder does.
-spec fn Recorder.is_kept_by(self, past: [(History, Int)], latest: History) -> Bool {
+spec fn Recorder.is_kept_by(self, past: [PastStretch], latest: History) -> Bool {
   every finish: Int {
     every task in 0..@task_count() {
       offset_in(past, finish, task) + latest.offset_at(finish, task) == @offset_at(finish, task)
