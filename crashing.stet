@@ -9,6 +9,7 @@ must only panic explicitly
 must terminate
 
 import ./certificate { Cut }
+import ./chains
 import ./history { History, Recorder }
 import ./plans
 import ./project { Project }
@@ -29,7 +30,7 @@ pub type DependencyKind = project.DependencyKind
 pub type InvalidProject = project.InvalidProject
 pub type Step = curve_step.Step
 pub type Plan = plans.Plan
-pub type Chain = plans.Chain
+pub type Chain = chains.Chain
 
 // How much a task's duration changes. It's negative if the task is hurried, and positive if an
 // earlier speedup is undone.
@@ -103,7 +104,7 @@ pub fn cost_curve(tasks: [Task], dependencies: [Dependency]) -> Curve fails Inva
   checked = Project(tasks, dependencies)
   proof has_no_fault(checked)
   normal = plans.at_normal_speed(checked)
-  bottleneck = plans.longest_chain(checked)
+  bottleneck = chains.longest_chain(checked)
 
   var solver = Solver(checked, normal), recorder = Recorder(tasks.size, normal.finish)
   var steps = List<Step>(), cuts = List<Cut>(), finish = normal.finish, cost = 0

@@ -18,13 +18,8 @@ test "each unit that's saved costs its task's price" {
     == Plan { durations: [2, 3, 4, 1], starts: [5, 1, 1, 0], finish: 7, cost: 60 + 7 + 2 }
 }
 
-test "the longest chain at full speed needn't be the longest at normal speed" {
-  expect longest_chain(diamond()) == Chain { tasks: [3, 2, 0], dependencies: [1, 3], length: 6 }
-}
-
 test "an empty project takes no time" {
   expect at_normal_speed(Project([], [])) == Plan { durations: [], starts: [], finish: 0, cost: 0 }
-  expect longest_chain(Project([], [])) == Chain { tasks: [], length: 0 }
 }
 
 test "durations only have their own finish and cost, and only within their limits" {

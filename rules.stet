@@ -1,6 +1,7 @@
 // The spec's terms, as the package's claims use them. Nothing here is compiled.
 
-import ./plans { Chain, Plan }
+import ./chains { Chain }
+import ./plans { Plan }
 import ./project { Dependency, InvalidProject, Point, Project, Task }
 import ./step { Step }
 

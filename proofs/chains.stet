@@ -3,18 +3,7 @@
 // In any plan, each point along a chain comes no sooner than the chain's length up to there. The
 // traced chain has no slack in the fastest plan, so there each comes at exactly that time.
 
-part of plans
-
-// Whether no point of any task could come sooner, whatever the durations.
-spec fn is_fastest(project: Project, plan: Plan) -> Bool {
-  is_feasible(project, plan)
-    and are_held_up(
-      project,
-      plan,
-      project.tasks.map(task => task.shortest),
-      project.tasks.map(task => task.normal),
-    )
-}
+part of chains
 
 // Whether a point of a dependency's second task comes just the least time after it allows.
 spec fn is_tight(project: Project, plan: Plan, at: Int, point: Point) -> Bool {

@@ -80,13 +80,13 @@ proof fn cost_fits(project: Project, at: Int, duration: Int) {
 }
 
 // The earliest time that a dependency allows for its second point.
-spec fn due(link: Dependency, starts: [Int], durations: [Int]) -> Int {
+pub spec fn due(link: Dependency, starts: [Int], durations: [Int]) -> Int {
   require starts.size == durations.size, 0 <= link.first < starts.size
 
   time_at(starts, durations, link.first, first_point(link)) + link.lag
 }
 
-spec fn has_sizes(project: Project, starts: [Int], durations: [Int]) -> Bool {
+pub spec fn has_sizes(project: Project, starts: [Int], durations: [Int]) -> Bool {
   starts.size == project.tasks.size and durations.size == project.tasks.size
 }
 
@@ -176,6 +176,17 @@ spec fn are_settled(
 
 spec fn are_held_up(project: Project, plan: Plan, shortest: [Int], longest: [Int]) -> Bool {
   are_settled(project, plan.starts, plan.durations, shortest, longest, project.tasks.size)
+}
+
+// Whether no point of any task could come sooner, whatever the durations.
+pub spec fn is_fastest(project: Project, plan: Plan) -> Bool {
+  is_feasible(project, plan)
+    and are_held_up(
+      project,
+      plan,
+      project.tasks.map(task => task.shortest),
+      project.tasks.map(task => task.normal),
+    )
 }
 
 proof fn settles_one_more(
