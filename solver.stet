@@ -10,10 +10,13 @@ import ./rules { is_feasible }
 import ./weights { weight_of }
 
 pub type Solver { pub readonly project: read Project, network: Network }
-  claim @network.times.size == 2 + 2 * @project.tasks.size
+  claim @network.times.size == node_count(@project)
   claim @network.arc_count() >= 2 * @project.tasks.size + @project.dependencies.size
 
 type TaskNumber = Int where 0 <= it < max_tasks
+
+// The source and the sink are the first two nodes, and then each task has two.
+spec fn node_count(project: Project) -> Int { 2 + 2 * project.tasks.size }
 
 fn start_node(task: TaskNumber) -> Int { 2 + 2 * task }
 fn end_node(task: TaskNumber) -> Int { 3 + 2 * task }
@@ -35,53 +38,83 @@ pub fn Solver.new(project: Project, normal: Plan) -> Solver {
   Solver { project, network: Network(times, arcs_of(project)) }
 }
 
+// The arcs have to be added in this order, to be where the three functions below say.
+fn arcs_of(project: Project) -> List<Arc> {
+  claim are_valid(result, node_count(project))
+  claim result.size >= 2 * project.tasks.size + project.dependencies.size
+
+  var arcs = task_arcs(project)
+  add_dependency_arcs(project, edit arcs)
+  add_source_and_sink_arcs(project, edit arcs)
+  arcs
+}
+
+// Where an arc is in that list.
+fn normal_arc(task: TaskNumber) -> Int { 2 * task }
+fn shortest_arc(task: TaskNumber) -> Int { 2 * task + 1 }
+fn dependency_arc(project: Project, at: Size) -> Int { 2 * project.tasks.size + at }
+
 // A task has two arcs side by side: its normal duration, which can be bought down, and its
-// shortest, which can't. The tasks' arcs come first and then the dependencies', which is how
-// `certificate` finds them.
+// shortest, which can't.
 //
 // A task's nodes may be further apart than its normal duration, and then it ends before its second
 // node. That would break a dependency on its finish, so a task that has one gets a rigid arc.
-fn arcs_of(project: Project) -> List<Arc> {
-  spec count = project.tasks.size
-  claim are_valid(result, 2 + 2 * count) and result.size >= 2 * count + project.dependencies.size
+fn task_arcs(project: Project) -> List<Arc> {
+  claim are_valid(result, node_count(project)) and result.size == 2 * project.tasks.size
 
-  var is_held = List.filled(project.tasks.size, false)
+  var is_held_by_finish = List.filled(project.tasks.size, false)
   for link in project.dependencies {
-    if link.kind.to is :finish { is_held[link.then] = true }
+    if link.kind.to is :finish { is_held_by_finish[link.then] = true }
   }
 
   var arcs = List<Arc>()
   for at, task in project.tasks {
     (from, to) = (start_node(at), end_node(at))
     capacity = weight_of(task.price)
-    arcs.push(Arc { from, to, length: task.normal, capacity, is_rigid: is_held[at] })
-    arcs.push(Arc { from, to, length: task.shortest, capacity: unlimited })
-  }
-
-  // A task's arc from the source is as long as the wait for its date. With no wait, it needs none
-  // if a dependency already keeps it from starting before 0. Nor does it need one to the sink if
-  // something has to come after its end. A negative lag does neither.
-  var is_first = List.filled(project.tasks.size, true), is_last = copy is_first
-  for at, dependency in project.dependencies {
-    invariant are_valid(arcs, 2 + 2 * count) and arcs.size == 2 * count + at
-
-    Dependency { first, then, kind, lag } = dependency
-    arcs.push(unlimited_arc(node_at(first, kind.from), node_at(then, kind.to), lag))
-    if lag >= 0 and kind.from is :finish { is_last[first] = false }
-    if lag >= 0 and kind.to is :start { is_first[then] = false }
-  }
-
-  for task in 0..project.tasks.size {
-    wait = project.tasks[task].ready_time()
-    if is_first[task] or wait > 0 { arcs.push(unlimited_arc(source, start_node(task), wait)) }
-    if is_last[task] { arcs.push(unlimited_arc(end_node(task), sink)) }
+    arcs.push(Arc { from, to, length: task.normal, capacity, is_rigid: is_held_by_finish[at] })
+    arcs.push(unlimited_arc(from, to, task.shortest))
   }
 
   arcs
 }
 
-fn unlimited_arc(from: Int, to: Int, lag: Int = 0) -> Arc {
-  Arc { from, to, length: lag, capacity: unlimited }
+fn add_dependency_arcs(project: Project, edit arcs: List<Arc>) {
+  proved require are_valid(arcs, node_count(project)) and arcs.size == 2 * project.tasks.size
+  claim are_valid(arcs, node_count(project))
+  claim arcs.size == old arcs.size + project.dependencies.size
+
+  for at, dependency in project.dependencies {
+    invariant are_valid(arcs, node_count(project)) and arcs.size == old arcs.size + at
+
+    Dependency { first, then, kind, lag } = dependency
+    arcs.push(unlimited_arc(node_at(first, kind.from), node_at(then, kind.to), lag))
+  }
+}
+
+// A task's arc from the source is as long as the wait for its date. With no wait, it needs none if
+// a dependency already keeps it from starting before 0. Nor does it need one to the sink if
+// something has to come after its end. A negative lag does neither.
+fn add_source_and_sink_arcs(project: Project, edit arcs: List<Arc>) {
+  proved require are_valid(arcs, node_count(project))
+  proved require arcs.size == 2 * project.tasks.size + project.dependencies.size
+  claim are_valid(arcs, node_count(project)) and arcs.size >= old arcs.size
+
+  var is_first = List.filled(project.tasks.size, true), is_last = copy is_first
+  for link in project.dependencies {
+    if link.lag >= 0 and link.kind.from is :finish { is_last[link.first] = false }
+    if link.lag >= 0 and link.kind.to is :start { is_first[link.then] = false }
+  }
+
+  for task in 0..project.tasks.size {
+    wait = project.tasks[task].ready_time()
+    if is_first[task] or wait > 0 { arcs.push(unlimited_arc(source, start_node(task), wait)) }
+    if is_last[task] { arcs.push(unlimited_arc(end_node(task), sink, 0)) }
+  }
+}
+
+// An arc that can't be shortened at any price.
+fn unlimited_arc(from: Int, to: Int, length: Int) -> Arc {
+  Arc { from, to, length, capacity: unlimited }
 }
 
 pub fn Solver.finish(self) -> Int { @network.times[sink] }
@@ -112,12 +145,12 @@ fn Solver.certificate(self) -> Certificate {
     finish: @finish(),
     task_flows: List.filled_by(
       count,
-      task => @network.flow(2 * task).checked_add(@network.flow(2 * task + 1))
+      task => @network.flow(normal_arc(task)).checked_add(@network.flow(shortest_arc(task)))
         else panic("a task has more flow than the whole network"),
     ),
     dependency_flows: List.filled_by(
       @project.dependencies.size,
-      at => @network.flow(2 * count + at),
+      at => @network.flow(dependency_arc(@project, at)),
     ),
   }
 }
