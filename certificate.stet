@@ -51,7 +51,10 @@ pub fn Cut.needs(self, deadline: Int, cost: Int, time: Int) -> Bool {
     == (@step.to <= deadline <= @step.from
       and cost == cost_on(@step, deadline)
       and time == @time_bought_at(deadline))
-  claim never panics  // `must only panic explicitly` takes the sum for a counter, and lets it off.
+
+  // This has the sum below proved not to overflow. `must only panic explicitly` doesn't, since it
+  // asks for no proof where an Int is added to an i128.
+  claim never panics
 
   @step.to <= deadline <= @step.from
     and cost == @step.cost_at(deadline)
@@ -65,7 +68,7 @@ pub fn Certificate.cut_to(self, project: Project, to: Int) -> Cut? {
     nothing_is_below(project, cut.step) and cut.bounds_time(project) and cut.step.to == to
   }
 
-  // `must only panic explicitly` takes two sums for counters, and lets them off.
+  // As in `needs` above, this has the two sums of an Int and an i128 proved not to overflow.
   claim never panics
 
   if not (0 <= to < @finish) { return none }

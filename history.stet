@@ -102,15 +102,19 @@ spec fn Stretch.offset_at(self, finish: Int, track: Int) -> Int {
 fn Stretch.offsets_at(self, finish: Int) -> List<Int> {
   claim @has_offsets(finish, result)
 
-  // A recursion could run out of stack, as far as the prover knows. The `never` is there for
-  // `stet add`, as in network.stet.
+  // This goes down in a loop and comes back along the path, since the prover can't tell that a
+  // recursion would be shallow enough for the stack.
   var path = List<read Halves>(), stretch: read Stretch = self
   while stretch.tracks is :halved(halves) {
     invariant @leads_through(path, finish) and stretch == @half_after(path, finish)
     decreases i128(stretch.from) - stretch.to
 
     half = halves.half_with(finish)
+
+    // The claims on Halves already say that a half is shorter. `stet add` doesn't read claims, so
+    // without this test it would warn the package's users that the loop may not end.
     if not (0 < i128(half.from) - half.to < i128(stretch.from) - stretch.to) { never }
+
     path.push(halves.value)
     stretch = half
   }

@@ -334,7 +334,8 @@ fn Network.least_slacks(self) -> List<Int> {
   var moved = List.filled(@times.size, @times[sink]), stopping = Heap<(Int, Int)>()
   var stopped = List<Int>()  // Nodes that stop at the current distance skip the heap.
 
-  // Each gain takes at least a unit off a distance, so there can only be so many.
+  // This count is only kept to show that the loops end. A gain is a shorter path to a node, which
+  // takes at least a unit off its distance, so there can only be so many.
   var gains_left: Gains = i128(@times.size) * @times[sink]
   moved[source] = 0
   stopping.push((0, source), stops_sooner)
@@ -343,19 +344,16 @@ fn Network.least_slacks(self) -> List<Int> {
     invariant moved.sum() <= gains_left
     decreases gains_left + stopping.size
 
-    work = gains_left + stopping.size
     if distance == moved[first] { stopped.push(first) }
     while stopped.pop() is some(node) {
       decreases gains_left + stopped.size
 
-      work_here = gains_left + stopped.size
       for edge in @edges[@first_edge[node]..@first_edge[node + 1]] {
         invariant is_search(moved, stopping.items(), stopped, @times.size)
         invariant moved.sum() <= gains_left
-        invariant gains_left + stopping.size <= work and gains_left + stopped.size <= work_here
 
         slack = @slack(node, edge)
-        if (edge.room > 0) & (slack < min(moved[edge.to], moved[sink]) - distance) {
+        if edge.room > 0 and slack < min(moved[edge.to], moved[sink]) - distance {
           if slack < 0 { panic("an edge with room is too short") }
           moved[edge.to] = distance + slack
           gains_left -= 1
