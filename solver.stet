@@ -43,9 +43,10 @@ fn arcs_of(project: Project) -> List<Arc> {
   claim are_valid(result, node_count(project))
   claim result.size >= 2 * project.tasks.size + project.dependencies.size
 
-  var arcs = task_arcs(project)
+  roles = roles_of(project)
+  var arcs = task_arcs(project, roles)
   add_dependency_arcs(project, edit arcs)
-  add_source_and_sink_arcs(project, edit arcs)
+  add_source_and_sink_arcs(project, roles, edit arcs)
   arcs
 }
 
@@ -54,24 +55,43 @@ fn normal_arc(task: TaskNumber) -> Int { 2 * task }
 fn shortest_arc(task: TaskNumber) -> Int { 2 * task + 1 }
 fn dependency_arc(project: Project, at: Size) -> Int { 2 * project.tasks.size + at }
 
+// What a task's dependencies mean for its arcs.
+data Role {
+  is_held_by_finish: Bool = false,  // Some dependency's second point is the task's finish.
+  is_first: Bool = true,            // No dependency keeps it from starting before 0.
+  is_last: Bool = true,             // No dependency keeps it from ending after the project does.
+}
+
+fn roles_of(project: Project) -> List<Role> {
+  claim result.size == project.tasks.size
+
+  var roles = List.filled(project.tasks.size, Role {})
+  for link in project.dependencies {
+    if link.kind.to is :finish { roles[link.then].is_held_by_finish = true }
+
+    // With a negative lag, the second point may come before the first.
+    if link.lag < 0 { continue }
+    if link.kind.to is :start { roles[link.then].is_first = false }
+    if link.kind.from is :finish { roles[link.first].is_last = false }
+  }
+
+  roles
+}
+
 // A task has two arcs side by side: its normal duration, which can be bought down, and its
 // shortest, which can't.
 //
 // A task's nodes may be further apart than its normal duration, and then it ends before its second
 // node. That would break a dependency on its finish, so a task that has one gets a rigid arc.
-fn task_arcs(project: Project) -> List<Arc> {
+fn task_arcs(project: Project, roles: [Role]) -> List<Arc> {
+  proved require roles.size == project.tasks.size
   claim are_valid(result, node_count(project)) and result.size == 2 * project.tasks.size
-
-  var is_held_by_finish = List.filled(project.tasks.size, false)
-  for link in project.dependencies {
-    if link.kind.to is :finish { is_held_by_finish[link.then] = true }
-  }
 
   var arcs = List<Arc>()
   for at, task in project.tasks {
     (from, to) = (start_node(at), end_node(at))
-    capacity = weight_of(task.price)
-    arcs.push(Arc { from, to, length: task.normal, capacity, is_rigid: is_held_by_finish[at] })
+    (capacity, is_rigid) = (weight_of(task.price), roles[at].is_held_by_finish)
+    arcs.push(Arc { from, to, length: task.normal, capacity, is_rigid })
     arcs.push(unlimited_arc(from, to, task.shortest))
   }
 
@@ -91,24 +111,17 @@ fn add_dependency_arcs(project: Project, edit arcs: List<Arc>) {
   }
 }
 
-// A task's arc from the source is as long as the wait for its date. With no wait, it needs none if
-// a dependency already keeps it from starting before 0. Nor does it need one to the sink if
-// something has to come after its end. A negative lag does neither.
-fn add_source_and_sink_arcs(project: Project, edit arcs: List<Arc>) {
-  proved require are_valid(arcs, node_count(project))
+// These keep each task between its date and the project's finish. One is left out if the task's
+// dependencies already do its job.
+fn add_source_and_sink_arcs(project: Project, roles: [Role], edit arcs: List<Arc>) {
+  proved require roles.size == project.tasks.size and are_valid(arcs, node_count(project))
   proved require arcs.size == 2 * project.tasks.size + project.dependencies.size
   claim are_valid(arcs, node_count(project)) and arcs.size >= old arcs.size
 
-  var is_first = List.filled(project.tasks.size, true), is_last = copy is_first
-  for link in project.dependencies {
-    if link.lag >= 0 and link.kind.from is :finish { is_last[link.first] = false }
-    if link.lag >= 0 and link.kind.to is :start { is_first[link.then] = false }
-  }
-
-  for task in 0..project.tasks.size {
+  for task, role in roles {
     wait = project.tasks[task].ready_time()
-    if is_first[task] or wait > 0 { arcs.push(unlimited_arc(source, start_node(task), wait)) }
-    if is_last[task] { arcs.push(unlimited_arc(end_node(task), sink, 0)) }
+    if role.is_first or wait > 0 { arcs.push(unlimited_arc(source, start_node(task), wait)) }
+    if role.is_last { arcs.push(unlimited_arc(end_node(task), sink, 0)) }
   }
 }
 
