@@ -3,13 +3,14 @@
 
 pub module
 
-part proofs/crashing, proofs/quotes
+part proofs/crashing
 
 must only panic explicitly
 must terminate
 
 import ./certificate { Cut }
 import ./chains
+import ./draft { Draft }
 import ./history { History, Recorder }
 import ./plans
 import ./project { Project }
@@ -107,44 +108,15 @@ pub fn cost_curve(tasks: [Task], dependencies: [Dependency]) -> Curve fails Inva
   bottleneck = chains.longest_chain(checked)
 
   var solver = Solver(checked, normal), recorder = Recorder(tasks.size, normal.finish)
-  var steps = List<Step>(), cuts = List<Cut>(), finish = normal.finish, cost = 0
-  while finish > bottleneck.length {
-    invariant lead_down(steps, normal.finish, finish)
-      and bottleneck.length <= finish <= normal.finish
-    invariant cost == if steps.last() is some(last) { cost_on(last, finish) } else { 0 }
-    invariant can_be_met(checked, finish, cost)
-    invariant every done in steps { can_all_be_met(checked, done) }
-
+  var draft = Draft(checked, normal.finish, bottleneck.length)
+  while draft.finish > bottleneck.length {
     certificate = solver.buy_cheapest_time(edit recorder)
     cut = certificate.cut_to(checked, solver.finish()) else panic("a step isn't the cheapest")
-    step = cut.step
-    last_price = steps.last()?.price else 0
-    if step.from != finish
-        or step.cost != cost
-        or step.price < last_price
-        or step.to < bottleneck.length {
-      panic("the curve is broken")
-    }
-
-    (finish, cost) = (step.to, step.cost_at(step.to))
-
-    // The certificate only shows that nothing is cheaper, and not that the price lasts this far.
-    if not plans.has_finish_and_cost(checked, solver.durations(), finish, cost) {
-      panic("a step goes further than its price does")
-    }
-
-    proof is_met_between_its_ends(checked, step)
-    cuts.push(cut)
-
-    // Cuts of different weights can have the same price, and then they make one straight piece.
-    if steps.last() is some(last) and last.price == step.price {
-      steps[steps.size - 1].to = step.to
-    } else {
-      steps.push(step)
-    }
+    draft.add(cut, solver.durations())
   }
 
-  history = recorder.into_history(finish)
+  history = recorder.into_history(draft.finish)
+  (steps, cuts) = draft.into_steps_and_cuts()
   Curve { normal_finish: normal.finish, steps, bottleneck, project: checked, history, cuts }
 }
 

@@ -6,7 +6,7 @@
 // Together the two buy the same time as the slow and the fast plan. Neither is cheaper than the
 // step says, so neither can be dearer.
 
-part of crashing
+part of draft
 
 proof fn is_met_between_its_ends(checked: Project, step: Step) {
   require nothing_is_below(checked, step)
