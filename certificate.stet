@@ -12,7 +12,7 @@ part proofs/certificate
 import ./plans { Plan }
 import ./project { Point, Project }
 import ./rules {
-  are_within_limits, cost_on, first_point, is_feasible, is_in_range, is_kept, nothing_buys_less,
+  are_within_limits, cost_on, first_point, is_feasible, is_in_range, nothing_buys_less,
   nothing_is_below, nothing_is_cheaper, second_point, time_at, time_until_date, true_cost,
   true_time_bought,
 }

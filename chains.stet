@@ -5,8 +5,8 @@ part proofs/chains
 import ./plans { Plan, due, has_sizes, is_fastest, time_of }
 import ./project { Point, Project, Task }
 import ./rules {
-  backward_among, can_finish_by, entry_at, exit_at, first_point, is_chain, is_feasible, is_linked,
-  least_time, nothing_finishes_before, second_point, time_at, time_in_task, time_until_date,
+  backward_among, can_finish_by, exit_at, first_point, is_chain, is_feasible, is_linked, least_time,
+  nothing_finishes_before, second_point, time_at, time_in_task, time_until_date,
 }
 
 // Tasks that each depend on the one before, and the least time from 0 until the last one ends.

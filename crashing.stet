@@ -15,10 +15,10 @@ import ./history { History, Recorder }
 import ./plans
 import ./project { Project }
 import ./rules {
-  are_within_limits, can_all_be_met, can_be_met, can_finish_by, cost_on, is_cycle, is_earliest,
-  is_fault, is_feasible, is_chain, is_normal_finish, keeps_dates, lead_down, meets,
-  needs_all_it_buys, nothing_buys_less, nothing_finishes_before, nothing_is_below,
-  nothing_is_cheaper, true_cost, true_time_bought, wins_ties,
+  are_within_limits, can_all_be_met, can_be_met, can_finish_by, change_over, cost_on, duration_for,
+  has_cheapest_durations, is_chain, is_cycle, is_earliest, is_fault, is_feasible, is_normal_finish,
+  justifies, keeps_dates, lead_down, meets, needs_all_it_buys, nothing_finishes_before,
+  nothing_is_below, nothing_is_cheaper, true_cost, wins_ties,
 }
 import ./solver { Solver }
 import ./step as curve_step
@@ -44,10 +44,12 @@ pub type Curve {
   // The steps lead from the normal finish to the fastest, each at a higher price than the last.
   pub readonly steps: List<Step>,
 
-  // The longest chain, which is why nothing can finish sooner.
-  bottleneck: Chain,
-  project: Project,
-  history: History,
+  // The terms in rules.stet read these three. The bottleneck is the longest chain, which is why
+  // nothing can finish sooner.
+  internal readonly bottleneck: Chain,
+  internal readonly project: Project,
+  internal readonly history: History,
+
   cuts: List<Cut>,  // A step is made of one or more of these.
 }
   claim is_normal_finish(@project, @normal_finish)
@@ -125,7 +127,7 @@ pub fn Curve.fastest_finish(self) -> Int { @bottleneck.length }
 // The least that it costs to finish by the deadline.
 pub fn Curve.cost_for_deadline(self, deadline: Int) -> Int fails ImpossibleDeadline {
   claim fails == (deadline < @fastest_finish())
-  claim if fails ImpossibleDeadline(refusal) { @justifies(refusal, deadline) }
+  claim if fails ImpossibleDeadline(refusal) { justifies(self, refusal, deadline) }
   claim if succeeds { nothing_is_cheaper(@project, deadline, result) }
   claim if succeeds { can_be_met(@project, deadline, result) }
   claim if deadline >= @normal_finish { succeeds and result == 0 }
@@ -143,7 +145,7 @@ pub fn Curve.cost_for_deadline(self, deadline: Int) -> Int fails ImpossibleDeadl
 // The cheapest plan that finishes by the deadline. Of those, it's one that buys the least time.
 pub fn Curve.plan_for_deadline(self, deadline: Int) -> Plan fails ImpossibleDeadline {
   claim fails == (deadline < @fastest_finish())
-  claim if fails ImpossibleDeadline(refusal) { @justifies(refusal, deadline) }
+  claim if fails ImpossibleDeadline(refusal) { justifies(self, refusal, deadline) }
   claim if succeeds { is_feasible(@project, result) and result.finish <= deadline }
   claim if succeeds {
     is_earliest(@project, result) and result.finish == min(deadline, @normal_finish)
@@ -152,7 +154,7 @@ pub fn Curve.plan_for_deadline(self, deadline: Int) -> Plan fails ImpossibleDead
   claim if succeeds { result.cost == true_cost(@project, result.durations) }
   claim if succeeds { result.cost == @cost_for_deadline(deadline) }
   claim if succeeds {
-    every task, duration in result.durations { duration == @duration_for(deadline, task) }
+    every task, duration in result.durations { duration == duration_for(self, deadline, task) }
   }
 
   claim if succeeds { nothing_is_cheaper(@project, deadline, result.cost) }
@@ -200,16 +202,16 @@ pub fn Curve.changes(self, step: Step) -> List<Change> {
   claim every at in 1..result.size { result[at - 1].task < result[at].task }
   claim every change in result {
     0 <= change.task < @project.tasks.size
-      and change.by == @change_over(step, change.task)
+      and change.by == change_over(self, step, change.task)
       and change.by != 0
   }
 
   claim every task in 0..@project.tasks.size {
-    @change_over(step, task) == 0 or any change in result { change.task == task }
+    change_over(self, step, task) == 0 or any change in result { change.task == task }
   }
 
   claim if step.to < step.from {
-    @has_cheapest_durations(step.from) and @has_cheapest_durations(step.to)
+    has_cheapest_durations(self, step.from) and has_cheapest_durations(self, step.to)
   }
 
   if step.to >= step.from { return [] }
@@ -220,11 +222,13 @@ pub fn Curve.changes(self, step: Step) -> List<Change> {
   var changes = List<Change>()
   for task in 0..@project.tasks.size {
     invariant every change in changes {
-      0 <= change.task < task and change.by == @change_over(step, change.task) and change.by != 0
+      0 <= change.task < task
+        and change.by == change_over(self, step, change.task)
+        and change.by != 0
     }
 
     invariant every done in 0..task {
-      @change_over(step, done) == 0 or any change in changes { change.task == done }
+      change_over(self, step, done) == 0 or any change in changes { change.task == done }
     }
 
     by = faster.durations[task] - slower.durations[task]
@@ -256,7 +260,7 @@ fn Curve.plan_at(self, deadline: Int) -> Plan {
   proved require deadline >= @fastest_finish()
   claim is_earliest(@project, result) and result.finish == min(deadline, @normal_finish)
   claim result.cost == true_cost(@project, result.durations) and result.cost == @cost_at(deadline)
-  claim every task, duration in result.durations { duration == @duration_for(deadline, task) }
+  claim every task, duration in result.durations { duration == duration_for(self, deadline, task) }
   claim wins_ties(@project, deadline, result) and needs_all_it_buys(@project, result)
 
   plan = plans.with_durations(@project, @durations_at(deadline))
@@ -293,36 +297,4 @@ fn Curve.buys_least_time(self, deadline: Int, plan: Plan) -> Bool {
   time = plans.time_bought(@project, plan.durations)
   at = @cuts.partition_point(cut => cut.step.to > deadline)
   time == 0 or (@cuts.get(at) is some(cut) and cut.needs(deadline, plan.cost, time))
-}
-
-// How long a task takes in the plan for a deadline, or in the fastest plan if none meets it.
-spec fn Curve.duration_for(self, deadline: Int, task: Int) -> Int {
-  (@project.tasks.get(task)?.normal else 0)
-    + @history.offset_at(max(deadline, @bottleneck.length), task)
-}
-
-// Whether those durations are a real plan's, and no other is cheaper.
-spec fn Curve.has_cheapest_durations(self, deadline: Int) -> Bool {
-  finish = max(deadline, @bottleneck.length)
-  any plan: Plan {
-    meets(@project, plan, finish, plan.cost)
-      and nothing_is_cheaper(@project, finish, plan.cost)
-      and every task, duration in plan.durations { duration == @duration_for(deadline, task) }
-  }
-}
-
-spec fn Curve.change_over(self, step: Step, task: Int) -> Int {
-  if step.to >= step.from { return 0 }
-  @duration_for(step.to, task) - @duration_for(step.from, task)
-}
-
-// Whether a refusal names the deadline and shows a real chain that's too long for it, and no plan
-// at all meets that deadline. The chain is a longest one, so its length is the fastest finish.
-spec fn Curve.justifies(self, refusal: ImpossibleDeadline, deadline: Int) -> Bool {
-  refusal.deadline == deadline
-    and is_chain(@project, refusal.chain)
-    and refusal.chain.length > deadline
-    and refusal.chain.length == @fastest_finish()
-    and can_finish_by(@project, refusal.chain.length)
-    and nothing_finishes_before(@project, deadline + 1)
 }
