@@ -17,8 +17,8 @@ import ./project { Project }
 import ./rules {
   are_within_limits, can_all_be_met, can_be_met, can_finish_by, change_over, cost_on, duration_for,
   has_cheapest_durations, is_chain, is_cycle, is_earliest, is_fault, is_feasible, is_normal_finish,
-  justifies, keeps_dates, lead_down, meets, needs_all_it_buys, nothing_finishes_before,
-  nothing_is_below, nothing_is_cheaper, true_cost, wins_ties,
+  justifies, lead_down, meets, needs_all_it_buys, nothing_finishes_before, nothing_is_below,
+  nothing_is_cheaper, true_cost, wins_ties,
 }
 import ./solver { Solver }
 import ./step as curve_step
@@ -144,23 +144,26 @@ pub fn Curve.cost_for_deadline(self, deadline: Int) -> Int fails ImpossibleDeadl
 
 // The cheapest plan that finishes by the deadline. Of those, it's one that buys the least time.
 pub fn Curve.plan_for_deadline(self, deadline: Int) -> Plan fails ImpossibleDeadline {
+  // A deadline is only refused if nothing meets it.
   claim fails == (deadline < @fastest_finish())
   claim if fails ImpossibleDeadline(refusal) { justifies(self, refusal, deadline) }
-  claim if succeeds { is_feasible(@project, result) and result.finish <= deadline }
-  claim if succeeds {
-    is_earliest(@project, result) and result.finish == min(deadline, @normal_finish)
-  }
 
+  // The plan can be carried out, starts each task as early as it can, and ends on time.
+  claim if succeeds { is_earliest(@project, result) }
+  claim if succeeds { result.finish == min(deadline, @normal_finish) }
+
+  // It costs just the time that it buys, which is what was quoted, and the least possible.
   claim if succeeds { result.cost == true_cost(@project, result.durations) }
   claim if succeeds { result.cost == @cost_for_deadline(deadline) }
+  claim if succeeds { nothing_is_cheaper(@project, deadline, result.cost) }
+
+  // No plan that's as cheap buys less time, and none of the time is only spent waiting.
+  claim if succeeds { wins_ties(@project, deadline, result) }
+  claim if succeeds { needs_all_it_buys(@project, result) }
+
+  // Its durations are the ones that `changes` compares.
   claim if succeeds {
     every task, duration in result.durations { duration == duration_for(self, deadline, task) }
-  }
-
-  claim if succeeds { nothing_is_cheaper(@project, deadline, result.cost) }
-  claim if succeeds { wins_ties(@project, deadline, result) }
-  claim if succeeds {
-    keeps_dates(@project.tasks, result) and needs_all_it_buys(@project, result)
   }
 
   @check_deadline(deadline)
@@ -170,15 +173,21 @@ pub fn Curve.plan_for_deadline(self, deadline: Int) -> Plan fails ImpossibleDead
 // The plan that finishes soonest within the budget. It spends no more than that finish needs.
 pub fn Curve.plan_for_budget(self, budget: Int) -> Plan fails NegativeBudget {
   claim fails == (budget < 0)
-  claim if succeeds { is_feasible(@project, result) and result.cost <= budget }
+
+  // The plan can be carried out, and starts each task as early as it can.
   claim if succeeds { is_earliest(@project, result) }
+
+  // It's within the budget, and any sooner finish is over it.
+  claim if succeeds { result.cost <= budget }
+  claim if succeeds { nothing_is_cheaper(@project, result.finish - 1, budget + 1) }
+
+  // It costs just the time that it buys, which is the least possible for its finish.
   claim if succeeds { result.cost == true_cost(@project, result.durations) }
   claim if succeeds { nothing_is_cheaper(@project, result.finish, result.cost) }
-  claim if succeeds { nothing_is_cheaper(@project, result.finish - 1, budget + 1) }
+
+  // No plan that's as cheap buys less time, and none of the time is only spent waiting.
   claim if succeeds { wins_ties(@project, result.finish, result) }
-  claim if succeeds {
-    keeps_dates(@project.tasks, result) and needs_all_it_buys(@project, result)
-  }
+  claim if succeeds { needs_all_it_buys(@project, result) }
 
   if budget < 0 { fail NegativeBudget { budget } }
   var too_soon = @fastest_finish() - 1, affordable = @normal_finish

@@ -86,8 +86,8 @@ pub spec fn time_at(starts: [Int], durations: [Int], task: Int, point: Point) ->
   starts[task] + if point is :finish { durations[task] } else { 0 }
 }
 
-// Whether a plan's finish is when its last task ends, and no plan with the same durations starts
-// any task sooner.
+// Whether a plan can be carried out, its finish is when its last task ends, and no plan with the
+// same durations starts any task sooner.
 pub spec fn is_earliest(project: Project, plan: Plan) -> Bool {
   is_feasible(project, plan)
     and (plan.finish == 0
@@ -229,11 +229,6 @@ pub spec fn nothing_buys_less(project: Project, deadline: Int, cost: Int, time: 
 pub spec fn wins_ties(project: Project, deadline: Int, plan: Plan) -> Bool {
   is_feasible(project, plan)
     and nothing_buys_less(project, deadline, plan.cost, true_time_bought(project, plan.durations))
-}
-
-// Whether no task of a plan starts before its date.
-pub spec fn keeps_dates(tasks: [Task], plan: Plan) -> Bool {
-  plan.starts.size == tasks.size and every at, task in tasks { plan.starts[at] >= task.not_before }
 }
 
 // Whether giving back any of the time that a plan buys would make the project finish later. Time
