@@ -44,12 +44,10 @@ pub type Curve {
   // The steps lead from the normal finish to the fastest, each at a higher price than the last.
   pub readonly steps: List<Step>,
 
-  // The terms in rules.stet read these three. The bottleneck is the longest chain, which is why
-  // nothing can finish sooner.
-  internal readonly bottleneck: Chain,
-  internal readonly project: Project,
-  internal readonly history: History,
-
+  // The longest chain, which is why nothing can finish sooner.
+  bottleneck: Chain,
+  project: Project,
+  history: History,
   cuts: List<Cut>,  // A step is made of one or more of these.
 }
   claim is_normal_finish(@project, @normal_finish)
@@ -127,7 +125,10 @@ pub fn Curve.fastest_finish(self) -> Int { @bottleneck.length }
 // The least that it costs to finish by the deadline.
 pub fn Curve.cost_for_deadline(self, deadline: Int) -> Int fails ImpossibleDeadline {
   claim fails == (deadline < @fastest_finish())
-  claim if fails ImpossibleDeadline(refusal) { justifies(self, refusal, deadline) }
+  claim if fails ImpossibleDeadline(refusal) {
+    refusal.deadline == deadline and justifies(@project, @fastest_finish(), refusal.chain, deadline)
+  }
+
   claim if succeeds { nothing_is_cheaper(@project, deadline, result) }
   claim if succeeds { can_be_met(@project, deadline, result) }
   claim if deadline >= @normal_finish { succeeds and result == 0 }
@@ -146,7 +147,9 @@ pub fn Curve.cost_for_deadline(self, deadline: Int) -> Int fails ImpossibleDeadl
 pub fn Curve.plan_for_deadline(self, deadline: Int) -> Plan fails ImpossibleDeadline {
   // A deadline is only refused if nothing meets it.
   claim fails == (deadline < @fastest_finish())
-  claim if fails ImpossibleDeadline(refusal) { justifies(self, refusal, deadline) }
+  claim if fails ImpossibleDeadline(refusal) {
+    refusal.deadline == deadline and justifies(@project, @fastest_finish(), refusal.chain, deadline)
+  }
 
   // The plan can be carried out, starts each task as early as it can, and ends on time.
   claim if succeeds { is_earliest(@project, result) }
@@ -163,7 +166,9 @@ pub fn Curve.plan_for_deadline(self, deadline: Int) -> Plan fails ImpossibleDead
 
   // Its durations are the ones that `changes` compares.
   claim if succeeds {
-    every task, duration in result.durations { duration == duration_for(self, deadline, task) }
+    every task, duration in result.durations {
+      duration == duration_for(@project, @history, deadline, task)
+    }
   }
 
   @check_deadline(deadline)
@@ -208,19 +213,22 @@ pub fn Curve.plan_for_budget(self, budget: Int) -> Plan fails NegativeBudget {
 // The tasks that a step hurries or relaxes, in the order that they were given. Only its `from` and
 // `to` are read, so it needn't be one of this curve's own.
 pub fn Curve.changes(self, step: Step) -> List<Change> {
+  spec fastest = @fastest_finish()
+
   claim every at in 1..result.size { result[at - 1].task < result[at].task }
   claim every change in result {
     0 <= change.task < @project.tasks.size
-      and change.by == change_over(self, step, change.task)
+      and change.by == change_over(@history, fastest, step, change.task)
       and change.by != 0
   }
 
   claim every task in 0..@project.tasks.size {
-    change_over(self, step, task) == 0 or any change in result { change.task == task }
+    change_over(@history, fastest, step, task) == 0 or any change in result { change.task == task }
   }
 
   claim if step.to < step.from {
-    has_cheapest_durations(self, step.from) and has_cheapest_durations(self, step.to)
+    has_cheapest_durations(@project, @history, max(step.from, fastest))
+      and has_cheapest_durations(@project, @history, max(step.to, fastest))
   }
 
   if step.to >= step.from { return [] }
@@ -232,12 +240,13 @@ pub fn Curve.changes(self, step: Step) -> List<Change> {
   for task in 0..@project.tasks.size {
     invariant every change in changes {
       0 <= change.task < task
-        and change.by == change_over(self, step, change.task)
+        and change.by == change_over(@history, fastest, step, change.task)
         and change.by != 0
     }
 
     invariant every done in 0..task {
-      change_over(self, step, done) == 0 or any change in changes { change.task == done }
+      change_over(@history, fastest, step, done) == 0
+        or any change in changes { change.task == done }
     }
 
     by = faster.durations[task] - slower.durations[task]
@@ -269,7 +278,10 @@ fn Curve.plan_at(self, deadline: Int) -> Plan {
   proved require deadline >= @fastest_finish()
   claim is_earliest(@project, result) and result.finish == min(deadline, @normal_finish)
   claim result.cost == true_cost(@project, result.durations) and result.cost == @cost_at(deadline)
-  claim every task, duration in result.durations { duration == duration_for(self, deadline, task) }
+  claim every task, duration in result.durations {
+    duration == duration_for(@project, @history, deadline, task)
+  }
+
   claim wins_ties(@project, deadline, result) and needs_all_it_buys(@project, result)
 
   plan = plans.with_durations(@project, @durations_at(deadline))

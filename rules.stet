@@ -1,7 +1,7 @@
 // The spec's terms, as the package's claims use them. Nothing here is compiled.
 
 import ./chains { Chain }
-import ./crashing { Curve, ImpossibleDeadline }
+import ./history { History }
 import ./plans { Plan }
 import ./project { Dependency, InvalidProject, Point, Project, Task }
 import ./step { Step }
@@ -286,35 +286,35 @@ pub spec fn lead_down(steps: [Step], from: Int, to: Int) -> Bool {
     }
 }
 
-// How long a task takes in the plan for a deadline, or in the fastest plan if none meets it.
-pub spec fn duration_for(curve: Curve, deadline: Int, task: Int) -> Int {
-  (curve.project.tasks.get(task)?.normal else 0)
-    + curve.history.offset_at(max(deadline, curve.bottleneck.length), task)
+// How long a curve's history says that a task takes, in the plan for a finish.
+pub spec fn duration_for(project: Project, history: History, finish: Int, task: Int) -> Int {
+  (project.tasks.get(task)?.normal else 0) + history.offset_at(finish, task)
 }
 
 // Whether those durations are a real plan's, and no other is cheaper.
-pub spec fn has_cheapest_durations(curve: Curve, deadline: Int) -> Bool {
-  finish = max(deadline, curve.bottleneck.length)
+pub spec fn has_cheapest_durations(project: Project, history: History, finish: Int) -> Bool {
   any plan: Plan {
-    meets(curve.project, plan, finish, plan.cost)
-      and nothing_is_cheaper(curve.project, finish, plan.cost)
-      and every task, duration in plan.durations { duration == duration_for(curve, deadline, task) }
+    meets(project, plan, finish, plan.cost)
+      and nothing_is_cheaper(project, finish, plan.cost)
+      and every task, duration in plan.durations {
+        duration == duration_for(project, history, finish, task)
+      }
   }
 }
 
-// How much a task's duration differs between the plans for a step's two ends.
-pub spec fn change_over(curve: Curve, step: Step, task: Int) -> Int {
+// How much a task's duration differs between a step's two ends, leaving out any part that's
+// beyond the fastest finish.
+pub spec fn change_over(history: History, fastest: Int, step: Step, task: Int) -> Int {
   if step.to >= step.from { return 0 }
-  duration_for(curve, step.to, task) - duration_for(curve, step.from, task)
+  history.offset_at(max(step.to, fastest), task) - history.offset_at(max(step.from, fastest), task)
 }
 
-// Whether a refusal names the deadline and shows a real chain that's too long for it, and no plan
-// at all meets that deadline. The chain is a longest one, so its length is the fastest finish.
-pub spec fn justifies(curve: Curve, refusal: ImpossibleDeadline, deadline: Int) -> Bool {
-  refusal.deadline == deadline
-    and is_chain(curve.project, refusal.chain)
-    and refusal.chain.length > deadline
-    and refusal.chain.length == curve.fastest_finish()
-    and can_finish_by(curve.project, refusal.chain.length)
-    and nothing_finishes_before(curve.project, deadline + 1)
+// Whether a chain is real and too long for the deadline, and no plan at all meets that deadline.
+// The chain is a longest one, so its length is the fastest finish.
+pub spec fn justifies(project: Project, fastest: Int, chain: Chain, deadline: Int) -> Bool {
+  is_chain(project, chain)
+    and chain.length > deadline
+    and chain.length == fastest
+    and can_finish_by(project, chain.length)
+    and nothing_finishes_before(project, deadline + 1)
 }
