@@ -299,16 +299,11 @@ fn Curve.durations_at(self, deadline: Int) -> List<Int> {
   }
 
   offsets = @history.offsets_at(deadline)
-  var durations = List.filled(offsets.size, 0)
-  for at, task in @project.tasks {
-    if not (task.shortest - task.normal <= offsets[at] <= 0) {
-      panic("a duration is out of its limits")
-    }
-
-    durations[at] = task.normal + offsets[at]
-  }
-
-  durations
+  List.filled_by(@project.tasks.size, at => {
+    (task, offset) = (@project.tasks[at], offsets.of(at))
+    if not (task.shortest - task.normal <= offset <= 0) { panic("a duration is out of its limits") }
+    task.normal + offset
+  })
 }
 
 fn Curve.buys_least_time(self, deadline: Int, plan: Plan) -> Bool {

@@ -233,11 +233,22 @@ fn distinct<T: Key + Copy>(items: [T]) -> (List<T>, List<u32>) {
   (seen.keys(), positions)
 }
 
-// Each task's offset, at a finish.
-pub fn History.offsets_at(self, finish: Int) -> List<Int> {
-  claim result.size == @task_count()
-  claim every task, offset in result { offset == @offset_at(finish, task) }
+// Every task's offset at one finish. It's looked up by track, which saves each plan from filling a
+// list for the offsets as well as one for the durations.
+pub type Offsets { of_track: List<Int>, track_of_task: [u32] }
+  claim every track in @track_of_task { track < @of_track.size }
 
-  offsets = @stretch.offsets_at(finish)
-  @track_of_task.map(track => offsets[track])
+pub spec fn Offsets.task_count(self) -> Int { @track_of_task.size }
+
+pub fn Offsets.of(self, task: Int) -> Int {
+  proved require 0 <= task < @task_count()
+
+  @of_track[@track_of_task[task]]
+}
+
+pub fn History.offsets_at(self, finish: Int) -> Offsets {
+  claim result.task_count() == @task_count()
+  claim every task in 0..@task_count() { result.of(task) == @offset_at(finish, task) }
+
+  Offsets { of_track: @stretch.offsets_at(finish), track_of_task: @track_of_task }
 }

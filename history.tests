@@ -1,12 +1,17 @@
 import random
 
+fn History.list_at(self, finish: Int) -> List<Int> {
+  offsets = @offsets_at(finish)
+  List.filled_by(@track_of_task.size, task => offsets.of(task))
+}
+
 test "only the part of a move that's above the finish counts" {
   var recorder = Recorder(2, 20)
   recorder.add(1, Move { direction: :hurry, from: 20, to: 15 })
   recorder.add(1, Move { direction: :relax, from: 15, to: 13 })
   history = recorder.into_history(13)
-  expect [20, 18, 15, 14, 0].map(to => history.offsets_at(to)[1]) == [0, -2, -5, -4, -3]
-  expect history.offsets_at(16) == [0, -4] and history.offsets_at(13) == [0, -3]
+  expect [20, 18, 15, 14, 0].map(to => history.list_at(to)[1]) == [0, -2, -5, -4, -3]
+  expect history.list_at(16) == [0, -4] and history.list_at(13) == [0, -3]
 }
 
 test "moves are joined only if there's no pause between them" {
@@ -15,7 +20,7 @@ test "moves are joined only if there's no pause between them" {
     recorder.add(0, Move { direction: :hurry, from, to })
   }
 
-  expect recorder.recent[0].size == 2 and recorder.into_history(9).offsets_at(0) == [-9]
+  expect recorder.recent[0].size == 2 and recorder.into_history(9).list_at(0) == [-9]
 }
 
 type FewTasks = Int where 0 <= it <= 12
@@ -48,7 +53,7 @@ test "a history agrees with a list of offsets for every finish" (seed: Int, task
   }
 
   history = recorder.into_history(finish)
-  for at, offsets in model { expect history.offsets_at(at) == offsets }
-  expect history.offsets_at(Int.max_value()) == model[model.size - 1]
-  expect history.offsets_at(Int.min_value()) == model[0]
+  for at, offsets in model { expect history.list_at(at) == offsets }
+  expect history.list_at(Int.max_value()) == model[model.size - 1]
+  expect history.list_at(Int.min_value()) == model[0]
 }
