@@ -1,8 +1,11 @@
 # crashing
 
-A Stet package that finds the cheapest way to finish a network of dependent tasks sooner, which planners call crashing a project. Give it each task's normal duration, shortest duration and price for a unit of time saved. It works out the least cost of every finish, and the durations to use for a deadline or a budget.
+This Stet package finds the cheapest way to finish a network of dependent tasks sooner, which planners call crashing a project. Paying to hurry one task is wasted if a parallel chain takes just as long, so the package chooses which tasks to hurry together.
 
-Add it to your project with `stet add PATH/TO/THIS/FOLDER planning/crashing`, and then:
+Give it each task's normal duration, shortest duration and price for a unit of time saved. It works out the least cost of every finish, and the durations to use for a deadline or a budget. Each answer is [proved or checked](#whats-proved-checked-and-tested) to be the cheapest.
+
+## A first example
+Add the package to your project with `stet add PATH/TO/THIS/FOLDER planning/crashing`. Then put this in src/main.stet, and `stet run` prints the lines below it.
 
 ```stet
 import planning/crashing { Dependency, Task }
@@ -32,7 +35,9 @@ a budget of 250 finishes in 8 days
 can't finish by 5: tasks [0, 1] take 6 even at full speed
 ```
 
-A task that mustn't be hurried needs equal `normal` and `shortest` durations, and not a huge price. A project is refused if hurrying every task would cost more than an Int holds, even where no plan would hurry the dear one.
+`cost_curve` does the work, and returns a *curve* of the least cost for each finish. Its *steps* are the curve's straight pieces. Here, the first two days are saved by hurrying the building alone. After that the landscaping takes just as long, so it has to be hurried too, and a day costs more.
+
+A task may take no time, or have a price of 0. One that mustn't be hurried needs equal `normal` and `shortest` durations, and not a huge price. A project is refused if hurrying every task would cost more than an Int holds, even where no plan would hurry the dear one.
 
 demo/main.stet is a longer program, with named tasks and a speedup that's undone.
 
@@ -138,13 +143,23 @@ Tasks are named by their positions, and may be listed in any order. Times and pr
 
 | Call | What it gives |
 |-|-|
-| `cost_curve(tasks, dependencies)` | The project's `Curve`. It fails with `InvalidProject` for a negative duration or price, a shortest duration above the normal one, an unknown task, or a cycle of any kinds and lags. It also fails if the sum of the latest date above 0 and all normal durations and lags, without their signs, or the cost of hurrying everything, doesn't fit in an Int, or if there are more than 2^28 tasks or 2^30 dependencies. |
+| `cost_curve(tasks, dependencies)` | The project's `Curve`. It fails with `InvalidProject`, for the reasons below. |
 | `curve.normal_finish`, `curve.fastest_finish()` | The two ends of the curve: the finish with nothing hurried, and the soonest that any durations give. |
 | `curve.steps` | Its straight pieces. Finishing at a step's `from` costs its `cost`, and each unit sooner, down to `to`, costs `price` more. |
 | `curve.changes(step)` | The tasks that a step hurries (`by` is negative) or relaxes again (`by` is positive). |
 | `curve.cost_for_deadline(deadline)` | The least cost of finishing by then. It fails with `ImpossibleDeadline`, whose `chain` is too long whatever the durations. |
 | `curve.plan_for_deadline(deadline)` | The cheapest `Plan`, with its `durations`, `starts`, `finish` and `cost`. It fails in the same way. |
-| `curve.plan_for_budget(budget)` | The plan that finishes soonest for that money. It fails with `NegativeBudget` below 0. |
+| `curve.plan_for_budget(budget)` | The plan that finishes soonest for that money. Money that can't buy a whole unit of time is left unspent. It fails with `NegativeBudget` below 0. |
+
+Where several plans cost the same, you get one that buys the least time. So even a task that's free to hurry is only hurried when that helps.
+
+A project is refused for any of these reasons:
+- A duration or a price is negative, or a shortest duration is above the normal one.
+- A dependency names a task that doesn't exist.
+- Some tasks depend on each other in a cycle, whatever the kinds and lags.
+- The normal durations, the lags without their signs, and the latest date above 0 add up to more than an Int holds.
+- Hurrying every task in full would cost more than an Int holds.
+- There are more than 2^28 tasks or 2^30 dependencies.
 
 ## Time and memory
 `cost_curve` finds the cheapest cut across all the longest chains as a maximum flow, buys that cut until its price changes, and repeats. Each of those rounds goes over all the tasks and all the dependencies, at least once and often many times, however much time it buys. So **the curve's time grows with the number of rounds, times the number of tasks and dependencies together.** There's a round for each step, and sometimes more. A project often has about as many steps as tasks, and then its time grows with the square.
@@ -171,9 +186,14 @@ Some projects take far longer than their size suggests:
 `cost_curve` has no limit on its work. If a project comes from someone you don't trust, call it inside `tasks.isolated`, with limits on time and memory.
 
 ## What's proved, checked and tested
-All of this covers every kind, lag and date. A *schedule* here is any choice of durations within the limits, and of starts from 0 on, that keeps the dates and the dependencies. A *plan* is the schedule that a call gives you. rules.stet spells out the terms that the claims use.
+In short, a bug in the search can cause a panic, but not a wrong answer.
+- **It's proved outright** that every plan keeps its dates and dependencies, that it costs exactly the time that it buys, and that a deadline is refused just when it's impossible.
+- **It's checked on every call** that durations are within their limits, that a plan meets its deadline or budget, and that nothing is cheaper. The checks are proved to be enough, and one that fails is a panic.
+- **It's only tested** that those checks never fail. Time, memory and the wording of messages are only tested too.
 
-These are **proved** outright:
+The rest of this section has the details, which hold for every kind, lag and date. A *schedule* here is any choice of durations within the limits, and of starts from 0 on, that keeps the dates and the dependencies. A *plan* is the schedule that a call gives you. rules.stet spells out the terms that the claims use.
+
+### Proved outright
 - A project with a fault is never accepted, and a refusal's reason is true of the project. For a cycle, that last part is checked on every call, as below.
 - A project with more than 2^28 tasks or 2^30 dependencies is refused for that, whatever else is wrong with it. A date is only blamed if the durations and lags would fit without it.
 - `normal_finish` is the finish with nothing hurried. Some schedule meets `fastest_finish()`, and none beats it.
@@ -183,7 +203,8 @@ These are **proved** outright:
 - `cost_for_deadline` never panics. It quotes what the steps say, and 0 from the normal finish on.
 - Every loop in this package ends, though it may take long, and no index or sum goes out of range. It can only panic by running out of memory, or at one of the checks below. That doesn't cover the inside of Stet's `graph` library.
 
-The search for the cheapest cuts isn't proved to find them. Its answers are **checked on every call**, so a bug in it would cause a panic and not a wrong answer. That could happen in `cost_curve`, or later, when you ask for a plan or for `changes`. It's proved that an answer which passes the checks keeps these rules:
+### Checked on every call
+The search for the cheapest cuts isn't proved to find them, so its answers are checked. A check could fail in `cost_curve`, or later, when you ask for a plan or for `changes`. It's proved that an answer which passes the checks keeps these rules:
 - Every duration is within its task's limits, and a deadline's plan ends by the deadline.
 - The steps start at the normal finish at no cost, and end at exactly the fastest finish. Each starts at the finish and the cost where the last one ended, at a higher price.
 - A quote is the least cost of its deadline: some schedule meets it for just that, and none does for less. The plan for that deadline costs what was quoted.
@@ -194,8 +215,9 @@ The search for the cheapest cuts isn't proved to find them. Its answers are **ch
 
 The other checks are that a cycle named in a refusal is a real one, and that the search's flows and times stay in range. `stet add` counts all these checks as calls of `panic`.
 
-It's **only tested** that no check ever fails, so that every project gets its answers. The tests compare them with a model that tries every choice of durations, for up to 7 tasks, and with a second model for up to 50, on projects where speedups are often undone. Each of those is tried both with plain dependencies and with mixed kinds and lags, where hurrying often does harm, and both with and without dates. They also try extreme numbers, and projects of 20,000 tasks. The wording of messages is only tested too.
+### Only tested
+Nothing proves that every project passes the checks and gets its answers. The tests compare those answers with a model that tries every choice of durations, for up to 7 tasks, and with a second model for up to 50, on projects where speedups are often undone. Each of those is tried both with plain dependencies and with mixed kinds and lags, where hurrying often does harm, and both with and without dates. They also try extreme numbers, and projects of 20,000 tasks. Worked examples test the wording of messages.
 
-Time and memory are **only tested**. On drawn projects whose prices take turns, a plan's work and a curve's bytes are held to a multiple of those for the same project with nothing to hurry. The scripts in test/ put limits on both for projects of up to 20,001 tasks.
+Time and memory are measured on generated projects whose prices take turns. A plan's work and a curve's bytes are held to a multiple of those for the same project with nothing to hurry. The scripts in test/ put limits on both for projects of up to 20,001 tasks.
 
 slow/limits.stet, which is run by hand, tests that a project just over each limit on size is refused without using memory. Its case for dependencies has to reserve 32 GB, and hasn't been run since they got kinds and lags. A project just under a limit has never been tried, as it would take over 100 GB.
