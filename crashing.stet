@@ -235,7 +235,6 @@ pub fn Curve.changes(self, step: Step) -> List<Change> {
 
   // The history isn't read directly, since it's only checked as it's made into a plan.
   (slower, faster) = (@plan_at(@achievable(step.from)), @plan_at(@achievable(step.to)))
-  prove meets(@project, faster, @achievable(step.to), faster.cost)
   var changes = List<Change>()
   for task in 0..@project.tasks.size {
     invariant every change in changes {

@@ -113,6 +113,7 @@ fn earliest_times(project: Project, starts: [Int], durations: [Int], task: Int) 
         <= if second_point(project.dependencies[done]) is :start { start } else { end }
     }
 
+    // The start is the task's date, or a later time that a dependency asks for.
     invariant start >= time_until_date(project.tasks[task])
       and is_asked_for(project, starts, durations, task, :start, start)
 
