@@ -1,5 +1,5 @@
-// Projects of thousands of tasks, and the work and memory that they take. Those that need the built
-// program's speed are the scripts in test/.
+// Projects of thousands of tasks, and the work and memory that they take. The scripts in test/ run
+// the ones that are too slow for here.
 
 import crashing { Step, Task }
 import ./helpers/answers { refusal_of, steps_of }
